@@ -1,0 +1,54 @@
+// A sheet is kept in small square tiles. Blank paper is then one tile that's used many times, and
+// the versions that Undo keeps share every tile that a gesture didn't reach.
+
+pub const side = 40
+pub const area = side * side
+
+// A cell's position in its tile, row by row.
+pub type Slot = Int where 0 <= it < area
+
+// The paint at one point of the paper. The wet part sets when the sheet's clock reaches `dries_at`.
+pub data Cell { wet: u32 = 0, dry: u32 = 0, dries_at: u32 = 0 }
+
+// What a cell holds once the clock has reached `now`.
+pub fn Cell.at_time(self, now: u32) -> Cell {
+  claim result.wet + result.dry == @wet + @dry
+  claim result.wet == if now < @dries_at { @wet } else { 0 }
+
+  if now < @dries_at { self } else { Cell { ..self, wet: 0, dry: @dry + @wet } }
+}
+
+pub type Tile {
+  pub readonly cells: List<Cell>,
+  pub readonly wet: Int,
+  pub readonly dry: Int,
+  // This goes up at each change, which tells the picture what to draw again.
+  pub readonly revision: Int,
+}
+  claim @cells.size == area
+  claim @wet == @cells.sum(cell => Int(cell.wet))
+  claim @dry == @cells.sum(cell => Int(cell.dry))
+
+pub fn Tile.blank() -> Tile {
+  Tile { cells: List.filled(area, Cell {}), wet: 0, dry: 0, revision: 0 }
+}
+
+pub fn Tile.set(edit self, slot: Slot, cell: Cell) {
+  @wet += Int(cell.wet) - Int(@cells[slot].wet)
+  @dry += Int(cell.dry) - Int(@cells[slot].dry)
+  @cells[slot] = cell
+  @revision += 1
+}
+
+pub fn Tile.has_paint_due(self, now: u32) -> Bool {
+  claim result == any cell in @cells { cell.wet > 0 and cell.dries_at <= now }
+
+  @wet > 0 and @cells.any(cell => cell.wet > 0 and cell.dries_at <= now)
+}
+
+pub fn Tile.dry_until(edit self, now: u32) {
+  claim every slot in 0..area { @cells[slot] == (old @cells)[slot].at_time(now) }
+  claim @wet + @dry == old (@wet + @dry)
+
+  for slot in 0..area { @set(slot, @cells[slot].at_time(now)) }
+}
