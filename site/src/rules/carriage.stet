@@ -1,0 +1,109 @@
+// Where a roller is, and how far its drum has turned. This is all in whole numbers, so that the
+// drum can't slip against the paper, however long the run.
+
+// Positions are in 65,536ths of a cell, and a cell's middle is at a multiple of this.
+pub const cell = 65_536
+
+pub data Spot { x: Int, y: Int }
+
+// One step in some direction.
+pub type Heading { pub readonly dx: Int, pub readonly dy: Int }
+  // Whatever its direction, a step is one cell long, to within a 65,536th.
+  claim (cell - 1) * (cell - 1) < @dx * @dx + @dy * @dy <= cell * cell
+
+// The angle is in radians, clockwise from east. The shorter side of the step comes from the angle,
+// and the longer side is whatever then makes up one cell.
+pub fn Heading.at_angle(angle: F64) -> Heading {
+  (across, down) = (angle.cos(), angle.sin())
+  is_shallow = down.abs() <= across.abs()
+  short = (min(across.abs(), down.abs()) * F64(cell)).round().to_int_clamped(0, cell)
+  long = (cell * cell - short * short).isqrt()
+  (dx, dy) = if is_shallow { (long, short) } else { (short, long) }
+  Heading { dx: if across < 0.0 { -dx } else { dx }, dy: if down < 0.0 { -dy } else { dy } }
+}
+
+pub fn Heading.angle(self) -> F64 { F64(@dy).atan2(F64(@dx)) }
+
+pub table Way | sign: Int {
+  forward     | 1
+  backward    | -1
+}
+
+pub data Move { heading: Heading, way: Way }
+
+// `turn` counts the rows of the drum that have gone by.
+pub data Carriage { middle: Spot, heading: Heading, turn: Int }
+
+// Each move goes one cell along the paper, and turns the drum by one row.
+pub fn Carriage.after(self, move: Move) -> Carriage {
+  claim if move.heading == @heading { is_straight_step(self, result, move.way) }
+
+  sign = move.way.sign
+  middle = Spot { x: @middle.x + sign * move.heading.dx, y: @middle.y + sign * move.heading.dy }
+  Carriage { middle, heading: move.heading, turn: @turn + sign }
+}
+
+// The row of the drum that's against the paper.
+pub fn Carriage.row(self, circumference: Int) -> Int {
+  require circumference > 0
+
+  @turn.floor_mod(circumference)
+}
+
+// The point under the drum that's `offset` cells to the right of its middle.
+pub fn Carriage.spot(self, offset: Int) -> Spot {
+  Spot { x: @middle.x - offset * @heading.dy, y: @middle.y + offset * @heading.dx }
+}
+
+pub spec fn is_straight_step(from: Carriage, to: Carriage, way: Way) -> Bool {
+  to.heading == from.heading
+    and to.turn == from.turn + way.sign
+    and to.middle.x == from.middle.x + way.sign * from.heading.dx
+    and to.middle.y == from.middle.y + way.sign * from.heading.dy
+}
+
+spec fn is_straight_run(run: [Carriage], way: Way) -> Bool {
+  every step in 1..run.size { is_straight_step(run[step - 1], run[step], way) }
+}
+
+// On a straight run, a point of the drum meets the paper again after a whole number of
+// circumferences, and at no other step. It's then exactly that many steps further along.
+pub proof fn copies_fall_one_circumference_apart(
+  run: [Carriage],
+  way: Way,
+  circumference: Int,
+  offset: Int,
+) {
+  require run.size > 0 and circumference > 0 and is_straight_run(run, way)
+
+  spec steps = run.size - 1
+  spec first = run[0]
+  spec last = run[steps]
+  claim (last.row(circumference) == first.row(circumference)) == (steps % circumference == 0)
+  claim last.spot(offset).x - first.spot(offset).x == way.sign * steps * first.heading.dx
+  claim last.spot(offset).y - first.spot(offset).y == way.sign * steps * first.heading.dy
+
+  goes_evenly(run, way)
+  rows_repeat(first.turn, way.sign * steps, circumference)
+  rows_repeat(last.turn, -way.sign * steps, circumference)
+}
+
+proof fn goes_evenly(run: [Carriage], way: Way) {
+  require run.size > 0 and is_straight_run(run, way)
+
+  spec steps = run.size - 1
+  claim run[steps].heading == run[0].heading
+  claim run[steps].turn == run[0].turn + way.sign * steps
+  claim run[steps].middle.x == run[0].middle.x + way.sign * steps * run[0].heading.dx
+  claim run[steps].middle.y == run[0].middle.y + way.sign * steps * run[0].heading.dy
+
+  if steps > 0 { goes_evenly(run[..steps], way) }
+}
+
+proof fn rows_repeat(turn: Int, steps: Int, circumference: Int) {
+  require circumference > 0
+  claim if steps >= 0 {
+    ((turn + steps).floor_mod(circumference) == turn.floor_mod(circumference))
+      == (steps % circumference == 0)
+  }
+}

@@ -1,0 +1,82 @@
+// The nip is the line where the drum presses on the paper. This works out which cells it meets.
+import ./carriage { Carriage, Spot, cell, is_straight_step }
+import ./share { Share, share_of_share, whole }
+import ./sheet { Place, place_at }
+
+// The drum's surface is a grid. A lane runs round the drum, and a row runs along it. `share` is how
+// much of the place is covered by this lane.
+pub data Contact { lane: Size, place: Place, share: Share }
+
+// What a drum that's `lanes` wide touches in the step from `rear` to `front`. On a curve, an outer
+// lane has further to go than an inner one, so its paint is stretched over more paper.
+pub fn contacts(rear: Carriage, front: Carriage, lanes: Size) -> List<Contact> {
+  claim every contact in result { contact.lane < lanes }
+
+  // In a straight step, a lane touches only the cells right around its own spot.
+  claim if is_straight_step(rear, front, :forward) { are_in_lane(result, rear, lanes) }
+
+  var found = List<Contact>()
+  for lane in 0..lanes {
+    invariant if is_straight_step(rear, front, :forward) { are_in_lane(found, rear, lanes) }
+
+    found.append(sweep(lane, rear.spot(lane - lanes / 2), front.spot(lane - lanes / 2)))
+  }
+
+  found
+}
+
+spec fn are_in_lane(found: [Contact], rear: Carriage, lanes: Size) -> Bool {
+  every contact in found {
+    offset = contact.lane - lanes / 2
+    is_beside(
+      contact.place,
+      rear.middle.x - offset * rear.heading.dy,
+      rear.middle.y + offset * rear.heading.dx,
+    )
+  }
+}
+
+spec fn is_beside(place: Place, x: Int, y: Int) -> Bool {
+  (place.x * cell - x).abs() < cell and (place.y * cell - y).abs() < cell
+}
+
+// A lane's path is cut into pieces of at most one cell, so that it leaves no gaps.
+fn sweep(lane: Size, from: Spot, to: Spot) -> List<Contact> {
+  claim every contact in result { contact.lane == lane }
+  claim if (to.x - from.x) * (to.x - from.x) + (to.y - from.y) * (to.y - from.y) <= cell * cell {
+    every contact in result { is_beside(contact.place, from.x, from.y) }
+  }
+
+  (dx, dy) = (to.x - from.x, to.y - from.y)
+  length = (dx * dx + dy * dy).isqrt()
+  pieces = length.ceil_div(cell)
+  var found = List<Contact>()
+  for piece in 0..pieces {
+    spot = Spot { x: from.x + dx * piece / pieces, y: from.y + dy * piece / pieces }
+    found.append(spread(lane, spot, length / pieces))
+  }
+
+  found
+}
+
+// A spot that lies between cells is shared among the four around it, by how near it is to each.
+fn spread(lane: Size, spot: Spot, area: Share) -> List<Contact> {
+  claim every contact in result {
+    contact.lane == lane and is_beside(contact.place, spot.x, spot.y)
+  }
+
+  var found = List<Contact>()
+  for (y, down) in straddled(spot.y) {
+    for (x, across) in straddled(spot.x) {
+      share = share_of_share(area, share_of_share(across, down))
+      if share > 0 and place_at(x, y) is some(place) { found.push(Contact { lane, place, share }) }
+    }
+  }
+
+  found
+}
+
+fn straddled(position: Int) -> [(Int, Share); 2] {
+  (before, past) = (position.floor_div(cell), position.floor_mod(cell))
+  [(before, whole - past), (before + 1, past)]
+}
