@@ -1,0 +1,106 @@
+// Printers call the part of a picture that's in one pigment a separation. This is all of one
+// pigment that has left its tube, wherever it has got to.
+import ./nip { Contact }
+import ./roller { Roller, pickup }
+import ./share { Share, portion, share_of_share }
+import ./sheet { Place, Sheet }
+
+// The paint on one drum, by row and then by lane.
+pub type Film { pub readonly rows: List<List<u32>>, pub readonly units: Int }
+  claim @units == @rows.sum(row => units_in(row))
+
+spec fn units_in(row: [u32]) -> Int { row.sum(units => Int(units)) }
+
+fn Film.clean(roller: Roller) -> Film {
+  Film { rows: List.filled(roller.circumference, List.filled(roller.lanes, u32(0))), units: 0 }
+}
+
+pub type Separation {
+  pub readonly sheet: Sheet,
+  pub readonly films: List<Film>,
+  pub readonly on_rag: Int,
+  pub readonly supplied: Int,
+}
+  // Every unit that has left the tube is on the sheet, on a roller or on the rag.
+  claim @supplied == @sheet.wet() + @sheet.dry() + @films.sum(film => film.units) + @on_rag
+  claim @films.size == Roller.all.size
+
+pub fn Separation.new() -> Separation {
+  claim result.supplied == 0
+
+  films = Roller.all.map(roller => Film.clean(roller))
+  Separation { sheet: Sheet.blank(), films, on_rag: 0, supplied: 0 }
+}
+
+pub fn Separation.film(self, roller: Roller) -> read Film { @films[Int(roller)] }
+
+// Tops up the wet paint at a place to `coat` units. This is the only way that paint comes in.
+pub fn Separation.paint(edit self, place: Place, coat: u32) {
+  claim @sheet.cell(place).wet == max(coat, old @sheet.cell(place).wet)
+
+  if coat == 0 { return }
+  added = coat - min(coat, @sheet.cell(place).wet)
+  @sheet.trade(place, 0, added)
+  @supplied += added
+}
+
+// Presses one row of a roller on the paper.
+pub fn Separation.roll(edit self, roller: Roller, row: Size, contacts: [Contact], gives: Share) {
+  // Rolling only moves paint about, and only between wet paint and that one row.
+  claim @supplied == old @supplied and @on_rag == old @on_rag
+  claim @sheet.wet() + @film(roller).units == old (@sheet.wet() + @film(roller).units)
+  claim every other in Roller.all { other == roller or @film(other) == (old self).film(other) }
+  claim every other, units in old @film(roller).rows {
+    other == row or @film(roller).rows.get(other) == units
+  }
+
+  claim only_wet_paint_moved(old @sheet, @sheet, contacts)
+
+  edit film = @films[Int(roller)]
+  gained = exchange(edit @sheet, edit film.rows[row], contacts, gives)
+  film.units += gained
+}
+
+// Dry paint stays where it is, and so does wet paint that the roller didn't touch.
+spec fn only_wet_paint_moved(before: Sheet, after: Sheet, contacts: [Contact]) -> Bool {
+  after.dry() == before.dry() and every place: Place {
+    after.cell(place).dry == before.cell(place).dry
+      and (after.cell(place) == before.cell(place) or contacts.any(it => it.place == place))
+  }
+}
+
+// Paint goes both ways at each contact. This returns how many units the row gains by it.
+fn exchange(edit sheet: Sheet, edit row: List<u32>, contacts: [Contact], gives: Share) -> Int {
+  claim units_in(row) == old units_in(row) + result and sheet.wet() == old sheet.wet() - result
+  claim only_wet_paint_moved(old sheet, sheet, contacts)
+
+  var gained = 0
+  for contact in contacts {
+    invariant units_in(row) == old units_in(row) + gained
+    invariant sheet.wet() == old sheet.wet() - gained
+    invariant only_wet_paint_moved(old sheet, sheet, contacts)
+
+    lifted = portion(sheet.cell(contact.place).wet, share_of_share(pickup, contact.share))
+    laid = portion(row[contact.lane], share_of_share(gives, contact.share))
+    sheet.trade(contact.place, lifted, laid)
+    row[contact.lane] = row[contact.lane] - laid + lifted
+    gained += Int(lifted) - Int(laid)
+  }
+
+  gained
+}
+
+pub fn Separation.wipe(edit self, roller: Roller) {
+  claim @film(roller).units == 0
+  claim @on_rag == old (@on_rag + @film(roller).units)
+  claim @supplied == old @supplied and @sheet == old @sheet
+
+  @on_rag += @film(roller).units
+  @films[Int(roller)] = Film.clean(roller)
+}
+
+pub fn Separation.air(edit self, ticks: u8) {
+  claim @supplied == old @supplied and @on_rag == old @on_rag and @films == old @films
+
+  @sheet.air(ticks)
+}
