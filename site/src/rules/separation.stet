@@ -45,20 +45,29 @@ pub fn Separation.paint(edit self, place: Place, coat: u32) {
 }
 
 // Presses one row of a roller on the paper.
-pub fn Separation.roll(edit self, roller: Roller, row: Size, contacts: [Contact], gives: Share) {
-  // Rolling only moves paint about, and only between wet paint and that one row.
-  claim @supplied == old @supplied and @on_rag == old @on_rag
-  claim @sheet.wet() + @film(roller).units == old (@sheet.wet() + @film(roller).units)
-  claim every other in Roller.all { other == roller or @film(other) == (old self).film(other) }
-  claim every other, units in old @film(roller).rows {
-    other == row or @film(roller).rows.get(other) == units
-  }
-
-  claim only_wet_paint_moved(old @sheet, @sheet, contacts)
+pub fn Separation.roll(edit self, roller: Roller, row: Int, contacts: [Contact], gives: Share) {
+  claim is_roll(old self, self, roller, row, contacts)
 
   edit film = @films[Int(roller)]
   gained = exchange(edit @sheet, edit film.rows[row], contacts, gives)
   film.units += gained
+}
+
+// Rolling only moves paint about, and only between the wet paint at the contacts and that one row.
+pub spec fn is_roll(
+  before: Separation,
+  after: Separation,
+  roller: Roller,
+  row: Int,
+  contacts: [Contact],
+) -> Bool {
+  (was, now) = (before.film(roller), after.film(roller))
+  after.supplied == before.supplied
+    and after.on_rag == before.on_rag
+    and after.sheet.wet() + now.units == before.sheet.wet() + was.units
+    and every other in Roller.all { other == roller or after.film(other) == before.film(other) }
+    and every other, units in was.rows { other == row or now.rows.get(other) == units }
+    and only_wet_paint_moved(before.sheet, after.sheet, contacts)
 }
 
 // Dry paint stays where it is, and so does wet paint that the roller didn't touch.
@@ -74,20 +83,35 @@ fn exchange(edit sheet: Sheet, edit row: List<u32>, contacts: [Contact], gives: 
   claim units_in(row) == old units_in(row) + result and sheet.wet() == old sheet.wet() - result
   claim only_wet_paint_moved(old sheet, sheet, contacts)
 
+  // The whole row presses at once. If each lane saw what the last one had done, paint would creep
+  // sideways along the drum.
+  offers = contacts.map(
+    contact => offer(sheet.cell(contact.place).wet, row[contact.lane], contact.share, gives)
+  )
   var gained = 0
-  for contact in contacts {
+  for index, contact in contacts {
     invariant units_in(row) == old units_in(row) + gained
     invariant sheet.wet() == old sheet.wet() - gained
     invariant only_wet_paint_moved(old sheet, sheet, contacts)
 
-    lifted = portion(sheet.cell(contact.place).wet, share_of_share(pickup, contact.share))
-    laid = portion(row[contact.lane], share_of_share(gives, contact.share))
+    // Offers are rounded up, so several of them may be after the same last unit.
+    lifted = min(offers[index].up, sheet.cell(contact.place).wet)
+    laid = min(offers[index].down, row[contact.lane])
     sheet.trade(contact.place, lifted, laid)
     row[contact.lane] = row[contact.lane] - laid + lifted
     gained += Int(lifted) - Int(laid)
   }
 
   gained
+}
+
+data Offer { up: u32, down: u32 }
+
+fn offer(on_sheet: u32, on_roller: u32, covered: Share, gives: Share) -> Offer {
+  Offer {
+    up: portion(on_sheet, share_of_share(pickup, covered)),
+    down: portion(on_roller, share_of_share(gives, covered)),
+  }
 }
 
 pub fn Separation.wipe(edit self, roller: Roller) {

@@ -1,0 +1,108 @@
+// The sheet and the rollers, in all four pigments.
+import ./carriage { Carriage, Heading, Move, Spot }
+import ./color { Color, Pigment }
+import ./nip
+import ./roller { Pressure, Roller }
+import ./separation { Separation, is_roll }
+import ./share { Share, percent, portion }
+import ./sheet { Place }
+
+// A brush or a stamp leaves this many units in a cell that it covers.
+pub const full_coat: u32 = 10_000
+
+// Where all the paint is, in units.
+pub data Ledger {
+  wet: Int = 0,
+  dry: Int = 0,
+  on_rollers: Int = 0,
+  on_rag: Int = 0,
+  supplied: Int = 0,
+}
+
+// There's a separation for each pigment, and a carriage for each roller.
+pub type Press {
+  pub readonly separations: List<Separation>,
+  pub readonly carriages: List<Carriage>,
+}
+  claim @separations.size == Pigment.all.size and @carriages.size == Roller.all.size
+
+pub fn Press.new() -> Press {
+  parked = Carriage { middle: Spot { x: 0, y: 0 }, heading: Heading.at_angle(0.0), turn: 0 }
+  Press {
+    separations: List.filled(Pigment.all.size, Separation()),
+    carriages: List.filled(Roller.all.size, parked),
+  }
+}
+
+pub fn Press.carriage(self, roller: Roller) -> Carriage { @carriages[Int(roller)] }
+
+pub fn Press.paint(edit self, place: Place, color: Color, coat: Share) {
+  for pigment in Pigment.all {
+    units = portion(portion(full_coat, percent(color.percent_of(pigment))), coat)
+    @separations[Int(pigment)].paint(place, units)
+  }
+}
+
+// Carries a roller through the air, so its drum doesn't turn.
+pub fn Press.set_down(edit self, roller: Roller, middle: Spot, heading: Heading) {
+  claim identical(@separations, old @separations)
+
+  @carriages[Int(roller)] = Carriage { ..@carriage(roller), middle, heading }
+}
+
+// Rolls one step.
+pub fn Press.roll(edit self, roller: Roller, move: Move, pressure: Pressure) {
+  claim @carriage(roller) == (old self).carriage(roller).after(move)
+
+  // Each pigment is traded between the row that's against the paper and the cells under it.
+  claim every index, before in old @separations {
+    (back, ahead) = in_order((old self).carriage(roller), @carriage(roller))
+    under = nip.contacts(back, ahead, roller.lanes)
+    is_roll(before, @separations[index], roller, back.row(roller.circumference), under)
+  }
+
+  from = @carriage(roller)
+  to = from.after(move)
+  (rear, front) = in_order(from, to)
+  row = rear.row(roller.circumference)
+  contacts = nip.contacts(rear, front, roller.lanes)
+  for edit pigment in @separations { pigment.roll(roller, row, contacts, pressure.gives) }
+  @carriages[Int(roller)] = to
+}
+
+// A step backward covers the same paper, with the same row, as the step forward that undoes it.
+fn in_order(a: Carriage, b: Carriage) -> (Carriage, Carriage) {
+  if a.turn < b.turn { (a, b) } else { (b, a) }
+}
+
+pub fn Press.wipe(edit self, roller: Roller) {
+  for edit pigment in @separations { pigment.wipe(roller) }
+}
+
+pub fn Press.air(edit self, ticks: u8) {
+  for edit pigment in @separations { pigment.air(ticks) }
+}
+
+pub fn Press.load_of(self, roller: Roller) -> Int {
+  @separations.sum(pigment => pigment.film(roller).units)
+}
+
+// Each figure is counted by itself, and none is worked out from the others.
+pub fn Press.ledger(self) -> Ledger {
+  claim result.wet + result.dry + result.on_rollers + result.on_rag == result.supplied
+
+  var ledger = Ledger {}
+  for pigment in @separations {
+    invariant ledger.wet + ledger.dry + ledger.on_rollers + ledger.on_rag == ledger.supplied
+
+    ledger = Ledger {
+      wet: ledger.wet + pigment.sheet.wet(),
+      dry: ledger.dry + pigment.sheet.dry(),
+      on_rollers: ledger.on_rollers + pigment.films.sum(film => film.units),
+      on_rag: ledger.on_rag + pigment.on_rag,
+      supplied: ledger.supplied + pigment.supplied,
+    }
+  }
+
+  ledger
+}

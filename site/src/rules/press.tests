@@ -1,0 +1,122 @@
+import ./carriage { Way, cell }
+import ./share { whole }
+import ./sheet
+
+// A square of full paint that's 5 cells across.
+fn paint_dot(edit press: Press, x: Int, y: Int, color: Color = :soot) {
+  for down in -2..=2 {
+    for across in -2..=2 {
+      press.paint(Place { x: x + across, y: y + down }, color, whole)
+    }
+  }
+}
+
+fn set_down_at(edit press: Press, roller: Roller, x: Int, y: Int, angle: F64) {
+  press.set_down(roller, Spot { x: x * cell, y: y * cell }, Heading.at_angle(angle))
+}
+
+fn roll_on(
+  edit press: Press,
+  roller: Roller,
+  steps: Int,
+  way: Way = :forward,
+  pressure: Pressure = :firm,
+) {
+  move = Move { heading: press.carriage(roller).heading, way }
+  for _ in 0..steps { press.roll(roller, move, pressure) }
+}
+
+fn wet_at(press: Press, x: Int, y: Int, pigment: Pigment = :black) -> Int {
+  press.separations[Int(pigment)].sheet.cell(Place { x, y }).wet
+}
+
+// The center of the black paint within 12 cells of a point.
+fn center_near(press: Press, x: F64, y: F64) -> (F64, F64) {
+  (middle_x, middle_y) = (x.to_int_clamped(), y.to_int_clamped())
+  var total = 0, sum_x = 0, sum_y = 0
+  for down in middle_y - 12..=middle_y + 12 {
+    for across in middle_x - 12..=middle_x + 12 {
+      units = wet_at(press, across, down)
+      total += units
+      sum_x += units * across
+      sum_y += units * down
+    }
+  }
+
+  (F64(sum_x) / F64(total), F64(sum_y) / F64(total))
+}
+
+test "a straight run prints fading copies one circumference apart, and nothing between" {
+  roller = each(Roller.thimble, Roller.spool, Roller.bottle, Roller.barrel)
+  around: Int = roller.circumference
+  var press = Press()
+  press.paint(Place { x: 30, y: 410 }, :soot, whole)
+  set_down_at(edit press, roller, 20, 400, 0.0)
+  roll_on(edit press, roller, 3 * around + 20)
+
+  // Half of 10,000 is picked up, and 18% of what's left comes down each time round.
+  copies = [0, 1, 2, 3].map(turn => wet_at(press, 30 + turn * around, 410))
+  expect copies == [5000, 900, 738, 606]
+  expect press.ledger() == Ledger { wet: 7244, on_rollers: 2756, supplied: 10_000 }
+}
+
+// On a slant, two or three rows in turn meet each cell, and the later ones pick up a little of what
+// the first left. That smudges a copy, and moves its center by a small part of a cell.
+test "at any slant, and either way, copies are a circumference apart to a quarter of a cell" {
+  pressure = each(Pressure.light, Pressure.firm, Pressure.heavy)
+  angle = each(0.1, 0.5, 0.7854, 1.3, 1.5708, -0.9)
+  way = each(Way.forward, Way.backward)
+  (dx, dy) = (angle.cos() * F64(way.sign), angle.sin() * F64(way.sign))
+  var press = Press()
+  paint_dot(edit press, 600, 400)
+  (x, y) = ((600.0 - 10.0 * dx).to_int_clamped(), (400.0 - 10.0 * dy).to_int_clamped())
+  set_down_at(edit press, :thimble, x, y, angle)
+  roll_on(edit press, :thimble, 200, way: way, pressure: pressure)
+
+  var last = (600.0, 400.0)
+  for _ in 0..3 {
+    expected = (last.0 + 60.0 * dx, last.1 + 60.0 * dy)
+    last = center_near(press, expected.0, expected.1)
+    expect (last.0 - expected.0).hypot(last.1 - expected.1) < 0.25
+  }
+}
+
+test "a roller gathers a second mark on its way, and prints both" {
+  var press = Press()
+  paint_dot(edit press, 30, 400, color: :cobalt)
+  paint_dot(edit press, 110, 390, color: :raspberry)
+  set_down_at(edit press, :thimble, 20, 400, 0.0)
+  roll_on(edit press, :thimble, 200)
+  expect wet_at(press, 150, 400, pigment: :blue) == 738
+  expect wet_at(press, 170, 390, pigment: :rose) == 900
+  expect wet_at(press, 50, 390, pigment: :rose) == 0
+}
+
+test "a dry mark isn't picked up, but the roller's own paint stays wet" {
+  var press = Press()
+  paint_dot(edit press, 30, 400)
+  set_down_at(edit press, :thimble, 20, 400, 0.0)
+  roll_on(edit press, :thimble, 20)
+  press.air(sheet.open_ticks)
+  set_down_at(edit press, :spool, 20, 400, 0.0)
+  roll_on(edit press, :spool, 20)
+  roll_on(edit press, :thimble, 60)
+  expect press.load_of(:spool) == 0
+  expect wet_at(press, 90, 400) == 900
+}
+
+test "a roller keeps its paint when it runs off the sheet" {
+  var press = Press()
+  paint_dot(edit press, 1190, 400)
+  set_down_at(edit press, :thimble, 1180, 400, 0.0)
+  roll_on(edit press, :thimble, 200)
+  expect press.ledger() == Ledger { wet: 125_000, on_rollers: 125_000, supplied: 250_000 }
+}
+
+test "a roller that keeps going ends up clean" {
+  var press = Press()
+  press.paint(Place { x: 5, y: 400 }, :soot, percent(1))
+  set_down_at(edit press, :thimble, 0, 400, 0.0)
+  roll_on(edit press, :thimble, 1100)
+  expect press.ledger() == Ledger { wet: 100, supplied: 100 }
+}
