@@ -1,0 +1,80 @@
+// Draws the sheet a tile at a time, and only the tiles that have changed.
+import ../rules/press { Press }
+import ../rules/sheet { Place, place_at, tile_count, tiles_across }
+import ../rules/tile
+import ./grain { Grain }
+import ./shading { Mix, Rgb, density, paper, tint, units_of }
+
+// A rectangle of pixels, and where its top left corner goes.
+pub data Patch { x: Int, y: Int, width: Int, pixels: List<u8> }
+
+const white = Rgb { r: 1.0, g: 1.0, b: 1.0 }
+
+// `drawn` has the revision at which each tile was last drawn.
+pub type SheetPicture { grain: Grain, drawn: List<Int?> }
+
+pub fn SheetPicture.new() -> SheetPicture {
+  SheetPicture { grain: Grain(), drawn: List.filled(tile_count, none) }
+}
+
+pub fn SheetPicture.changes(edit self, press: Press) -> List<Patch> {
+  var patches = List<Patch>()
+  for index in 0..tile_count {
+    now = revision(press, index)
+    if @drawn[index] == now { continue }
+    @drawn[index] = now
+    patches.push(@patch(press, index))
+  }
+
+  patches
+}
+
+// A glint depends on the paint above it and to its left, so those tiles count too.
+fn revision(press: Press, index: Int) -> Int {
+  [index, index - 1, index - tiles_across, index - tiles_across - 1].sum(near => {
+    if near < 0 { 0 } else { press.separations.sum(it => it.sheet.tiles[near].revision) }
+  })
+}
+
+fn SheetPicture.patch(self, press: Press, index: Int) -> Patch {
+  (left, top) = (index % tiles_across * tile.side, index / tiles_across * tile.side)
+  var pixels = List<u8>()
+  for y in top..top + tile.side {
+    for x in left..left + tile.side { pixels.extend(@shade(press, Place { x, y }).bytes()) }
+  }
+
+  Patch { x: left, y: top, width: tile.side, pixels }
+}
+
+// Thin paint catches only the tops of the grain. Wet paint is deep and glossy, and dry is chalky.
+fn SheetPicture.shade(self, press: Press, place: Place) -> Rgb {
+  height = @grain.at(place.x, place.y)
+  bare = paper + 0.014 * height
+  var mix: Mix = [0.0; 4], wet = 0.0
+  for index, pigment in press.separations {
+    cell = pigment.sheet.cell(place)
+    mix[index] = F64(cell.wet) + F64(cell.dry)
+    wet += F64(cell.wet)
+  }
+
+  units = units_of(mix)
+  if units == 0.0 { return bare }
+  wetness = min(1.0, 3.0 * wet / units)
+  chalkiness = (1.0 - wetness) * (0.16 - 0.16 * height)
+  color = tint(bare, mix, density(units * (1.0 + 1.1 * height)) * (1.0 - chalkiness))
+  if wet == 0.0 { color } else { color.toward(white, glint(press, place, wet)) }
+}
+
+// The light comes from the top left, and catches a wet mark just inside that edge.
+fn glint(press: Press, place: Place, wet: F64) -> F64 {
+  if place.x < 4 or place.y < 4 { return 0.0 }
+  near = min(bulge(wet), bulge(wet_at(press, place.x - 2, place.y - 2)))
+  beyond = bulge(wet_at(press, place.x - 4, place.y - 4))
+  0.62 * max(0.0, near - beyond)
+}
+
+fn bulge(wet: F64) -> F64 { wet / (wet + 900.0) }
+
+fn wet_at(press: Press, x: Int, y: Int) -> F64 {
+  F64(press.separations.sum(pigment => Int(pigment.sheet.cell(Place { x, y }).wet)))
+}

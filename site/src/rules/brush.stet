@@ -1,0 +1,37 @@
+// Puts fresh paint on the sheet.
+import ./color { Color }
+import ./point { Point }
+import ./press { Press }
+import ./share { Share, whole }
+import ./sheet { Place }
+
+pub data Brush { color: Color, radius: F64 }
+
+// Paints a line with round ends.
+pub fn Brush.stroke(self, edit on: Press, from: Point, to: Point) {
+  (left, right) = span(from.x, to.x, @radius, sheet.width)
+  (top, bottom) = span(from.y, to.y, @radius, sheet.height)
+  for y in top..bottom {
+    for x in left..right {
+      coverage = @radius + 0.5 - distance_to_line(Point { x: F64(x), y: F64(y) }, from, to)
+      if coverage > 0.0 { on.paint(Place { x, y }, @color, coat_for(coverage)) }
+    }
+  }
+}
+
+// The cells along one axis that are within reach of a line, and on the sheet.
+fn span(a: F64, b: F64, reach: F64, limit: Int) -> (Int, Int) {
+  first = (min(a, b) - reach - 1.0).to_int_clamped(0, limit)
+  (first, (max(a, b) + reach + 2.0).to_int_clamped(0, limit))
+}
+
+fn distance_to_line(point: Point, from: Point, to: Point) -> F64 {
+  line = to - from
+  along = if line == Point {} { 0.0 } else { (point - from).dot(line) / line.dot(line) }
+  (point - from - line * along.clamp(0.0, 1.0)).length()
+}
+
+// A tenth of a coat already looks solid, so an edge has to thin out steeply to look smooth.
+fn coat_for(coverage: F64) -> Share {
+  (min(coverage, 1.0).powi(3) * F64(whole)).to_int_clamped(0, whole)
+}

@@ -1,0 +1,29 @@
+import ./color { Pigment }
+import ./press { Ledger }
+
+fn wet_at(on: Press, x: Int, y: Int, pigment: Pigment = :black) -> Int {
+  on.separations[Int(pigment)].sheet.cell(Place { x, y }).wet
+}
+
+test "a stroke covers what's within its radius, and no more" {
+  var on = Press()
+  brush = Brush { color: :soot, radius: 5.0 }
+  brush.stroke(edit on, Point { x: 100.0, y: 50.0 }, Point { x: 200.0, y: 50.0 })
+  expect [44, 45, 46, 50, 54, 55, 56].map(y => wet_at(on, 150, y))
+    == [0, 1250, 10_000, 10_000, 10_000, 1250, 0]
+  expect [94, 96, 204, 206].map(x => wet_at(on, x, 50)) == [0, 10_000, 10_000, 0]
+}
+
+test "a mixed color lays each of its pigments" {
+  var on = Press()
+  spot = Point { x: 9.0, y: 9.0 }
+  Brush { color: :teal, radius: 2.0 }.stroke(edit on, spot, spot)
+  expect Pigment.all.map(pigment => wet_at(on, 9, 9, pigment: pigment)) == [6800, 0, 3200, 0]
+}
+
+test "a stroke that's off the sheet uses no paint" {
+  var on = Press()
+  brush = Brush { color: :soot, radius: 5.0 }
+  brush.stroke(edit on, Point { x: -50.0, y: 900.0 }, Point { x: 5000.0, y: 820.0 })
+  expect on.ledger() == Ledger {}
+}

@@ -1,0 +1,40 @@
+// Turns what a person does into work for the press.
+import ./brush { Brush }
+import ./point { Point }
+import ./press { Press }
+
+pub type Tool = brush(Brush)
+
+pub type Command = begin(Tool, Point) | drag(Point) | finish
+
+type Gesture = idle | brushing(Brush, Point)
+
+pub type Studio { pub readonly press: Press, gesture: Gesture }
+
+pub fn Studio.new() -> Studio { Studio { press: Press(), gesture: :idle } }
+
+pub fn Studio.perform(edit self, command: Command) {
+  match command {
+    :begin(tool, point) => @begin(tool, point)
+    :drag(point) => @drag(point)
+    :finish => @gesture = :idle
+  }
+}
+
+fn Studio.begin(edit self, tool: Tool, point: Point) {
+  @gesture = match tool {
+    :brush(brush) => :brushing(brush, point)
+  }
+
+  @drag(point)
+}
+
+fn Studio.drag(edit self, point: Point) {
+  match edit @gesture {
+    :idle => return
+    :brushing(brush, last) => {
+      brush.stroke(edit @press, last, point)
+      last = point
+    }
+  }
+}
