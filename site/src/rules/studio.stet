@@ -2,16 +2,21 @@
 import ./brush { Brush }
 import ./point { Point }
 import ./press { Press }
+import ./run { Run, Setup }
 
-pub type Tool = brush(Brush)
+pub type Tool = brush(Brush) | roller(Setup)
 
 pub type Command = begin(Tool, Point) | drag(Point) | finish
 
-type Gesture = idle | brushing(Brush, Point)
+type Gesture = idle | brushing(Brush, Point) | rolling(Run)
 
 pub type Studio { pub readonly press: Press, gesture: Gesture }
 
 pub fn Studio.new() -> Studio { Studio { press: Press(), gesture: :idle } }
+
+pub fn Studio.run(self) -> Run? {
+  if @gesture is :rolling(current) { current } else { none }
+}
 
 pub fn Studio.perform(edit self, command: Command) {
   match command {
@@ -24,6 +29,7 @@ pub fn Studio.perform(edit self, command: Command) {
 fn Studio.begin(edit self, tool: Tool, point: Point) {
   @gesture = match tool {
     :brush(brush) => :brushing(brush, point)
+    :roller(setup) => :rolling(Run(setup, point))
   }
 
   @drag(point)
@@ -36,5 +42,6 @@ fn Studio.drag(edit self, point: Point) {
       brush.stroke(edit @press, last, point)
       last = point
     }
+    :rolling(current) => current.pull(edit @press, point)
   }
 }

@@ -1,0 +1,64 @@
+fn stand(guide: Guide, roller: Roller, start: Point, target: Point) -> Carriage {
+  stance = guide.stance(roller, start, target)
+  Carriage { middle: spot_at(stance.middle), heading: Heading.at_angle(stance.angle), turn: 0 }
+}
+
+fn pull(edit carriage: Carriage, guide: Guide, roller: Roller, target: Point) {
+  for _ in 0..20_000 {
+    move = guide.next_move(roller, carriage, target) else return
+    carriage = carriage.after(move)
+  }
+
+  panic("the roller never stopped")
+}
+
+fn at(x: F64, y: F64) -> Point { Point { x, y } }
+
+test "a roller stops a handle's length behind the pointer" {
+  var carriage = stand(:freehand, :spool, at(100.0, 100.0), at(300.0, 100.0))
+  pull(edit carriage, :freehand, :spool, at(300.0, 100.0))
+  expect position_of(carriage) == at(246.0, 100.0) and carriage.turn == 146
+}
+
+test "a roller that's pulled to the left stays upright, and turns backward" {
+  guide = each(Guide.freehand, Guide.straight)
+  var carriage = stand(guide, :spool, at(300.0, 100.0), at(100.0, 100.0))
+  pull(edit carriage, guide, :spool, at(100.0, 100.0))
+  expect carriage.heading.dx == cell and carriage.turn == -146
+}
+
+test "a straight run keeps its line when the pointer wanders" {
+  var carriage = stand(:straight, :spool, at(100.2, 99.7), at(200.0, 108.0))
+  pull(edit carriage, :straight, :spool, at(500.0, 400.0))
+  expect position_of(carriage) == at(446.0, 100.0)
+}
+
+test "a lap of a ring is a whole number of turns, and ends where it began" {
+  roller = each(Roller.thimble, Roller.spool, Roller.bottle, Roller.barrel)
+  start = at(600.0, each(100.0, 235.0, 400.0))
+  var carriage = stand(:ring, roller, start, start)
+  (home, radius) = (position_of(carriage), ring_radius(roller, start))
+  lap = (radius * tau).round().to_int_clamped()
+  expect lap % roller.circumference == 0
+  for _ in 0..lap {
+    ahead = on_ring(radius, (position_of(carriage) - ring_center).angle() + 2.0)
+    carriage =
+      carriage.after(Guide.ring.next_move(roller, carriage, ahead) else panic("it stopped"))
+  }
+
+  expect carriage.turn == lap and (position_of(carriage) - home).length() < 0.1
+}
+
+test "a roller comes to rest wherever it's pulled" (
+  guide: Guide,
+  roller: Roller,
+  targets: List<(i8, i8)>,
+) {
+  scale = each(1.0, 9.0)
+  var carriage = stand(guide, roller, ring_center + 30.0, ring_center)
+  for (x, y) in targets {
+    target = ring_center + at(F64(x), F64(y)) * scale
+    pull(edit carriage, guide, roller, target)
+    expect guide != :freehand or (target - position_of(carriage)).length() <= handle_length(roller)
+  }
+}

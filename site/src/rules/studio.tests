@@ -1,0 +1,75 @@
+import math { pi }
+import ./press { Ledger }
+import ./sheet { Place }
+import ./steering { Guide }
+
+fn at(x: F64, y: F64) -> Point { Point { x, y } }
+
+fn trace_path(edit studio: Studio, tool: Tool, points: [Point]) {
+  studio.perform(:begin(tool, points[0]))
+  for point in points[1..] { studio.perform(:drag(point)) }
+  studio.perform(:finish)
+}
+
+fn dab(edit studio: Studio, point: Point, radius: F64 = 4.0) {
+  trace_path(edit studio, :brush(Brush { color: :soot, radius }), [point])
+}
+
+fn bottle(guide: Guide) -> Tool { :roller(Setup { roller: :bottle, guide, pressure: :firm }) }
+
+fn wet_at(studio: Studio, point: Point) -> Int {
+  place = Place { x: point.x.round().to_int_clamped(), y: point.y.round().to_int_clamped() }
+  studio.press.separations.sum(pigment => Int(pigment.sheet.cell(place).wet))
+}
+
+test "a steered straight run prints a circumference apart, however the pointer's moves arrive" {
+  guide = each(Guide.freehand, Guide.straight)
+  stride = each(7, 700)
+  var studio = Studio()
+  dab(edit studio, at(100.0, 300.0))
+  trace_path(
+    edit studio,
+    bottle(guide),
+    List.filled_by(700 / stride + 1, i => at(50.0 + F64(i * stride), 320.0)),
+  )
+  expect [100.0, 250.0, 325.0, 400.0, 550.0].map(x => wet_at(studio, at(x, 300.0)))
+    == [5000, 900, 0, 738, 606]
+}
+
+// How many cells long the first copy is, along a circle about the middle of the sheet.
+fn length_of_copy(studio: Studio, radius: F64) -> Int {
+  steps = (radius * pi / 2.0).to_int_clamped()
+  List.filled_by(steps, i => i).count(i => {
+    bearing = -pi / 2.0 + 0.3 + F64(i) / radius
+    bearing < -pi / 2.0 + 0.9
+      and wet_at(studio, steering.ring_center + Point.at_angle(bearing) * radius) > 400
+  })
+}
+
+test "copies stretch on the outside of a curve, and shrink on the inside" {
+  // Two dots that are 20 cells wide are picked up on a straight run, 50 cells either side.
+  var studio = Studio()
+  dab(edit studio, at(100.0, 50.0), radius: 10.0)
+  dab(edit studio, at(100.0, 150.0), radius: 10.0)
+  trace_path(edit studio, bottle(:straight), [at(25.0, 100.0), at(252.0, 100.0)])
+
+  // This ring is six turns round, so its radius is 143 cells.
+  trace_path(edit studio, bottle(:ring), [at(600.0, 257.0), at(743.0, 500.0)])
+  expect 25 <= length_of_copy(studio, 193.0) <= 27
+  expect 12 <= length_of_copy(studio, 93.0) <= 14
+}
+
+test "a roller that's put down and lifted without a pull moves no paint" {
+  var studio = Studio()
+  dab(edit studio, at(100.0, 300.0))
+  trace_path(edit studio, bottle(:freehand), [at(100.0, 300.0), at(120.0, 310.0)])
+  expect studio.press.ledger().on_rollers == 0
+}
+
+test "moving the pointer does nothing once a gesture is over" {
+  var studio = Studio()
+  dab(edit studio, at(100.0, 300.0))
+  before = studio.press.ledger()
+  studio.perform(:drag(at(300.0, 300.0)))
+  expect studio.press.ledger() == before and before != Ledger {}
+}
