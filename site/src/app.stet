@@ -1,30 +1,20 @@
-import browser
 import site
-import ./rules/brush { Brush }
-import ./rules/point { Point }
-import ./rules/sheet
-import ./session
+import widgets/tooltips
+import ./views/mat { Mat }
+import ./views/paints { Paints }
+import ./views/rack { Rack }
 
 const config = site.Config { base: "./", wasm: ["site/src/engine"] }
 
-fn point_of(event: PointerEvent) -> Point {
-  Point { x: event.x, y: event.y } * (F64(sheet.width) / event.width) - 0.5
-}
-
 view Page() {
-  <main>
-    <canvas
-      id="sheet"
-      width={sheet.width}
-      height={sheet.height}
-      role="img"
-      aria-label="The sheet"
-      on.mount={await session.run(element)}
-      on.pointerdown={session.send(
-        :begin(:brush(Brush { color: :midnight, radius: 8.0 }), point_of(event))
-      )}
-      on.pointermove={session.send(:drag(point_of(event)))}
-      on.pointerup={session.send(:finish)}
-    ></canvas>
+  <main class="dark">
+    <header>
+      <h1>"Wet Paint Roller"</h1>
+      <p>"Roll through a wet mark, and it prints again with every turn."</p>
+    </header>
+    <Paints/>
+    <div class="table"><Mat/></div>
+    <Rack/>
+    <tooltips.Tooltips/>
   </main>
 }

@@ -1,14 +1,93 @@
-import test_tabs { css, open_tab, wait }
+import test_tabs { css }
+import ./helpers {
+  color_at, dab, drag_through, is_inked, next_frame, open_blank_sheet, point_at, zoom,
+}
 
 with test_tabs
 
-test "dragging paints a line" {
-  tab = open_tab("/")
-  tab.point_at(css("#sheet"), 100.0, 100.0)
+test "the brush paints a line in the chosen color and size" {
+  tab = open_blank_sheet()
+  tab.click("Raspberry")
+  tab.type("Brush size", "20")
+  drag_through(tab, [(100.0, 100.0), (300.0, 100.0)])
+  ink = color_at(tab, 200.0, 100.0)
+  expect ink.r > 200 and ink.g < 50 and 70 < ink.b < 120
+  expect is_inked(tab, 200.0, 117.0) and not is_inked(tab, 200.0, 124.0)
+}
+
+test "each roller prints copies as far apart as its label says" {
+  (name, millimeters) = each(("Thimble", 30), ("Spool", 50), ("Bottle", 75), ("Barrel", 130))
+  tab = open_blank_sheet()
+  dab(tab, 100.0, 300.0)
+  tab.click(name)
+  expect tab.has_text(css(".roller[aria-pressed=true]"), "{millimeters} mm round")
+  tab.click("Straight")
+  drag_through(tab, [(60.0, 300.0), (1100.0, 310.0)])
+  for turn in 1..=3 {
+    x = 100.0 + F64(turn * millimeters * 2)
+    expect [-10.0, -3.0, 3.0, 10.0].map(off => is_inked(tab, x + off, 300.0))
+      == [false, true, true, false]
+  }
+}
+
+test "a heavy hand prints a darker first copy, and runs out sooner" {
+  tab = open_blank_sheet()
+  dab(tab, 100.0, 200.0)
+  dab(tab, 100.0, 500.0)
+  tab.click("Spool")
+  tab.click("Light")
+  drag_through(tab, [(60.0, 200.0), (1190.0, 200.0)])
+  tab.click("Thimble")
+  tab.click("Heavy")
+  drag_through(tab, [(60.0, 500.0), (1190.0, 500.0)])
+  expect color_at(tab, 160.0, 500.0).g < color_at(tab, 200.0, 200.0).g
+  expect is_inked(tab, 1100.0, 200.0) and not is_inked(tab, 700.0, 500.0)
+}
+
+test "a ring carries a mark round the middle of the sheet" {
+  tab = open_blank_sheet()
+  dab(tab, 600.0, 209.0)
+  tab.click("Ring")
+
+  // This ring is eight turns of the Bottle, so there's a copy at each point of the compass.
+  drag_through(tab, [(560.0, 213.0), (800.0, 400.0), (600.0, 600.0), (400.0, 400.0)])
+  expect is_inked(tab, 791.0, 400.0) and is_inked(tab, 600.0, 591.0)
+  expect not is_inked(tab, 776.0, 473.0)
+}
+
+test "choosing a color after rolling goes back to painting" {
+  tab = open_blank_sheet()
+  tab.click("Spool")
+  tab.click("Teal")
+  dab(tab, 100.0, 100.0)
+  expect is_inked(tab, 100.0, 100.0) and tab.count(css(".roller[aria-pressed=true]")) == 0
+}
+
+test "the roller is drawn where it is, and goes when the pointer leaves" {
+  tab = open_blank_sheet()
+  tab.click("Bottle")
+  point_at(tab, 100.0, 300.0)
   tab.pointer_down()
-  tab.point_at(css("#sheet"), 300.0, 100.0)
+  point_at(tab, 477.0, 300.0)
+  next_frame()
+  (x, y) = (440.0 * zoom(tab), 390.0 * zoom(tab))
+  expect tab.color_at(css("#overlay"), x, y).a == 255
   tab.pointer_up()
-  wait(100ms)
-  expect tab.color_at(css("#sheet"), 200.0, 100.0).r < 60
-  expect tab.color_at(css("#sheet"), 200.0, 130.0).r > 240
+  tab.hover("Spool")
+  next_frame()
+  expect tab.color_at(css("#overlay"), x, y).a == 0
+}
+
+test "a second finger doesn't disturb a stroke" {
+  tab = open_blank_sheet()
+  (mat, scale) = (css("#mat"), zoom(tab))
+  tab.finger_down(mat, 140.0 * scale, 140.0 * scale)
+  tab.finger_down(mat, 140.0 * scale, 540.0 * scale, finger: 2)
+  tab.finger_move(mat, 340.0 * scale, 540.0 * scale, finger: 2)
+  tab.finger_up(finger: 2)
+  tab.finger_move(mat, 340.0 * scale, 140.0 * scale)
+  tab.finger_up()
+  next_frame()
+  expect is_inked(tab, 200.0, 100.0)
+  expect not is_inked(tab, 200.0, 500.0) and not is_inked(tab, 100.0, 300.0)
 }

@@ -1,9 +1,10 @@
 // Runs the engine. Handlers leave commands here, and each frame carries them out and draws them.
 import browser
-import ./engine
+import ./engine { Report }
 import ./picture/sheet_picture { Patch }
 import ./rules/studio { Command }
 
+pub var report = Report {}
 var commands: List<Command> = []
 
 pub fn send(command: Command) { @commands.push(command) }
@@ -12,9 +13,12 @@ pub fn run(canvas: HTMLCanvasElement) {
   pen = canvas.get_context("2d") else return
   var running = engine.start()
   loop {
-    if not @commands.is_empty() { engine.perform(edit running, replace(edit @commands, [])) }
+    @report = engine.perform(edit running, replace(edit @commands, []))
     for patch in engine.sheet_changes(edit running) { put(pen, patch) }
-    _ = await Window.next_frame()
+    loop {
+      _ = await Window.next_frame()
+      if not @commands.is_empty() { break }
+    }
   }
 }
 

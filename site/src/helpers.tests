@@ -1,0 +1,37 @@
+// Steps that the page tests share. Their positions are cells of the sheet.
+import test_tabs { BrowserTab, TestColor, css, open_tab, wait }
+
+pub fn open_blank_sheet() -> BrowserTab {
+  tab = open_tab("/")
+  tab.resize(1440, 900)
+  tab.set_frame_rate(10)
+  tab
+}
+
+pub fn next_frame() { wait(150ms) }
+
+// The screen pixels that one cell takes up.
+pub fn zoom(tab: BrowserTab) -> F64 { tab.bounding_box(css("#sheet")).width / 1200.0 }
+
+pub fn point_at(tab: BrowserTab, x: F64, y: F64) {
+  scale = zoom(tab)
+  tab.point_at(css("#mat"), (x + 40.5) * scale, (y + 40.5) * scale)
+}
+
+pub fn drag_through(tab: BrowserTab, points: [(F64, F64)]) {
+  point_at(tab, points[0].0, points[0].1)
+  tab.pointer_down()
+  for (x, y) in points[1..] { point_at(tab, x, y) }
+  tab.pointer_up()
+  next_frame()
+}
+
+pub fn dab(tab: BrowserTab, x: F64, y: F64) { drag_through(tab, [(x, y)]) }
+
+pub fn color_at(tab: BrowserTab, x: F64, y: F64) -> TestColor {
+  scale = zoom(tab)
+  tab.color_at(css("#sheet"), (x + 0.5) * scale, (y + 0.5) * scale)
+}
+
+// This is true of any clear mark in a color that isn't yellow.
+pub fn is_inked(tab: BrowserTab, x: F64, y: F64) -> Bool { color_at(tab, x, y).g < 215 }

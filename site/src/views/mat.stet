@@ -1,0 +1,47 @@
+// The cutting mat, with the sheet on it and the tool in hand above that.
+import browser
+import ../choices
+import ../drawing/overlay { Scene }
+import ../hand
+import ../rules/sheet
+import ../session
+
+live scene: Scene = match (session.report.rolling, hand.position) {
+  (some(rolling), _) => :rolling(rolling)
+  (none, some(point)) => :hovering(choices.tool, point)
+  (none, none) => :nothing
+}
+
+pub view Mat() {
+  task draw_overlay {
+    restart on @scene
+
+    await next_draw()
+    canvas = document.element("canvas#overlay")
+    if canvas.get_context("2d") is some(pen) { overlay.draw(pen, @scene) }
+  }
+
+  <div
+    id="mat"
+    on.pointerdown={hand.press(event)}
+    on.pointermove={hand.move(event)}
+    on.pointerup={hand.release(event)}
+    on.pointercancel={hand.release(event)}
+    on.pointerleave={hand.leave()}
+  >
+    <canvas
+      id="sheet"
+      width={sheet.width}
+      height={sheet.height}
+      role="img"
+      aria-label="The sheet"
+      on.mount={await session.run(element)}
+    ></canvas>
+    <canvas
+      id="overlay"
+      width={hand.mat_width}
+      height={hand.mat_height}
+      aria-hidden="true"
+    ></canvas>
+  </div>
+}
