@@ -141,3 +141,44 @@ main > header p { margin: 0.3rem 0 0; color: var(--faded) }
 
 .brush { grid-column: 1 / -1; display: flex; justify-content: center; gap: 0.5rem; min-height: 2.6rem }
 .roller small { color: var(--faded); font-size: 0.75rem }
+
+/* A larger drum is drawn larger, but not to scale, or the smallest would be too small to read. */
+.shelf { display: grid; place-items: center; width: 100%; margin-bottom: 0.3rem }
+.shelf canvas { height: auto; border-radius: 2px }
+.roller { grid-template-rows: 1fr auto auto; gap: 0; line-height: 1.25 }
+
+.unwrapped { display: grid; gap: 0.4rem; margin: 0 }
+.peel { position: relative; overflow: hidden; border-radius: 0.3rem }
+.peel canvas { display: block; width: 100%; aspect-ratio: 6 / 5; height: auto }
+
+/* This marks the line of the drum that's against the paper. */
+.nip { position: absolute; inset-block: 0; border-left: 2px dashed #b5482b }
+
+.unwrapped figcaption { display: flex; align-items: center; justify-content: space-between; color: var(--chalk) }
+.unwrapped small { display: block; color: var(--faded); font-variant-numeric: tabular-nums }
+
+/* The ledger. */
+
+.ledger { margin-top: 0.75rem; gap: 0.5rem }
+.wet { --part: #5db2f0 }
+.dry { --part: #cbbfa8 }
+.carried { --part: #f0a832 }
+.wiped { --part: #d9714e }
+
+.bar { display: flex; height: 0.5rem; overflow: hidden; border-radius: 1rem; background: var(--raised) }
+.bar span { flex-basis: 0; background: var(--part) }
+
+.ledger dl { display: grid; grid-template-columns: repeat(auto-fit, minmax(6.2rem, 1fr)); gap: 0.4rem 0.5rem; margin: 0 }
+.ledger dt { color: var(--faded); font-size: 0.8rem; font-weight: 400 }
+.ledger dd { margin: 0; font-variant-numeric: tabular-nums }
+.ledger .total dd { font-weight: 700 }
+
+.ledger div:not(.total) > dt::before {
+  content: "";
+  display: inline-block;
+  width: 0.55rem;
+  height: 0.55rem;
+  margin-right: 0.35rem;
+  border-radius: 50%;
+  background: var(--part);
+}

@@ -1,5 +1,7 @@
 import site
 import widgets/tooltips
+import ./session
+import ./views/ledger { LedgerBar }
 import ./views/mat { Mat }
 import ./views/paints { Paints }
 import ./views/rack { Rack }
@@ -13,7 +15,7 @@ view Page() {
       <p>"Roll through a wet mark, and it prints again with every turn."</p>
     </header>
     <Paints/>
-    <div class="table"><Mat/></div>
+    <div class="table"><Mat/><LedgerBar ledger={session.report.ledger}/></div>
     <Rack/>
     <tooltips.Tooltips/>
   </main>

@@ -1,8 +1,11 @@
 // The page's way in to the studio. These functions run as Wasm, where the paint stays, so only
 // commands go in and only pictures and figures come out.
+import ./picture/drum_picture
 import ./picture/sheet_picture { Patch, SheetPicture }
-import ./rules/run { Setup }
 import ./rules/point { Point }
+import ./rules/press { Ledger, Press }
+import ./rules/roller { Roller }
+import ./rules/run { Setup }
 import ./rules/steering { Stance, position_of }
 import ./rules/studio { Command, Studio }
 
@@ -11,18 +14,41 @@ pub unique type Engine { studio: Studio, picture: SheetPicture }
 // A roller that's on the paper.
 pub data Rolling { setup: Setup, stance: Stance, hand: Point, steps: Int }
 
+// What a roller is carrying, and which column of its unwrapped picture is against the paper.
+pub data Drum { units: Int = 0, nip_column: Int = 0 }
+
 // All that the page shows of the studio, apart from its pictures.
-pub data Report { rolling: Rolling? = none }
+pub data Report {
+  rolling: Rolling? = none,
+  ledger: Ledger = Ledger {},
+  drums: List<Drum> = List.filled(Roller.all.size, Drum {}),
+}
+
+pub fn Report.drum(self, roller: Roller) -> Drum { @drums[Int(roller)] }
 
 export fn start() -> Engine { Engine { studio: Studio(), picture: SheetPicture() } }
 
 export fn perform(edit engine: Engine, commands: [Command]) -> Report {
   for command in commands { engine.studio.perform(command) }
-  Report { rolling: rolling_in(engine.studio) }
+  press = engine.studio.press
+  Report {
+    rolling: rolling_in(engine.studio),
+    ledger: press.ledger(),
+    drums: Roller.all.map(roller => drum_of(press, roller)),
+  }
 }
 
 export fn sheet_changes(edit engine: Engine) -> List<Patch> {
   engine.picture.changes(engine.studio.press)
+}
+
+export fn unwrapped(engine: Engine, roller: Roller) -> Patch {
+  pixels = drum_picture.pixels(engine.studio.press, roller)
+  Patch { x: 0, y: 0, width: roller.circumference, pixels }
+}
+
+fn drum_of(press: Press, roller: Roller) -> Drum {
+  Drum { units: press.load_of(roller), nip_column: drum_picture.nip_column(press, roller) }
 }
 
 fn rolling_in(bench: Studio) -> Rolling? {

@@ -33,5 +33,11 @@ pub fn color_at(tab: BrowserTab, x: F64, y: F64) -> TestColor {
   tab.color_at(css("#sheet"), (x + 0.5) * scale, (y + 0.5) * scale)
 }
 
+// The figures under the sheet: wet, dry, on rollers, on the rag, and in all.
+pub fn ledger(tab: BrowserTab) -> List<Int> {
+  tab.texts(css(".ledger dd"))
+    .map(text => text.replace(",", "").to_int() else panic("not a number"))
+}
+
 // This is true of any clear mark in a color that isn't yellow.
 pub fn is_inked(tab: BrowserTab, x: F64, y: F64) -> Bool { color_at(tab, x, y).g < 215 }

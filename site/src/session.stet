@@ -1,11 +1,18 @@
 // Runs the engine. Handlers leave commands here, and each frame carries them out and draws them.
 import browser
-import ./engine { Report }
+import ./engine { Engine, Report }
 import ./picture/sheet_picture { Patch }
+import ./rules/roller { Roller }
 import ./rules/studio { Command }
 
 pub var report = Report {}
+pub var is_ready = false
 var commands: List<Command> = []
+
+// Each drum, unwrapped. The rack shows these flat, and the overlay wraps them round its roller.
+var surfaces = Roller.all.map(roller => OffscreenCanvas(roller.circumference, roller.lanes))
+
+pub fn surface_of(roller: Roller) -> OffscreenCanvas { @surfaces[Int(roller)] }
 
 pub fn send(command: Command) { @commands.push(command) }
 
@@ -13,15 +20,25 @@ pub fn run(canvas: HTMLCanvasElement) {
   pen = canvas.get_context("2d") else return
   var running = engine.start()
   loop {
-    @report = engine.perform(edit running, replace(edit @commands, []))
-    for patch in engine.sheet_changes(edit running) { put(pen, patch) }
-    loop {
-      _ = await Window.next_frame()
-      if not @commands.is_empty() { break }
+    latest = engine.perform(edit running, replace(edit @commands, []))
+    for patch in engine.sheet_changes(edit running) {
+      pen.put_image_data(image_of(patch), patch.x, patch.y)
     }
+
+    for roller in Roller.all {
+      if not @is_ready or latest.drum(roller) != @report.drum(roller) { unwrap(running, roller) }
+    }
+
+    @report = latest
+    @is_ready = true
+    await until not @commands.is_empty()
+    _ = await Window.next_frame()
   }
 }
 
-fn put(pen: CanvasRenderingContext2D, patch: Patch) {
-  pen.put_image_data(ImageData(Uint8ClampedArray(patch.pixels), patch.width), patch.x, patch.y)
+fn unwrap(running: Engine, roller: Roller) {
+  pen = surface_of(roller).get_context("2d") else return
+  pen.put_image_data(image_of(engine.unwrapped(running, roller)), 0, 0)
 }
+
+fn image_of(patch: Patch) -> ImageData { ImageData(Uint8ClampedArray(patch.pixels), patch.width) }

@@ -4,6 +4,7 @@ import math { pi }
 import ../rules/point { Point }
 import ../rules/roller { Roller }
 import ../rules/steering { Stance }
+import ../session
 
 // The frame stands this far clear of the drum.
 const clearance = 7.0
@@ -16,7 +17,7 @@ pub fn draw(pen: CanvasRenderingContext2D, roller: Roller, stance: Stance, hand:
   pen.save()
   pen.translate(stance.middle.x, stance.middle.y)
   pen.rotate(stance.angle)
-  draw_drum(pen, radius, reach)
+  draw_drum(pen, roller, radius, reach)
 
   // The frame flips over the drum to whichever side the hand is on.
   side = if pull.dot(Point.at_angle(stance.angle)) < -1.0 { -1.0 } else { 1.0 }
@@ -26,11 +27,12 @@ pub fn draw(pen: CanvasRenderingContext2D, roller: Roller, stance: Stance, hand:
   pen.restore()
 }
 
-fn draw_drum(pen: CanvasRenderingContext2D, radius: F64, reach: F64) {
+fn draw_drum(pen: CanvasRenderingContext2D, roller: Roller, radius: F64, reach: F64) {
   cast_shadow(pen)
   pen.fill_style = "#e4ded0"
   pen.fill_rect(-radius, -reach, 2.0 * radius, 2.0 * reach)
   pen.shadow_color = "transparent"
+  wrap_paint(pen, roller, radius, reach)
 
   roundness = pen.create_linear_gradient(-radius, 0, radius, 0)
   roundness.add_color_stop(0, "rgb(30 20 10 / 0.55)")
@@ -42,6 +44,18 @@ fn draw_drum(pen: CanvasRenderingContext2D, radius: F64, reach: F64) {
   pen.fill_style = roundness
   pen.fill_rect(-radius, -reach, 2.0 * radius, 2.0 * reach)
   cast_shadow(pen)
+}
+
+// The top of the drum is half a turn from the nip, and is foreshortened toward each side.
+fn wrap_paint(pen: CanvasRenderingContext2D, roller: Roller, radius: F64, reach: F64) {
+  surface = session.surface_of(roller)
+  around: Int = roller.circumference
+  front = session.report.drum(roller).nip_column + around / 4
+  for step in 0..around / 2 {
+    (from, to) = ((F64(step + 1) / radius).cos() * radius, (F64(step) / radius).cos() * radius)
+    column = (front + step) % around
+    pen.draw_image(surface, column, 0, 1, roller.lanes, from, -reach, to - from + 0.6, 2.0 * reach)
+  }
 }
 
 fn draw_frame(pen: CanvasRenderingContext2D, front: F64, reach: F64) {

@@ -2,11 +2,12 @@
 import ./brush { Brush }
 import ./point { Point }
 import ./press { Press }
+import ./roller { Roller }
 import ./run { Run, Setup }
 
 pub type Tool = brush(Brush) | roller(Setup)
 
-pub type Command = begin(Tool, Point) | drag(Point) | finish
+pub type Command = begin(Tool, Point) | drag(Point) | finish | wipe(Roller)
 
 type Gesture = idle | brushing(Brush, Point) | rolling(Run)
 
@@ -23,6 +24,7 @@ pub fn Studio.perform(edit self, command: Command) {
     :begin(tool, point) => @begin(tool, point)
     :drag(point) => @drag(point)
     :finish => @gesture = :idle
+    :wipe(roller) => @press.wipe(roller)
   }
 }
 

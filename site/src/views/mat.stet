@@ -14,7 +14,7 @@ live scene: Scene = match (session.report.rolling, hand.position) {
 
 pub view Mat() {
   task draw_overlay {
-    restart on @scene
+    restart on @scene, session.report.drums
 
     await next_draw()
     canvas = document.element("canvas#overlay")

@@ -1,7 +1,10 @@
 // The rollers, and the controls for using them.
+import browser
+import icons { Icon }
 import ../choices
 import ../rules/roller { Pressure, Roller }
 import ../rules/steering { Guide }
+import ../session
 
 pub view Rack() {
   <section class="panel rack" aria-labelledby="roll-title">
@@ -9,6 +12,7 @@ pub view Rack() {
     <div class="rollers" role="group" aria-label="Roller">
       for roller in Roller.all { <RollerButton roller={roller}/> }
     </div>
+    <Unwrapped roller={choices.setup.roller}/>
     <h3 id="path-title">"Path"</h3>
     <div class="segmented" role="group" aria-labelledby="path-title">
       for guide in Guide.all {
@@ -38,7 +42,61 @@ view RollerButton(roller: Roller) {
     aria-pressed={choices.held == :roller and choices.setup.roller == roller}
     on.click={choices.pick_roller(roller)}
   >
+    <span class="shelf">
+      <Surface
+        id="drum-{roller.name}"
+        roller={roller}
+        style.width="{F64(roller.circumference).sqrt() * 6.2}%"
+      />
+    </span>
     <strong>{roller.label}</strong>
     <small>"{roller.circumference / 2} mm round"</small>
   </button>
+}
+
+view Unwrapped(roller: Roller) {
+  live drum = session.report.drum(roller)
+
+  <figure class="unwrapped">
+    <div class="peel">
+      <Surface id="unwrapped" roller={roller} key={roller}/>
+      <span
+        class="nip"
+        style.left="{F64(@drum.nip_column) * 100.0 / F64(roller.circumference)}%"
+      ></span>
+    </div>
+    <figcaption>
+      <span>
+        "{roller.label}, unwrapped"
+        <small>
+          if @drum.units == 0 { "Clean" } else { "{@drum.units.with_commas()} units" }
+        </small>
+      </span>
+      <button class="small" disabled={@drum.units == 0} on.click={session.send(:wipe(roller))}>
+        <Icon name={icons.eraser}/>
+        "Wipe"
+      </button>
+    </figcaption>
+  </figure>
+}
+
+view Surface(roller: Roller, ...canvas) {
+  <canvas
+    width={roller.circumference}
+    height={roller.lanes}
+    role="img"
+    aria-label="The paint on the {roller.label}"
+    on.mount={await mirror(element, roller)}
+    ...
+  ></canvas>
+}
+
+fn mirror(canvas: HTMLCanvasElement, roller: Roller) {
+  pen = canvas.get_context("2d") else return
+  await until session.is_ready
+  loop {
+    shown = session.report.drum(roller)
+    pen.draw_image(session.surface_of(roller), 0, 0)
+    await until session.report.drum(roller) != shown
+  }
 }

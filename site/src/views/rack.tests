@@ -1,0 +1,64 @@
+import test_tabs { BrowserTab, TestColor, css }
+import ../helpers { dab, drag_through, is_inked, ledger, next_frame, open_blank_sheet }
+
+with test_tabs
+
+// The position is a share of the picture's width and height.
+fn color_on(tab: BrowserTab, id: Str, across: F64, down: F64) -> TestColor {
+  box = tab.bounding_box(css("#{id}"))
+  tab.color_at(css("#{id}"), across * box.width, down * box.height)
+}
+
+// Leaves a dot that's half picked up by the Bottle, a quarter of the way down its drum.
+fn pick_up_a_dot(tab: BrowserTab) {
+  tab.click("Soot")
+  dab(tab, 100.0, 300.0)
+  tab.click("Straight")
+  drag_through(tab, [(55.0, 332.0), (227.0, 332.0)])
+}
+
+test "the unwrapped views show a mark on the roller that took it, and on no other" {
+  tab = open_blank_sheet()
+  expect tab.texts(css(".unwrapped small")) == ["Clean"] and tab.is_disabled("Wipe")
+  expect color_on(tab, "drum-bottle", 0.5, 0.25).g > 215
+    and color_on(tab, "unwrapped", 0.5, 0.25).g > 215
+  pick_up_a_dot(tab)
+  for id in ["unwrapped", "drum-bottle"] {
+    expect color_on(tab, id, 0.5, 0.25).g < 60
+    expect color_on(tab, id, 0.5, 0.75).g > 215 and color_on(tab, id, 0.3, 0.25).g > 215
+  }
+
+  // The roller stopped 50 cells past the dot, which is a third of the way round.
+  (nip, peel) = (tab.bounding_box(css(".nip")), tab.bounding_box(css("#unwrapped")))
+  expect ((nip.x - peel.x) / peel.width).is_near(0.5 + 1.0 / 3.0, 0.02)
+
+  tab.click("Spool")
+  next_frame()
+  expect tab.texts(css(".unwrapped small")) == ["Clean"]
+  expect color_on(tab, "unwrapped", 0.5, 0.25).g > 215
+    and color_on(tab, "drum-bottle", 0.5, 0.25).g < 60
+}
+
+test "the figures follow the paint from the sheet to the roller and the rag" {
+  tab = open_blank_sheet()
+  expect ledger(tab) == [0, 0, 0, 0, 0]
+  pick_up_a_dot(tab)
+  [wet, dry, carried, wiped, total] = ledger(tab) else panic("there are five figures")
+
+  // A dot of radius 6 is about 104 full coats, and the roller takes half, rounded up in each cell.
+  expect 1_000_000 < total < 1_080_000
+  expect wet + carried == total and 0 <= carried - wet < 140 and dry == 0 and wiped == 0
+  expect tab.texts(css(".unwrapped small")) == ["{carried.with_commas()} units"]
+
+  tab.click("Wipe")
+  next_frame()
+  expect ledger(tab) == [wet, 0, 0, carried, total]
+  expect color_on(tab, "unwrapped", 0.5, 0.25).g > 215 and tab.is_disabled("Wipe")
+}
+
+test "a roller keeps its paint when it's lifted, and prints it elsewhere" {
+  tab = open_blank_sheet()
+  pick_up_a_dot(tab)
+  drag_through(tab, [(500.0, 632.0), (800.0, 632.0)])
+  expect is_inked(tab, 600.0, 600.0) and not is_inked(tab, 550.0, 600.0)
+}
