@@ -40,7 +40,7 @@ main > header {
 h1 { margin: 0; font-size: 1.7rem; font-style: italic; font-weight: 600; letter-spacing: 0 }
 main > header p { margin: 0.3rem 0 0; color: var(--faded) }
 
-.paints { grid-area: paints }
+.paints { grid-area: paints; display: grid; gap: 0.75rem }
 .rack { grid-area: rack }
 
 /* The sheet is as large as it can be with all of it in the window. */

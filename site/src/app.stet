@@ -1,6 +1,7 @@
 import site
 import widgets/tooltips
 import ./session
+import ./views/drying_panel { DryingPanel }
 import ./views/ledger { LedgerBar }
 import ./views/mat { Mat }
 import ./views/paints { Paints }
@@ -14,7 +15,7 @@ view Page() {
       <h1>"Wet Paint Roller"</h1>
       <p>"Roll through a wet mark, and it prints again with every turn."</p>
     </header>
-    <Paints/>
+    <div class="paints"><Paints/><DryingPanel/></div>
     <div class="table"><Mat/><LedgerBar ledger={session.report.ledger}/></div>
     <Rack/>
     <tooltips.Tooltips/>

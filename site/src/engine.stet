@@ -38,8 +38,8 @@ export fn perform(edit engine: Engine, commands: [Command]) -> Report {
   }
 }
 
-export fn sheet_changes(edit engine: Engine) -> List<Patch> {
-  engine.picture.changes(engine.studio.press)
+export fn sheet_changes(edit engine: Engine, fades_dry_paint: Bool) -> List<Patch> {
+  engine.picture.changes(engine.studio.press, fades_dry_paint)
 }
 
 export fn unwrapped(engine: Engine, roller: Roller) -> Patch {

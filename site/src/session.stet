@@ -7,6 +7,9 @@ import ./rules/studio { Command }
 
 pub var report = Report {}
 pub var is_ready = false
+
+// While this is on, dry paint is drawn faintly, so that the wet paint stands out.
+pub var fades_dry_paint = false
 var commands: List<Command> = []
 
 // Each drum, unwrapped. The rack shows these flat, and the overlay wraps them round its roller.
@@ -16,12 +19,15 @@ pub fn surface_of(roller: Roller) -> OffscreenCanvas { @surfaces[Int(roller)] }
 
 pub fn send(command: Command) { @commands.push(command) }
 
+pub fn fade_dry_paint(is_on: Bool) { @fades_dry_paint = is_on }
+
 pub fn run(canvas: HTMLCanvasElement) {
   pen = canvas.get_context("2d") else return
   var running = engine.start()
   loop {
     latest = engine.perform(edit running, replace(edit @commands, []))
-    for patch in engine.sheet_changes(edit running) {
+    was_fading = @fades_dry_paint
+    for patch in engine.sheet_changes(edit running, was_fading) {
       pen.put_image_data(image_of(patch), patch.x, patch.y)
     }
 
@@ -31,7 +37,7 @@ pub fn run(canvas: HTMLCanvasElement) {
 
     @report = latest
     @is_ready = true
-    await until not @commands.is_empty()
+    await until not @commands.is_empty() or @fades_dry_paint != was_fading
     _ = await Window.next_frame()
   }
 }

@@ -1,6 +1,6 @@
 // Draws the sheet a tile at a time, and only the tiles that have changed.
 import ../rules/press { Press }
-import ../rules/sheet { Place, place_at, tile_count, tiles_across }
+import ../rules/sheet { Place, tile_count, tiles_across }
 import ../rules/tile
 import ./grain { Grain }
 import ./shading { Mix, Rgb, density, paper, tint, units_of }
@@ -11,13 +11,15 @@ pub data Patch { x: Int, y: Int, width: Int, pixels: List<u8> }
 const white = Rgb { r: 1.0, g: 1.0, b: 1.0 }
 
 // `drawn` has the revision at which each tile was last drawn.
-pub type SheetPicture { grain: Grain, drawn: List<Int?> }
+pub type SheetPicture { grain: Grain, drawn: List<Int?>, fades_dry_paint: Bool }
 
 pub fn SheetPicture.new() -> SheetPicture {
-  SheetPicture { grain: Grain(), drawn: List.filled(tile_count, none) }
+  SheetPicture { grain: Grain(), drawn: List.filled(tile_count, none), fades_dry_paint: false }
 }
 
-pub fn SheetPicture.changes(edit self, press: Press) -> List<Patch> {
+pub fn SheetPicture.changes(edit self, press: Press, fades_dry_paint: Bool) -> List<Patch> {
+  if fades_dry_paint != @fades_dry_paint { @drawn.fill(none) }
+  @fades_dry_paint = fades_dry_paint
   var patches = List<Patch>()
   for index in 0..tile_count {
     now = revision(press, index)
@@ -50,15 +52,19 @@ fn SheetPicture.patch(self, press: Press, index: Int) -> Patch {
 fn SheetPicture.shade(self, press: Press, place: Place) -> Rgb {
   height = @grain.at(place.x, place.y)
   bare = paper + 0.014 * height
-  var mix: Mix = [0.0; 4], wet = 0.0
+  var mix: Mix = [0.0; 4], wet_mix: Mix = [0.0; 4]
   for index, pigment in press.separations {
     cell = pigment.sheet.cell(place)
     mix[index] = F64(cell.wet) + F64(cell.dry)
-    wet += F64(cell.wet)
+    wet_mix[index] = F64(cell.wet)
   }
 
-  units = units_of(mix)
+  (units, wet) = (units_of(mix), units_of(wet_mix))
   if units == 0.0 { return bare }
+  if @fades_dry_paint {
+    return tint(bare - 0.12 * density(units - wet), wet_mix, density(wet))
+  }
+
   wetness = min(1.0, 3.0 * wet / units)
   chalkiness = (1.0 - wetness) * (0.16 - 0.16 * height)
   color = tint(bare, mix, density(units * (1.0 + 1.1 * height)) * (1.0 - chalkiness))

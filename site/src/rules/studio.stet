@@ -4,10 +4,17 @@ import ./point { Point }
 import ./press { Press }
 import ./roller { Roller }
 import ./run { Run, Setup }
+import ./sheet { open_ticks }
 
 pub type Tool = brush(Brush) | roller(Setup)
 
-pub type Command = begin(Tool, Point) | drag(Point) | finish | wipe(Roller)
+pub type Command =
+  | begin(Tool, Point)
+  | drag(Point)
+  | finish
+  | wipe(Roller)
+  | air(ticks: u8)
+  | dry_all
 
 type Gesture = idle | brushing(Brush, Point) | rolling(Run)
 
@@ -25,6 +32,8 @@ pub fn Studio.perform(edit self, command: Command) {
     :drag(point) => @drag(point)
     :finish => @gesture = :idle
     :wipe(roller) => @press.wipe(roller)
+    :air(ticks) => @press.air(ticks)
+    :dry_all => @press.air(open_ticks)
   }
 }
 

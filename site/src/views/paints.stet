@@ -5,7 +5,7 @@ import ../picture/shading { swatch }
 import ../rules/color { Color }
 
 pub view Paints() {
-  <section class="panel paints" aria-labelledby="paint-title">
+  <section class="panel" aria-labelledby="paint-title">
     <h2 id="paint-title"><span class="step">"1"</span>"Paint a mark"</h2>
     <div class="swatches" role="group" aria-label="Color">
       for color in Color.all { <Swatch color={color}/> }

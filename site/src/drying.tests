@@ -1,0 +1,60 @@
+import test_tabs { wait }
+import ./helpers { color_at, dab, drag_through, is_inked, ledger, next_frame, open_blank_sheet }
+
+with test_tabs
+
+test "paint stays wet for as long as the button says" {
+  (label, time) = each(("10 s", 10s), ("1 min", 1m))
+  tab = open_blank_sheet()
+  tab.click(label)
+  dab(tab, 100.0, 100.0)
+  total = ledger(tab)[4]
+  wait(time - 1s)
+  expect ledger(tab) == [total, 0, 0, 0, total]
+  wait(2s)
+  expect ledger(tab) == [0, total, 0, 0, total]
+}
+
+test "paint can be kept wet, and doesn't dry in a hidden tab" {
+  tab = open_blank_sheet()
+  tab.click("Always")
+  dab(tab, 100.0, 100.0)
+  wait(2m)
+  tab.click("10 s")
+  tab.hide()
+  wait(20s)
+  tab.show()
+  wait(1s)
+  expect ledger(tab)[0] > 0 and ledger(tab)[1] == 0
+}
+
+test "a roller passes over a dry mark, and copies the wet one beside it" {
+  tab = open_blank_sheet()
+  dab(tab, 100.0, 280.0)
+  tab.click("Dry it now")
+  next_frame()
+  expect tab.is_disabled("Dry it now")
+  dab(tab, 100.0, 320.0)
+  tab.click("Straight")
+  drag_through(tab, [(50.0, 300.0), (500.0, 300.0)])
+  expect is_inked(tab, 250.0, 320.0) and not is_inked(tab, 250.0, 280.0)
+  expect is_inked(tab, 100.0, 280.0)
+}
+
+test "dry paint looks paler, and can be faded to show what's wet" {
+  tab = open_blank_sheet()
+  tab.type("Brush size", "20")
+  dab(tab, 100.0, 100.0)
+  when_wet = color_at(tab, 100.0, 100.0)
+  tab.click("Dry it now")
+  dab(tab, 200.0, 100.0)
+  when_dry = color_at(tab, 100.0, 100.0)
+  expect when_wet.g < when_dry.g < 130
+
+  tab.click("Show what's wet")
+  next_frame()
+  expect color_at(tab, 100.0, 100.0).g > 190 and color_at(tab, 200.0, 100.0) == when_wet
+  tab.click("Show what's wet")
+  next_frame()
+  expect color_at(tab, 100.0, 100.0) == when_dry
+}
