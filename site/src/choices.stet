@@ -4,30 +4,41 @@ import ./rules/color { Color }
 import ./rules/roller { Pressure, Roller }
 import ./rules/run { Setup }
 import ./rules/steering { Guide }
-import ./rules/studio { Tool }
+import ./shapes { Block, Shape }
 
-pub type Held = brush | roller
+pub type Held = brush(Brush) | block(Block) | roller(Setup)
 
-pub var held = Held.brush
+pub var is_rolling = false
 pub var color = Color.midnight
+
+// This is none for the brush.
+pub var shape: Shape? = none
 pub var brush_millimeters = 6
+pub var stamp_millimeters = 52
 pub var setup = Setup { roller: :bottle, guide: :freehand, pressure: :firm }
 
-// A cell is half a millimeter, so a brush's width in millimeters is its radius in cells.
-pub live tool: Tool = match @held {
-  :brush => :brush(Brush { color: @color, radius: F64(@brush_millimeters) })
-  :roller => :roller(@setup)
+// A cell is half a millimeter across.
+pub live held: Held = match @shape {
+  _ if @is_rolling => :roller(@setup)
+  some(chosen) => :block(Block { shape: chosen, color: @color, size: 2 * @stamp_millimeters })
+  none => :brush(Brush { color: @color, radius: F64(@brush_millimeters) })
 }
 
-pub fn pick_brush() { @held = :brush }
+pub fn pick_shape(chosen: Shape?) {
+  @shape = chosen
+  @is_rolling = false
+}
 
-// Someone who chooses a color means to paint with it, so this puts the roller down.
+// Someone who chooses a color or a size means to paint with it, so these put the roller down.
 pub fn pick_color(chosen: Color) {
   @color = chosen
-  pick_brush()
+  @is_rolling = false
 }
 
-pub fn size_brush(millimeters: Int) { @brush_millimeters = millimeters }
+pub fn pick_size(millimeters: Int) {
+  if @shape is none { @brush_millimeters = millimeters } else { @stamp_millimeters = millimeters }
+  @is_rolling = false
+}
 
 pub fn pick_roller(roller: Roller) { set_up(Setup { ..@setup, roller }) }
 pub fn pick_guide(guide: Guide) { set_up(Setup { ..@setup, guide }) }
@@ -35,5 +46,5 @@ pub fn pick_pressure(pressure: Pressure) { set_up(Setup { ..@setup, pressure }) 
 
 fn set_up(chosen: Setup) {
   @setup = chosen
-  @held = :roller
+  @is_rolling = true
 }

@@ -1,15 +1,16 @@
 // Draws what hovers over the sheet, which is the tool in hand and its guide lines.
 import browser
 import math { tau }
+import ../choices { Held }
 import ../engine { Rolling }
 import ../hand { margin, mat_height, mat_width }
 import ../rules/point { Point }
 import ../rules/run { Setup }
 import ../rules/steering { Stance, ring_center }
-import ../rules/studio { Tool }
+import ./block
 import ./brayer
 
-pub type Scene = nothing | hovering(Tool, Point) | rolling(Rolling)
+pub type Scene = nothing | hovering(Held, Point) | rolling(Rolling)
 
 const guide_color = "rgb(120 110 95 / 0.75)"
 
@@ -20,6 +21,10 @@ pub fn draw(pen: CanvasRenderingContext2D, scene: Scene) {
   match scene {
     :nothing => {}
     :hovering(:brush(brush), point) => dashed_circle(pen, point, brush.radius + 2.0)
+    :hovering(:block(chosen), point) => {
+      pen.global_alpha = 0.35
+      block.draw(pen, chosen, point)
+    }
     :hovering(:roller(setup), point) => {
       stance = setup.guide.stance(setup.roller, point, point)
       draw_guide(pen, setup, stance)

@@ -3,7 +3,7 @@ import ./color { Color }
 import ./point { Point }
 import ./press { Press }
 import ./share { Share, whole }
-import ./sheet { Place }
+import ./sheet { Place, place_at }
 
 pub data Brush { color: Color, radius: F64 }
 
@@ -15,6 +15,22 @@ pub fn Brush.stroke(self, edit on: Press, from: Point, to: Point) {
     for x in left..right {
       coverage = @radius + 0.5 - distance_to_line(Point { x: F64(x), y: F64(y) }, from, to)
       if coverage > 0.0 { on.paint(Place { x, y }, @color, coat_for(coverage)) }
+    }
+  }
+}
+
+// How much of each cell of a square is covered, row by row, from 0 to 255.
+pub data Stencil { color: Color, coverage: List<u8> }
+pub data Stamp { size: Int, stencils: List<Stencil> }
+
+pub fn Stamp.print(self, edit on: Press, middle: Point) {
+  left = middle.x.round().to_int_clamped() - @size / 2
+  top = middle.y.round().to_int_clamped() - @size / 2
+  for stencil in @stencils {
+    for index, covered in stencil.coverage {
+      if covered > 0 and place_at(left + index % @size, top + index / @size) is some(place) {
+        on.paint(place, stencil.color, coat_for(F64(covered) / 255.0))
+      }
     }
   }
 }

@@ -27,3 +27,11 @@ test "a stroke that's off the sheet uses no paint" {
   brush.stroke(edit on, Point { x: -50.0, y: 900.0 }, Point { x: 5000.0, y: 820.0 })
   expect on.ledger() == Ledger {}
 }
+
+test "a stamp at the corner prints the part that's on the sheet" {
+  var on = Press()
+  stencil = Stencil { color: :soot, coverage: [255, 255, 255, 255, 255, 0, 255, 255, 255] }
+  Stamp { size: 3, stencils: [stencil] }.print(edit on, Point {})
+  expect [wet_at(on, 0, 0), wet_at(on, 1, 0), wet_at(on, 0, 1)] == [10_000, 0, 10_000]
+  expect on.ledger().supplied == 30_000
+}

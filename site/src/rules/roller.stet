@@ -19,3 +19,8 @@ pub table Pressure | label: Str | gives: Share {
 
 // How much of the wet paint under it a roller picks up.
 pub const pickup: Share = percent(50)
+
+// The smallest roller that can carry the whole of a square mark.
+pub fn smallest_for(size: Int) -> Roller? {
+  Roller.all.first_where(roller => size <= min(roller.lanes, roller.circumference))
+}

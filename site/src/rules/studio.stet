@@ -1,12 +1,12 @@
 // Turns what a person does into work for the press.
-import ./brush { Brush }
+import ./brush { Brush, Stamp }
 import ./point { Point }
 import ./press { Press }
 import ./roller { Roller }
 import ./run { Run, Setup }
 import ./sheet { open_ticks }
 
-pub type Tool = brush(Brush) | roller(Setup)
+pub type Tool = brush(Brush) | stamp(Stamp) | roller(Setup)
 
 pub type Command =
   | begin(Tool, Point)
@@ -40,6 +40,10 @@ pub fn Studio.perform(edit self, command: Command) {
 fn Studio.begin(edit self, tool: Tool, point: Point) {
   @gesture = match tool {
     :brush(brush) => :brushing(brush, point)
+    :stamp(stamp) => {
+      stamp.print(edit @press, point)
+      :idle
+    }
     :roller(setup) => :rolling(Run(setup, point))
   }
 

@@ -8,7 +8,7 @@ import ../session
 
 live scene: Scene = match (session.report.rolling, hand.position) {
   (some(rolling), _) => :rolling(rolling)
-  (none, some(point)) => :hovering(choices.tool, point)
+  (none, some(point)) => :hovering(choices.held, point)
   (none, none) => :nothing
 }
 

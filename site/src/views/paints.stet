@@ -3,6 +3,8 @@ import icons { Icon }
 import ../choices
 import ../picture/shading { swatch }
 import ../rules/color { Color }
+import ../rules/roller { smallest_for }
+import ../shapes { Shape }
 
 pub view Paints() {
   <section class="panel" aria-labelledby="paint-title">
@@ -13,25 +15,65 @@ pub view Paints() {
     <div class="marks" role="group" aria-label="Brush or stamp">
       <button
         class="plain mark brush"
-        aria-pressed={choices.held == :brush}
-        on.click={choices.pick_brush()}
+        aria-pressed={is_held(none)}
+        on.click={choices.pick_shape(none)}
       >
         <Icon name={icons.brush}/>
         "Brush"
       </button>
+      for shape in Shape.all { <StampButton shape={shape}/> }
     </div>
-    <label class="slider">
-      <span>"Brush size" <output>"{choices.brush_millimeters} mm"</output></span>
-      <input
-        type="range"
-        aria-label="Brush size"
-        min="2"
-        max="24"
-        value={choices.brush_millimeters}
-        on.input={choices.size_brush(value)}
+    if choices.shape is none {
+      <SizeSlider label="Brush size" millimeters={choices.brush_millimeters} least={2} most={24}/>
+    } else {
+      <SizeSlider
+        label="Stamp size"
+        millimeters={choices.stamp_millimeters}
+        least={15}
+        most={100}
+        note={@fit}
       />
-    </label>
+    }
   </section>
+}
+
+live fit = match smallest_for(2 * choices.stamp_millimeters) {
+  some(roller) => ", fits the {roller.label}"
+  none => ""
+}
+
+fn is_held(shape: Shape?) -> Bool { not choices.is_rolling and choices.shape == shape }
+
+view StampButton(shape: Shape) {
+  live outline = shape.outline()
+
+  <button
+    class="plain mark"
+    aria-label={shape.label}
+    data-tip={shape.label}
+    aria-pressed={is_held(shape)}
+    on.click={choices.pick_shape(shape)}
+  >
+    <svg viewBox="0 0 {shapes.side} {shapes.side}" aria-hidden="true">
+      <path class="trimmings" d={@outline.trimmings}/>
+      <path class="body" d={@outline.body}/>
+      <path class="gouges" stroke-width={shapes.gouge_width} d={@outline.gouges}/>
+    </svg>
+  </button>
+}
+
+view SizeSlider(label: Str, millimeters: Int, least: Int, most: Int, note: Str = "") {
+  <label class="slider">
+    <span>"Size" <output>"{millimeters} mm{note}"</output></span>
+    <input
+      type="range"
+      aria-label={label}
+      min={least}
+      max={most}
+      value={millimeters}
+      on.input={choices.pick_size(value)}
+    />
+  </label>
 }
 
 view Swatch(color: Color) {
