@@ -40,6 +40,7 @@ main > header {
 h1 { margin: 0; font-size: 1.7rem; font-style: italic; font-weight: 600; letter-spacing: 0 }
 main > header p { margin: 0.3rem 0 0; color: var(--faded) }
 
+.toolbar { display: flex; flex-wrap: wrap; gap: 0.4rem; margin-inline-start: auto }
 .paints { grid-area: paints; display: grid; gap: 0.75rem }
 .rack { grid-area: rack }
 

@@ -1,23 +1,28 @@
 import site
+import widgets/toasts
 import widgets/tooltips
+import ./keys
 import ./session
 import ./views/drying_panel { DryingPanel }
 import ./views/ledger { LedgerBar }
 import ./views/mat { Mat }
 import ./views/paints { Paints }
 import ./views/rack { Rack }
+import ./views/toolbar { Toolbar }
 
 const config = site.Config { base: "./", wasm: ["site/src/engine"] }
 
 view Page() {
-  <main class="dark">
+  <main class="dark" on.keydown={keys.press(event)}>
     <header>
       <h1>"Wet Paint Roller"</h1>
       <p>"Roll through a wet mark, and it prints again with every turn."</p>
+      <Toolbar/>
     </header>
     <div class="paints"><Paints/><DryingPanel/></div>
     <div class="table"><Mat/><LedgerBar ledger={session.report.ledger}/></div>
     <Rack/>
+    <toasts.ToastList/>
     <tooltips.Tooltips/>
   </main>
 }

@@ -1,7 +1,7 @@
 // The page's way in to the studio. These functions run as Wasm, where the paint stays, so only
 // commands go in and only pictures and figures come out.
 import ./picture/drum_picture
-import ./picture/sheet_picture { Patch, SheetPicture }
+import ./picture/sheet_picture { Look, Patch, SheetPicture }
 import ./rules/point { Point }
 import ./rules/press { Ledger, Press }
 import ./rules/roller { Roller }
@@ -22,6 +22,8 @@ pub data Report {
   rolling: Rolling? = none,
   ledger: Ledger = Ledger {},
   drums: List<Drum> = List.filled(Roller.all.size, Drum {}),
+  can_undo: Bool = false,
+  can_redo: Bool = false,
 }
 
 pub fn Report.drum(self, roller: Roller) -> Drum { @drums[Int(roller)] }
@@ -35,11 +37,16 @@ export fn perform(edit engine: Engine, commands: [Command]) -> Report {
     rolling: rolling_in(engine.studio),
     ledger: press.ledger(),
     drums: Roller.all.map(roller => drum_of(press, roller)),
+    can_undo: engine.studio.history.can_undo(),
+    can_redo: engine.studio.history.can_redo(),
   }
 }
 
 export fn sheet_changes(edit engine: Engine, fades_dry_paint: Bool) -> List<Patch> {
-  engine.picture.changes(engine.studio.press, fades_dry_paint)
+  engine.picture.changes(engine.studio.press, Look {
+    edition: engine.studio.edition,
+    fades_dry_paint,
+  })
 }
 
 export fn unwrapped(engine: Engine, roller: Roller) -> Patch {

@@ -6,7 +6,10 @@ import ./rules/roller { Roller }
 import ./rules/studio { Command }
 
 pub var report = Report {}
+
+// The first is true once anything has been drawn, and the second while the pictures are up to date.
 pub var is_ready = false
+pub var is_drawn = false
 
 // While this is on, dry paint is drawn faintly, so that the wet paint stands out.
 pub var fades_dry_paint = false
@@ -17,17 +20,22 @@ var surfaces = Roller.all.map(roller => OffscreenCanvas(roller.circumference, ro
 
 pub fn surface_of(roller: Roller) -> OffscreenCanvas { @surfaces[Int(roller)] }
 
-pub fn send(command: Command) { @commands.push(command) }
+pub fn send(command: Command) {
+  @commands.push(command)
+  @is_drawn = false
+}
 
-pub fn fade_dry_paint(is_on: Bool) { @fades_dry_paint = is_on }
+pub fn fade_dry_paint(is_on: Bool) {
+  @fades_dry_paint = is_on
+  @is_drawn = false
+}
 
 pub fn run(canvas: HTMLCanvasElement) {
   pen = canvas.get_context("2d") else return
   var running = engine.start()
   loop {
     latest = engine.perform(edit running, replace(edit @commands, []))
-    was_fading = @fades_dry_paint
-    for patch in engine.sheet_changes(edit running, was_fading) {
+    for patch in engine.sheet_changes(edit running, @fades_dry_paint) {
       pen.put_image_data(image_of(patch), patch.x, patch.y)
     }
 
@@ -37,7 +45,8 @@ pub fn run(canvas: HTMLCanvasElement) {
 
     @report = latest
     @is_ready = true
-    await until not @commands.is_empty() or @fades_dry_paint != was_fading
+    @is_drawn = true
+    await until not @is_drawn
     _ = await Window.next_frame()
   }
 }

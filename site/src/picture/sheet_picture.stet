@@ -10,16 +10,19 @@ pub data Patch { x: Int, y: Int, width: Int, pixels: List<u8> }
 
 const white = Rgb { r: 1.0, g: 1.0, b: 1.0 }
 
+// If either of these changes, every tile is drawn again.
+pub data Look { edition: Int = 0, fades_dry_paint: Bool = false }
+
 // `drawn` has the revision at which each tile was last drawn.
-pub type SheetPicture { grain: Grain, drawn: List<Int?>, fades_dry_paint: Bool }
+pub type SheetPicture { grain: Grain, drawn: List<Int?>, look: Look }
 
 pub fn SheetPicture.new() -> SheetPicture {
-  SheetPicture { grain: Grain(), drawn: List.filled(tile_count, none), fades_dry_paint: false }
+  SheetPicture { grain: Grain(), drawn: List.filled(tile_count, none), look: Look {} }
 }
 
-pub fn SheetPicture.changes(edit self, press: Press, fades_dry_paint: Bool) -> List<Patch> {
-  if fades_dry_paint != @fades_dry_paint { @drawn.fill(none) }
-  @fades_dry_paint = fades_dry_paint
+pub fn SheetPicture.changes(edit self, press: Press, look: Look) -> List<Patch> {
+  if look != @look { @drawn.fill(none) }
+  @look = look
   var patches = List<Patch>()
   for index in 0..tile_count {
     now = revision(press, index)
@@ -61,7 +64,7 @@ fn SheetPicture.shade(self, press: Press, place: Place) -> Rgb {
 
   (units, wet) = (units_of(mix), units_of(wet_mix))
   if units == 0.0 { return bare }
-  if @fades_dry_paint {
+  if @look.fades_dry_paint {
     return tint(bare - 0.12 * density(units - wet), wet_mix, density(wet))
   }
 

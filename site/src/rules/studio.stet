@@ -1,4 +1,5 @@
-// Turns what a person does into work for the press.
+// Turns what a person does into work for the press, and remembers it so that it can be undone.
+import extra/undo { History }
 import ./brush { Brush, Stamp }
 import ./point { Point }
 import ./press { Press }
@@ -6,45 +7,63 @@ import ./roller { Roller }
 import ./run { Run, Setup }
 import ./sheet { open_ticks }
 
+const undo_steps = 20
+
 pub type Tool = brush(Brush) | stamp(Stamp) | roller(Setup)
 
 pub type Command =
   | begin(Tool, Point)
   | drag(Point)
   | finish
-  | wipe(Roller)
   | air(ticks: u8)
   | dry_all
+  | wipe(Roller)
+  | new_sheet
+  | undo
+  | redo
 
-type Gesture = idle | brushing(Brush, Point) | rolling(Run)
+type Gesture = idle | brushing(Brush, last: Point) | rolling(Run)
 
-pub type Studio { pub readonly press: Press, gesture: Gesture }
+pub type Studio {
+  pub readonly press: Press,
+  pub readonly history: History<Press>,
+  // This goes up whenever the press is swapped for another, and has to be drawn afresh.
+  pub readonly edition: Int = 0,
+  gesture: Gesture = :idle,
+  // The press as this gesture found it, until the gesture has done something that's worth undoing.
+  untouched: Press? = none,
+}
 
-pub fn Studio.new() -> Studio { Studio { press: Press(), gesture: :idle } }
+pub fn Studio.new() -> Studio {
+  Studio { press: Press(), history: History.new(max_steps: undo_steps) }
+}
 
 pub fn Studio.run(self) -> Run? {
   if @gesture is :rolling(current) { current } else { none }
 }
 
 pub fn Studio.perform(edit self, command: Command) {
+  // Only time can pass during a gesture. Anything else lifts the tool first.
+  if command is not (:drag(_) | :air(_)) { @lift() }
   match command {
     :begin(tool, point) => @begin(tool, point)
     :drag(point) => @drag(point)
-    :finish => @gesture = :idle
-    :wipe(roller) => @press.wipe(roller)
+    :finish => {}
     :air(ticks) => @press.air(ticks)
-    :dry_all => @press.air(open_ticks)
+    :dry_all => @dry_all()
+    :wipe(roller) => @wipe(roller)
+    :new_sheet => @new_sheet()
+    :undo => if @history.undo(edit @press) { @edition += 1 }
+    :redo => if @history.redo(edit @press) { @edition += 1 }
   }
 }
 
 fn Studio.begin(edit self, tool: Tool, point: Point) {
-  @gesture = match tool {
-    :brush(brush) => :brushing(brush, point)
-    :stamp(stamp) => {
-      stamp.print(edit @press, point)
-      :idle
-    }
-    :roller(setup) => :rolling(Run(setup, point))
+  @untouched = copy @press
+  match tool {
+    :brush(brush) => @gesture = :brushing(brush, point)
+    :stamp(stamp) => stamp.print(edit @press, point)
+    :roller(setup) => @gesture = :rolling(Run(setup, point))
   }
 
   @drag(point)
@@ -52,11 +71,44 @@ fn Studio.begin(edit self, tool: Tool, point: Point) {
 
 fn Studio.drag(edit self, point: Point) {
   match edit @gesture {
-    :idle => return
+    :idle => {}
     :brushing(brush, last) => {
       brush.stroke(edit @press, last, point)
       last = point
     }
     :rolling(current) => current.pull(edit @press, point)
   }
+
+  if @has_begun_to_work() and @untouched.take() is some(before) { @remember(before) }
 }
+
+fn Studio.has_begun_to_work(self) -> Bool {
+  before = @untouched else return false
+  if @run() is some(current) { return current.steps > 0 }
+  @press.ledger().supplied != before.ledger().supplied
+}
+
+fn Studio.lift(edit self) {
+  @gesture = :idle
+  @untouched = none
+}
+
+fn Studio.dry_all(edit self) {
+  if @press.ledger().wet == 0 { return }
+  @remember(copy @press)
+  @press.air(open_ticks)
+}
+
+fn Studio.wipe(edit self, roller: Roller) {
+  if @press.load_of(roller) == 0 { return }
+  @remember(copy @press)
+  @press.wipe(roller)
+}
+
+fn Studio.new_sheet(edit self) {
+  if @press.ledger().supplied == 0 { return }
+  @remember(replace(edit @press, Press()))
+  @edition += 1
+}
+
+fn Studio.remember(edit self, take before: Press) { @history.record(before) }

@@ -1,4 +1,5 @@
 import math { pi }
+import ./color { Color }
 import ./press { Ledger }
 import ./sheet { Place }
 import ./steering { Guide }
@@ -72,4 +73,81 @@ test "moving the pointer does nothing once a gesture is over" {
   before = studio.press.ledger()
   studio.perform(:drag(at(300.0, 300.0)))
   expect studio.press.ledger() == before and before != Ledger {}
+}
+
+test "undo takes back one whole gesture, with the roller's paint and the wetness" {
+  var studio = Studio()
+  dab(edit studio, at(100.0, 300.0))
+  painted = studio.press.ledger()
+  trace_path(edit studio, bottle(:straight), [at(50.0, 300.0), at(300.0, 300.0), at(500.0, 300.0)])
+  studio.perform(:air(240))
+  rolled = studio.press.ledger()
+  studio.perform(:undo)
+  expect studio.press.ledger() == painted and painted.wet > 0
+  studio.perform(:redo)
+  expect studio.press.ledger() == rolled and rolled.on_rollers > 0
+}
+
+test "something that changes nothing isn't a step to undo, and doesn't lose the redo" {
+  var studio = Studio()
+  dab(edit studio, at(100.0, 300.0))
+  studio.perform(:undo)
+  dab(edit studio, at(-30.0, 300.0))
+  trace_path(edit studio, bottle(:freehand), [at(100.0, 300.0)])
+  for command in [Command.wipe(:bottle), :dry_all, :new_sheet] { studio.perform(command) }
+  expect not studio.history.can_undo() and studio.history.can_redo()
+}
+
+test "undo in the middle of a stroke ends it" {
+  var studio = Studio()
+  studio.perform(:begin(:brush(Brush { color: :soot, radius: 4.0 }), at(100.0, 100.0)))
+  studio.perform(:undo)
+  studio.perform(:drag(at(200.0, 100.0)))
+  expect studio.press.ledger() == Ledger {}
+}
+
+// The positions are near a corner, so that marks and rollers meet, and some go over the edge.
+type Deed =
+  | paint(Color, x: u8, y: u8)
+  | set_down(Setup, x: u8, y: u8)
+  | pull(x: u8, y: u8)
+  | air(u8)
+  | wipe(Roller)
+  | undo
+  | redo
+
+fn near_corner(x: u8, y: u8) -> Point { at(F64(x) - 20.0, F64(y) - 20.0) }
+
+fn Deed.command(self) -> Command {
+  match self {
+    :paint(color, x, y) => :begin(:brush(Brush { color, radius: 8.0 }), near_corner(x, y))
+    :set_down(setup, x, y) => :begin(:roller(setup), near_corner(x, y))
+    :pull(x, y) => :drag(near_corner(x, y))
+    :air(ticks) => :air(ticks)
+    :wipe(roller) => :wipe(roller)
+    :undo => :undo
+    :redo => :redo
+  }
+}
+
+type Deeds = List<Deed> where it.size <= 12
+
+test "in any session, only painting adds paint, and rolling leaves dry paint alone" (deeds: Deeds) {
+  set_time_limit(120s)
+  var studio = Studio()
+  dab(edit studio, at(40.0, 40.0), radius: 20.0)
+  for deed in deeds {
+    before = studio.press.ledger()
+    is_rolling = studio.run() is not none
+    studio.perform(deed.command())
+    after = studio.press.ledger()
+    match deed {
+      :pull(_, _) if is_rolling => {
+        expect after.wet + after.on_rollers == before.wet + before.on_rollers
+        expect (after.dry, after.on_rag) == (before.dry, before.on_rag)
+      }
+      :air(_) | :wipe(_) | :set_down(_, _, _) => expect after.supplied == before.supplied
+      else => {}
+    }
+  }
 }

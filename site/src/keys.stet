@@ -1,0 +1,19 @@
+// Keyboard shortcuts.
+import widgets/shortcuts { Command, Listener }
+import ./session
+
+type Action = undo | redo
+
+const commands: List<Command<Action>> = [
+  Command { id: :undo, label: "Undo", keys: "mod+z" },
+  Command { id: :redo, label: "Redo", keys: "mod+shift+z" },
+]
+
+var listener = Listener()
+
+pub fn press(event: KeyEvent) {
+  match (@listener.press(event, commands) else return) {
+    :undo => session.send(:undo)
+    :redo => session.send(:redo)
+  }
+}

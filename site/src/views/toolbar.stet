@@ -1,0 +1,51 @@
+// What can be done to the sheet as a whole.
+import browser
+import icons { Icon }
+import widgets/toasts
+import ../session
+
+pub view Toolbar() {
+  live is_blank = session.report.ledger.supplied == 0
+
+  <div class="toolbar">
+    <button
+      class="ghost icon"
+      aria-label="Undo"
+      data-tip="Undo"
+      disabled={not session.report.can_undo}
+      on.click={session.send(:undo)}
+    >
+      <Icon name={icons.undo_2}/>
+    </button>
+    <button
+      class="ghost icon"
+      aria-label="Redo"
+      data-tip="Redo"
+      disabled={not session.report.can_redo}
+      on.click={session.send(:redo)}
+    >
+      <Icon name={icons.redo_2}/>
+    </button>
+    <button disabled={@is_blank} on.click={session.send(:new_sheet)}>
+      <Icon name={icons.file}/>
+      "New sheet"
+    </button>
+    <button class="primary" disabled={@is_blank} on.click={download()}>
+      <Icon name={icons.download}/>
+      "Save picture"
+    </button>
+  </div>
+}
+
+action download() {
+  skip if running
+
+  // The picture is of the print itself, so faded paint is brought back first.
+  session.fade_dry_paint(false)
+  await until session.is_drawn
+  if await document.element("canvas#sheet").blob("image/png") is some(picture) {
+    Files.download(File([picture], "wet-paint-roller.png", type: "image/png"))
+  } else {
+    toasts.show("This browser couldn't make the picture.", kind: :error)
+  }
+}

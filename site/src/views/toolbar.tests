@@ -1,0 +1,59 @@
+import test_tabs
+import ../helpers { color_at, dab, drag_through, is_inked, ledger, next_frame, open_blank_sheet }
+
+with test_tabs
+
+test "undo and redo take a run off the sheet and put it back" {
+  tab = open_blank_sheet()
+  dab(tab, 100.0, 300.0)
+  painted = ledger(tab)
+  tab.click("Straight")
+  drag_through(tab, [(50.0, 300.0), (500.0, 300.0)])
+  expect tab.is_disabled("Redo")
+  tab.click("Undo")
+  next_frame()
+  expect is_inked(tab, 100.0, 300.0) and not is_inked(tab, 250.0, 300.0)
+  expect ledger(tab) == painted and tab.is_visible("Clean")
+  tab.click("Redo")
+  next_frame()
+  expect is_inked(tab, 250.0, 300.0) and not tab.is_visible("Clean")
+}
+
+test "a new sheet is blank, and can be undone from the keyboard" {
+  tab = open_blank_sheet()
+  expect tab.is_disabled("New sheet") and tab.is_disabled("Save picture")
+  dab(tab, 100.0, 300.0)
+  tab.click("New sheet")
+  next_frame()
+  expect not is_inked(tab, 100.0, 300.0) and ledger(tab) == [0, 0, 0, 0, 0]
+  tab.press("ctrl+z")
+  next_frame()
+  expect is_inked(tab, 100.0, 300.0)
+  tab.press("ctrl+shift+z")
+  next_frame()
+  expect not is_inked(tab, 100.0, 300.0)
+}
+
+test "the saved picture is the whole sheet, in its true colors" {
+  tab = open_blank_sheet()
+  dab(tab, 100.0, 300.0)
+  tab.click("Dry it now")
+  tab.click("Show what's wet")
+  tab.click("Save picture")
+
+  // Chromium encodes the picture in real time, which a wait skips. Reading a pixel takes some.
+  for _ in 0..5000 {
+    if not tab.downloads().is_empty() { break }
+    _ = color_at(tab, 0.0, 0.0)
+    next_frame()
+  }
+
+  expect tab.downloads().size == 1
+  file = tab.downloads()[0]
+  expect file.name == "wet-paint-roller.png"
+
+  // A PNG has its name at the start, and then its width and height.
+  expect file.body[1..4] == "PNG".bytes
+  expect file.body.be32(16) == 1200 and file.body.be32(20) == 800
+  expect color_at(tab, 100.0, 300.0).r < 100 and not tab.is_checked("Show what's wet")
+}
