@@ -1,6 +1,7 @@
 import site
 import widgets/toasts
 import widgets/tooltips
+import ./demonstration
 import ./keys
 import ./session
 import ./views/drying_panel { DryingPanel }
@@ -12,6 +13,8 @@ import ./views/toolbar { Toolbar }
 
 const config = site.Config { base: "./", wasm: ["site/src/engine"] }
 
+task welcome { demonstration.start(:procession) }
+
 view Page() {
   <main class="dark" on.keydown={keys.press(event)}>
     <header>
@@ -19,9 +22,16 @@ view Page() {
       <p>"Roll through a wet mark, and it prints again with every turn."</p>
       <Toolbar/>
     </header>
-    <div class="paints"><Paints/><DryingPanel/></div>
+    <div
+      class="paints"
+      role="presentation"
+      on.click={demonstration.stop()}
+      on.input={demonstration.stop()}
+    >
+      <Paints/><DryingPanel/>
+    </div>
     <div class="table"><Mat/><LedgerBar ledger={session.report.ledger}/></div>
-    <Rack/>
+    <div class="rack" role="presentation" on.click={demonstration.stop()}><Rack/></div>
     <toasts.ToastList/>
     <tooltips.Tooltips/>
   </main>

@@ -1,9 +1,11 @@
 // What the person has in hand, and how each tool is set.
+import ./drawing/block
 import ./rules/brush { Brush }
 import ./rules/color { Color }
 import ./rules/roller { Pressure, Roller }
 import ./rules/run { Setup }
 import ./rules/steering { Guide }
+import ./rules/studio { Tool }
 import ./shapes { Block, Shape }
 
 pub type Held = brush(Brush) | block(Block) | roller(Setup)
@@ -22,6 +24,20 @@ pub live held: Held = match @shape {
   _ if @is_rolling => :roller(@setup)
   some(chosen) => :block(Block { shape: chosen, color: @color, size: 2 * @stamp_millimeters })
   none => :brush(Brush { color: @color, radius: F64(@brush_millimeters) })
+}
+
+pub fn tool() -> Tool {
+  match @held {
+    :brush(brush) => :brush(brush)
+    :block(chosen) => :stamp(block.cut(chosen))
+    :roller(chosen) => :roller(chosen)
+  }
+}
+
+pub fn pick_block(chosen: Block) {
+  pick_shape(chosen.shape)
+  pick_color(chosen.color)
+  pick_size(chosen.size / 2)
 }
 
 pub fn pick_shape(chosen: Shape?) {
@@ -44,7 +60,7 @@ pub fn pick_roller(roller: Roller) { set_up(Setup { ..@setup, roller }) }
 pub fn pick_guide(guide: Guide) { set_up(Setup { ..@setup, guide }) }
 pub fn pick_pressure(pressure: Pressure) { set_up(Setup { ..@setup, pressure }) }
 
-fn set_up(chosen: Setup) {
+pub fn set_up(chosen: Setup) {
   @setup = chosen
   @is_rolling = true
 }

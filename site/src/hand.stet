@@ -1,9 +1,8 @@
 // Follows the pointer over the mat, and sends its gestures to the studio.
-import ./choices { Held }
-import ./drawing/block
+import ./choices
+import ./demonstration
 import ./rules/point { Point }
 import ./rules/sheet
-import ./rules/studio { Tool }
 import ./session
 
 // The mat shows this many cells all round the sheet, so that a run can begin off the paper.
@@ -19,9 +18,10 @@ var pointer_id: Int? = none
 
 pub fn press(event: PointerEvent) {
   if event.button != 0 or @pointer_id is not none { return }
+  demonstration.stop()
   @pointer_id = event.id
   @position = point_of(event)
-  session.send(:begin(tool_for(choices.held), point_of(event)))
+  session.send(:begin(choices.tool(), point_of(event)))
 }
 
 pub fn move(event: PointerEvent) {
@@ -48,14 +48,6 @@ task let_go_on_blur {
   loop {
     await Window.wait_for(["blur"])
     if @pointer_id is not none { let_go() }
-  }
-}
-
-pub fn tool_for(held: Held) -> Tool {
-  match held {
-    :brush(brush) => :brush(brush)
-    :block(chosen) => :stamp(block.cut(chosen))
-    :roller(setup) => :roller(setup)
   }
 }
 

@@ -1,10 +1,18 @@
 // Steps that the page tests share. Their positions are cells of the sheet.
 import test_tabs { BrowserTab, TestColor, css, open_tab, wait }
 
-pub fn open_blank_sheet() -> BrowserTab {
+pub fn open_page() -> BrowserTab {
   tab = open_tab("/")
   tab.resize(1440, 900)
   tab.set_frame_rate(10)
+  tab
+}
+
+// This undoes the opening example before it has begun.
+pub fn open_blank_sheet() -> BrowserTab {
+  tab = open_page()
+  tab.press("ctrl+z")
+  next_frame()
   tab
 }
 

@@ -1,6 +1,6 @@
 // Keyboard shortcuts.
 import widgets/shortcuts { Command, Listener }
-import ./session
+import ./demonstration
 
 type Action = undo | redo
 
@@ -13,7 +13,7 @@ var listener = Listener()
 
 pub fn press(event: KeyEvent) {
   match (@listener.press(event, commands) else return) {
-    :undo => session.send(:undo)
-    :redo => session.send(:redo)
+    :undo => demonstration.interrupt_with(:undo)
+    :redo => demonstration.interrupt_with(:redo)
   }
 }

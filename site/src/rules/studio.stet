@@ -21,6 +21,8 @@ pub type Command =
   | new_sheet
   | undo
   | redo
+  | start_example
+  | end_example
 
 type Gesture = idle | brushing(Brush, last: Point) | rolling(Run)
 
@@ -32,6 +34,8 @@ pub type Studio {
   gesture: Gesture = :idle,
   // The press as this gesture found it, until the gesture has done something that's worth undoing.
   untouched: Press? = none,
+  // A whole example is one step to undo, so that it can't crowd out the picture that it replaced.
+  is_in_example: Bool = false,
 }
 
 pub fn Studio.new() -> Studio {
@@ -52,9 +56,11 @@ pub fn Studio.perform(edit self, command: Command) {
     :air(ticks) => @press.air(ticks)
     :dry_all => @dry_all()
     :wipe(roller) => @wipe(roller)
-    :new_sheet => @new_sheet()
+    :new_sheet => if @press.ledger().supplied > 0 { @new_sheet() }
     :undo => if @history.undo(edit @press) { @edition += 1 }
     :redo => if @history.redo(edit @press) { @edition += 1 }
+    :start_example => @start_example()
+    :end_example => @is_in_example = false
   }
 }
 
@@ -106,9 +112,15 @@ fn Studio.wipe(edit self, roller: Roller) {
 }
 
 fn Studio.new_sheet(edit self) {
-  if @press.ledger().supplied == 0 { return }
   @remember(replace(edit @press, Press()))
   @edition += 1
 }
 
-fn Studio.remember(edit self, take before: Press) { @history.record(before) }
+fn Studio.start_example(edit self) {
+  @new_sheet()
+  @is_in_example = true
+}
+
+fn Studio.remember(edit self, take before: Press) {
+  if not @is_in_example { @history.record(before) }
+}

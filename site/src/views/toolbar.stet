@@ -1,19 +1,28 @@
 // What can be done to the sheet as a whole.
 import browser
 import icons { Icon }
+import widgets/menus
 import widgets/toasts
+import ../demonstration
+import ../examples { Example }
 import ../session
 
 pub view Toolbar() {
   live is_blank = session.report.ledger.supplied == 0
 
   <div class="toolbar">
+    <menus.Menu>
+      view label() { <Icon name={icons.play}/> "Show me" }
+      for example in Example.all {
+        <menus.MenuItem on.click={demonstration.start(example)}>{example.label}</menus.MenuItem>
+      }
+    </menus.Menu>
     <button
       class="ghost icon"
       aria-label="Undo"
       data-tip="Undo"
       disabled={not session.report.can_undo}
-      on.click={session.send(:undo)}
+      on.click={demonstration.interrupt_with(:undo)}
     >
       <Icon name={icons.undo_2}/>
     </button>
@@ -22,11 +31,11 @@ pub view Toolbar() {
       aria-label="Redo"
       data-tip="Redo"
       disabled={not session.report.can_redo}
-      on.click={session.send(:redo)}
+      on.click={demonstration.interrupt_with(:redo)}
     >
       <Icon name={icons.redo_2}/>
     </button>
-    <button disabled={@is_blank} on.click={session.send(:new_sheet)}>
+    <button disabled={@is_blank} on.click={demonstration.interrupt_with(:new_sheet)}>
       <Icon name={icons.file}/>
       "New sheet"
     </button>

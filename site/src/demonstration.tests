@@ -1,0 +1,58 @@
+import test_tabs { BrowserTab, css, open_blank_tab, wait }
+import ./helpers { dab, is_inked, ledger, next_frame, open_blank_sheet, open_page }
+
+with test_tabs
+
+fn show(tab: BrowserTab, label: Str) {
+  tab.click("Show me")
+  tab.click(label)
+}
+
+test "the page opens by printing a procession, and leaves its roller in hand" {
+  tab = open_page()
+  wait(1s)
+  expect is_inked(tab, 135.0, 485.0) and not is_inked(tab, 90.0, 132.0)
+  wait(8s)
+  expect is_inked(tab, 90.0, 132.0) and ledger(tab)[2] > 0
+  expect tab.texts(css(".roller[aria-pressed=true] strong")) == ["Bottle"]
+  expect tab.texts(css(".slider output")) == ["52 mm, fits the Bottle"]
+}
+
+test "an example stops as soon as the person does something" {
+  deed = each("sheet", "Teal", "Barrel")
+  tab = open_page()
+  wait(1500ms)
+  if deed == "sheet" { dab(tab, 600.0, 30.0) } else { tab.click(deed) }
+  next_frame()
+  stopped_at = ledger(tab)
+  wait(5s)
+  expect ledger(tab) == stopped_at
+  expect deed == "sheet" or tab.attribute(deed, "aria-pressed") == "true"
+}
+
+test "one undo brings back the picture that examples replaced" {
+  set_time_limit(120s)
+  tab = open_blank_sheet()
+  dab(tab, 30.0, 30.0)
+  mine = ledger(tab)
+  show(tab, "A wreath")
+  wait(1s)
+  show(tab, "A border")
+  wait(5s)
+  expect not is_inked(tab, 30.0, 30.0) and is_inked(tab, 80.0, 70.0)
+  tab.click("Undo")
+  wait(2s)
+  expect is_inked(tab, 30.0, 30.0) and ledger(tab) == mine
+}
+
+test "with reduced motion, an example is printed at once" {
+  tab = open_blank_tab()
+  tab.set_reduced_motion(true)
+  tab.resize(1440, 900)
+  tab.visit("/")
+  show(tab, "A wreath")
+  next_frame()
+
+  // This is the head of the seventh flower, which is upside down below the first.
+  expect is_inked(tab, 600.0, 192.0) and is_inked(tab, 600.0, 608.0)
+}
