@@ -46,8 +46,10 @@ pub fn run(canvas: HTMLCanvasElement) {
     @report = latest
     @is_ready = true
     @is_drawn = true
-    await until not @is_drawn
+
+    // It draws at most once a frame, and rests while there's nothing to do.
     _ = await Window.next_frame()
+    await until not @is_drawn
   }
 }
 

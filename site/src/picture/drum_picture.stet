@@ -4,6 +4,7 @@ import ../rules/roller { Roller }
 import ./shading { Mix, Rgb, density, tint, units_of }
 
 const rubber = Rgb { r: 0.91, g: 0.89, b: 0.84 }
+const bare: Mix = [0.0; 4]
 
 // A drum holds several copies' worth. It's drawn thinner than that, so it can be seen to run low.
 const thinning = 0.3
@@ -15,20 +16,30 @@ pub fn nip_column(press: Press, roller: Roller) -> Int {
 
 pub fn pixels(press: Press, roller: Roller) -> List<u8> {
   seam = seam_of(row_loads(press, roller))
-  var bytes = List<u8>()
-  for lane in 0..roller.lanes {
-    for column in 0..roller.circumference {
-      row = (seam + column) % roller.circumference
-      var mix: Mix = [0.0; 4]
-      for index, pigment in press.separations {
-        mix[index] = F64(pigment.film(roller).rows[row][lane])
+  around: Int = roller.circumference
+  var bytes = List.filled(4 * around * roller.lanes, u8(0))
+  for column in 0..around {
+    for lane, mix in mixes_along(press, roller, (seam + column) % around) {
+      color = if mix == bare {
+        rubber
+      } else {
+        tint(rubber, mix, density(units_of(mix) * thinning))
       }
 
-      bytes.extend(tint(rubber, mix, density(units_of(mix) * thinning)).bytes())
+      for channel, level in color.bytes() { bytes[4 * (lane * around + column) + channel] = level }
     }
   }
 
   bytes
+}
+
+fn mixes_along(press: Press, roller: Roller, row: Int) -> List<Mix> {
+  var mixes = List.filled(roller.lanes, bare)
+  for index, pigment in press.separations {
+    for lane, units in pigment.film(roller).rows[row] { mixes[lane][index] = F64(units) }
+  }
+
+  mixes
 }
 
 fn row_loads(press: Press, roller: Roller) -> List<Int> {
