@@ -162,9 +162,12 @@ main > header p { margin: 0.3rem 0 0; color: var(--faded) }
 .unwrapped figcaption { display: flex; align-items: center; justify-content: space-between; color: var(--chalk) }
 .unwrapped small { display: block; color: var(--faded); font-variant-numeric: tabular-nums }
 
+.hint { display: flex; justify-content: space-between; gap: 1rem; margin: 0.6rem 0.2rem 0; font-size: 1rem }
+.hint output { color: var(--chosen); font-variant-numeric: tabular-nums; white-space: nowrap }
+
 /* The ledger. */
 
-.ledger { margin-top: 0.75rem; gap: 0.5rem }
+.ledger { margin-top: 0.6rem; gap: 0.5rem }
 .wet { --part: #5db2f0 }
 .dry { --part: #cbbfa8 }
 .carried { --part: #f0a832 }

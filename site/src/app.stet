@@ -5,6 +5,7 @@ import ./demonstration
 import ./keys
 import ./session
 import ./views/drying_panel { DryingPanel }
+import ./views/hint { Hint }
 import ./views/ledger { LedgerBar }
 import ./views/mat { Mat }
 import ./views/paints { Paints }
@@ -30,7 +31,7 @@ view Page() {
     >
       <Paints/><DryingPanel/>
     </div>
-    <div class="table"><Mat/><LedgerBar ledger={session.report.ledger}/></div>
+    <div class="table"><Mat/><Hint/><LedgerBar ledger={session.report.ledger}/></div>
     <div class="rack" role="presentation" on.click={demonstration.stop()}><Rack/></div>
     <toasts.ToastList/>
     <tooltips.Tooltips/>
