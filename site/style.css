@@ -190,3 +190,6 @@ main > header p { margin: 0.3rem 0 0; color: var(--faded) }
   border-radius: 50%;
   background: var(--part);
 }
+
+.help { width: min(34rem, 100% - 2rem) }
+.help .shortcuts { display: block; columns: 13rem; column-gap: 2rem; margin-bottom: 1rem }

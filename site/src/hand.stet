@@ -1,4 +1,4 @@
-// Follows the pointer over the mat, and sends its gestures to the studio.
+// Follows the pointer or the arrow keys over the mat, and sends their gestures to the studio.
 import ./choices
 import ./demonstration
 import ./rules/point { Point }
@@ -10,44 +10,91 @@ pub const margin = 40
 pub const mat_width = sheet.width + 2 * margin
 pub const mat_height = sheet.height + 2 * margin
 
+// An arrow key moves the tool by this many cells.
+const key_stride = 10.0
+const keys_start_at = Point { x: 100.0, y: 400.0 }
+
 // Where the tool would come down.
 pub var position: Point? = none
 
-// Only one pointer works at a time, so a palm or a second finger doesn't spoil a run.
-var pointer_id: Int? = none
+// Only one thing holds the tool down at a time, so a palm or a second finger can't spoil a run.
+type Holder = nobody | pointer(id: Int) | keyboard
+var holder = Holder.nobody
 
 pub fn press(event: PointerEvent) {
-  if event.button != 0 or @pointer_id is not none { return }
-  demonstration.stop()
-  @pointer_id = event.id
-  @position = point_of(event)
-  session.send(:begin(choices.tool(), point_of(event)))
+  if event.button != 0 or @holder is :pointer(id) and id != event.id { return }
+  put_down(:pointer(event.id), point_of(event))
 }
 
 pub fn move(event: PointerEvent) {
-  if @pointer_id is some(id) and id != event.id { return }
-  @position = point_of(event)
-  if @pointer_id is not none { session.send(:drag(point_of(event))) }
+  if @holder == :nobody or @holder == :pointer(event.id) { move_to(point_of(event)) }
 }
 
 pub fn release(event: PointerEvent) {
-  if @pointer_id == event.id { let_go() }
+  if @holder == :pointer(event.id) { lift() }
 }
 
 pub fn leave() {
-  if @pointer_id is none { @position = none }
+  if @holder == :nobody { @position = none }
 }
 
-fn let_go() {
-  @pointer_id = none
-  session.send(:finish)
+pub fn press_key(event: KeyEvent) {
+  if @holder is :pointer(_) or event.ctrl or event.meta or event.alt { return }
+  here = @position else keys_start_at
+  match event.key {
+    "ArrowLeft" => nudge(here, -1.0, 0.0)
+    "ArrowRight" => nudge(here, 1.0, 0.0)
+    "ArrowUp" => nudge(here, 0.0, -1.0)
+    "ArrowDown" => nudge(here, 0.0, 1.0)
+    " " | "Enter" => if not event.repeat { toggle(here) }
+    else => return
+  }
+
+  event.prevent_default()
+}
+
+pub fn lose_focus() {
+  if @holder == :keyboard { lift() }
+  leave()
+}
+
+fn nudge(from: Point, across: F64, down: F64) {
+  edge = F64(margin)
+  move_to(Point {
+    x: (from.x + across * key_stride).clamp(-edge, F64(sheet.width) + edge),
+    y: (from.y + down * key_stride).clamp(-edge, F64(sheet.height) + edge),
+  })
+}
+
+fn toggle(here: Point) {
+  if @holder == :keyboard { return lift() }
+  put_down(:keyboard, here)
+
+  // A stamp has done its work as soon as it lands.
+  if choices.held is :block(_) { lift() }
+}
+
+fn put_down(by: Holder, point: Point) {
+  demonstration.stop()
+  @holder = by
+  @position = point
+  session.send(:begin(choices.tool(), point))
+}
+
+fn move_to(point: Point) {
+  @position = point
+  if @holder != :nobody { session.send(:drag(point)) }
+}
+
+pub fn lift() {
+  if replace(edit @holder, :nobody) != :nobody { session.send(:finish) }
 }
 
 // A button that's let go in another window may never be reported.
-task let_go_on_blur {
+task lift_on_blur {
   loop {
     await Window.wait_for(["blur"])
-    if @pointer_id is not none { let_go() }
+    lift()
   }
 }
 

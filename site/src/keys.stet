@@ -1,10 +1,21 @@
 // Keyboard shortcuts.
 import widgets/shortcuts { Command, Listener }
+import ./choices
 import ./demonstration
+import ./hand
+import ./rules/roller { Roller }
+import ./session
 
-type Action = undo | redo
+pub type Action = brush | roller(Roller) | wipe | dry | undo | redo
 
-const commands: List<Command<Action>> = [
+pub const commands: List<Command<Action>> = [
+  Command { id: :brush, label: "Brush", keys: "b" },
+  Command { id: :roller(:thimble), label: "Thimble", keys: "1" },
+  Command { id: :roller(:spool), label: "Spool", keys: "2" },
+  Command { id: :roller(:bottle), label: "Bottle", keys: "3" },
+  Command { id: :roller(:barrel), label: "Barrel", keys: "4" },
+  Command { id: :wipe, label: "Wipe the roller", keys: "w" },
+  Command { id: :dry, label: "Dry the sheet", keys: "d" },
   Command { id: :undo, label: "Undo", keys: "mod+z" },
   Command { id: :redo, label: "Redo", keys: "mod+shift+z" },
 ]
@@ -12,8 +23,15 @@ const commands: List<Command<Action>> = [
 var listener = Listener()
 
 pub fn press(event: KeyEvent) {
-  match (@listener.press(event, commands) else return) {
-    :undo => demonstration.interrupt_with(:undo)
-    :redo => demonstration.interrupt_with(:redo)
+  chosen = @listener.press(event, commands) else return
+  demonstration.stop()
+  hand.lift()
+  match chosen {
+    :brush => choices.pick_shape(none)
+    :roller(roller) => choices.pick_roller(roller)
+    :wipe => session.send(:wipe(choices.setup.roller))
+    :dry => session.send(:dry_all)
+    :undo => session.send(:undo)
+    :redo => session.send(:redo)
   }
 }

@@ -23,6 +23,11 @@ pub view Mat() {
 
   <div
     id="mat"
+    role="application"
+    tabindex="0"
+    aria-label="The work surface. The arrow keys move the tool, and Space puts it down or lifts it."
+    on.keydown={hand.press_key(event)}
+    on.blur={hand.lose_focus()}
     on.pointerdown={hand.press(event)}
     on.pointermove={hand.move(event)}
     on.pointerup={hand.release(event)}

@@ -6,11 +6,17 @@ import widgets/toasts
 import ../demonstration
 import ../examples { Example }
 import ../session
+import ./help { Help }
 
 pub view Toolbar() {
+  var shows_help = false
   live is_blank = session.report.ledger.supplied == 0
 
   <div class="toolbar">
+    <button class="ghost icon" aria-label="How it works" data-tip="How it works" on.click={@shows_help = true}>
+      <Icon name={icons.circle_question_mark}/>
+    </button>
+    if @shows_help { <Help on.close={@shows_help = false}/> }
     <menus.Menu>
       view label() { <Icon name={icons.play}/> "Show me" }
       for example in Example.all {

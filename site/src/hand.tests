@@ -1,0 +1,74 @@
+import test_tabs { BrowserTab, css }
+import ./helpers { dab, is_inked, ledger, next_frame, open_blank_sheet, point_at }
+
+with test_tabs
+
+fn press_times(tab: BrowserTab, key: Str, times: Int) {
+  for _ in 0..times { tab.press(key) }
+}
+
+test "a print can be made with the keyboard alone" {
+  tab = open_blank_sheet()
+  tab.focus(css("#mat"))
+  press_times(tab, "space", 2)
+  tab.press("1")
+  press_times(tab, "left", 2)
+  tab.press("space")
+  press_times(tab, "right", 14)
+  tab.press("space")
+  press_times(tab, "right", 8)
+  next_frame()
+  expect [100.0, 130.0, 160.0, 220.0].map(x => is_inked(tab, x, 400.0))
+    == [true, false, true, false]
+
+  [wet, _, carried, _, total] = ledger(tab) else panic("there are five figures")
+  tab.press("w")
+  tab.press("d")
+  next_frame()
+  expect ledger(tab) == [0, wet, 0, carried, total] and carried > 0
+}
+
+test "leaving the sheet by the keyboard lifts the brush" {
+  tab = open_blank_sheet()
+  tab.focus(css("#mat"))
+  tab.press("space")
+  tab.press("tab")
+  tab.focus(css("#mat"))
+  press_times(tab, "down", 3)
+  next_frame()
+  expect is_inked(tab, 100.0, 400.0) and not is_inked(tab, 100.0, 425.0)
+}
+
+test "the pointer takes over a tool that a key put down" {
+  tab = open_blank_sheet()
+  tab.focus(css("#mat"))
+  tab.press("space")
+  dab(tab, 300.0, 400.0)
+  expect is_inked(tab, 300.0, 400.0) and not is_inked(tab, 200.0, 400.0)
+}
+
+test "changing tools in the middle of a stroke ends it" {
+  tab = open_blank_sheet()
+  point_at(tab, 100.0, 100.0)
+  tab.pointer_down()
+  tab.press("2")
+  point_at(tab, 300.0, 100.0)
+  tab.pointer_up()
+  next_frame()
+  expect is_inked(tab, 100.0, 100.0) and not is_inked(tab, 150.0, 100.0)
+}
+
+test "a right click doesn't paint" {
+  tab = open_blank_sheet()
+  tab.right_click(css("#mat"))
+  next_frame()
+  expect ledger(tab)[4] == 0
+}
+
+test "the help lists the keys, and closes" {
+  tab = open_blank_sheet()
+  tab.click("How it works")
+  expect tab.is_visible("Wipe the roller")
+  tab.press("escape")
+  expect not tab.is_visible("Wipe the roller")
+}
