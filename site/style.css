@@ -18,12 +18,18 @@ body { background: var(--bench) }
 /* The frame: paints on the left, the sheet in the middle and the rollers on the right. */
 
 main {
+  /* The sheet is as large as it can be with all of it in the window. */
+  --mat-width: max(34rem, (100dvh - 12.5rem) * 1280 / 880);
   display: grid;
-  grid-template: "header header header" auto "paints table rack" 1fr / 14rem minmax(0, 1fr) 16.5rem;
+  grid-template:
+    "header header header" auto
+    "paints table  rack" min-content
+    "drying table  rack" auto
+    "drying ledger rack" 1fr
+    / 14rem minmax(0, var(--mat-width)) 16.5rem;
+  justify-content: center;
   align-items: start;
   gap: 0.75rem 1rem;
-  max-width: 125rem;
-  margin: 0 auto;
   padding: 0.75rem 1rem;
   background: var(--bench);
   color: var(--chalk);
@@ -41,15 +47,11 @@ h1 { margin: 0; font-size: 1.7rem; font-style: italic; font-weight: 600; letter-
 main > header p { margin: 0.3rem 0 0; color: var(--faded) }
 
 .toolbar { display: flex; flex-wrap: wrap; gap: 0.4rem; margin-inline-start: auto }
-.paints { grid-area: paints; display: grid; gap: 0.75rem }
+.controls { display: contents }
+.paints { grid-area: paints }
+.drying { grid-area: drying }
 .rack { grid-area: rack }
-
-/* The sheet is as large as it can be with all of it in the window. */
-.table {
-  grid-area: table;
-  justify-self: center;
-  width: min(100%, max(30rem, (100dvh - 12.5rem) * 1280 / 880));
-}
+.table { grid-area: table }
 
 /* The mat's padding is the 40 cells of margin in hand.stet, out of 1,280 by 880. */
 
@@ -167,7 +169,7 @@ main > header p { margin: 0.3rem 0 0; color: var(--faded) }
 
 /* The ledger. */
 
-.ledger { margin-top: 0.6rem; gap: 0.5rem }
+.ledger { grid-area: ledger; gap: 0.5rem }
 .wet { --part: #5db2f0 }
 .dry { --part: #cbbfa8 }
 .carried { --part: #f0a832 }
@@ -193,3 +195,43 @@ main > header p { margin: 0.3rem 0 0; color: var(--faded) }
 
 .help { width: min(34rem, 100% - 2rem) }
 .help .shortcuts { display: block; columns: 13rem; column-gap: 2rem; margin-bottom: 1rem }
+
+/* In a narrower window, the sheet comes first and the panels go under it. */
+
+@media (width < 66rem) {
+  main {
+    grid-template:
+      "header header"
+      "table  table"
+      "paints rack"
+      "drying rack"
+      "ledger ledger"
+      / 1fr 1fr;
+  }
+
+  .table { justify-self: center; width: min(100%, max(30rem, 62dvh * 1280 / 880)) }
+  .swatches { grid-template-columns: repeat(10, 1fr); gap: 0.35rem }
+  .marks { grid-template-columns: repeat(6, 1fr) }
+  .mark { padding-inline: 0 }
+  .rollers { grid-template-columns: repeat(4, 1fr) }
+  .roller { padding-inline: 0.2rem }
+  .roller small { font-size: 0.68rem; white-space: nowrap }
+}
+
+@media (width < 66rem), (height < 47rem) {
+  .unwrapped { grid-template-columns: 4fr 3fr; gap: 0.6rem }
+  .unwrapped figcaption { flex-direction: column; align-items: start; justify-content: center; gap: 0.3rem }
+}
+
+@media (width < 40rem) {
+  main { grid-template: "header" "table" "paints" "rack" "drying" "ledger" / minmax(0, 1fr); padding-inline: 0.5rem }
+  main > header p { display: none }
+  h1 { font-size: 1.35rem }
+  .toolbar { gap: 0.1rem }
+  .toolbar .words { position: absolute; width: 1px; overflow: hidden; clip-path: inset(50%); white-space: nowrap }
+  .toolbar button { padding-inline: 0.5rem }
+  .hint { min-height: 2lh; font-size: 0.875rem }
+
+  /* The sheet stays in view while the panels scroll under it. */
+  .table { position: sticky; top: 0; z-index: 1; width: 100%; padding-block: 0.25rem; background: var(--bench) }
+}

@@ -23,16 +23,18 @@ view Page() {
       <p>"Roll through a wet mark, and it prints again with every turn."</p>
       <Toolbar/>
     </header>
+    <div class="table"><Mat/><Hint/></div>
     <div
-      class="paints"
+      class="controls"
       role="presentation"
       on.click={demonstration.stop()}
       on.input={demonstration.stop()}
     >
-      <Paints/><DryingPanel/>
+      <Paints/>
+      <Rack/>
+      <DryingPanel/>
     </div>
-    <div class="table"><Mat/><Hint/><LedgerBar ledger={session.report.ledger}/></div>
-    <div class="rack" role="presentation" on.click={demonstration.stop()}><Rack/></div>
+    <LedgerBar ledger={session.report.ledger}/>
     <toasts.ToastList/>
     <tooltips.Tooltips/>
   </main>

@@ -91,3 +91,13 @@ test "a second finger doesn't disturb a stroke" {
   expect is_inked(tab, 200.0, 100.0)
   expect not is_inked(tab, 200.0, 500.0) and not is_inked(tab, 100.0, 300.0)
 }
+
+test "the page fits a phone, a tablet and a laptop" {
+  (width, height) = each((360, 740), (820, 1100), (1280, 720))
+  tab = open_blank_sheet()
+  tab.resize(width, height)
+  mat = tab.bounding_box(css("#mat"))
+  expect not tab.overflows_horizontally(css("html")) and mat.y + mat.height <= F64(height)
+  dab(tab, 1100.0, 700.0)
+  expect is_inked(tab, 1100.0, 700.0)
+}

@@ -29,7 +29,7 @@ fn procession() -> List<Step> {
   [
     print(:goose, :midnight, 104, 110.0, 470.0),
     print(:goose, :marigold, 42, 453.0, 592.0),
-    roll(:bottle, :freehand, :firm, wave(30.0, 1265.0, 470.0, 110.0, 820.0)),
+    roll(:bottle, :freehand, :firm, wave(30.0, 1250.0, 470.0, 110.0, 820.0)),
     print(:star, :plum, 56, 90.0, 150.0),
     roll(:spool, :freehand, :firm, wave(40.0, 1230.0, 150.0, -50.0, 620.0)),
   ]

@@ -4,7 +4,7 @@ import ../drying { Pace }
 import ../session
 
 pub view DryingPanel() {
-  <section class="panel" aria-labelledby="drying-title">
+  <section class="panel drying" aria-labelledby="drying-title">
     <h3 id="drying-title">"Paint stays wet for"</h3>
     <div class="segmented" role="group" aria-labelledby="drying-title">
       for pace in Pace.all {

@@ -7,7 +7,7 @@ import ../rules/roller { smallest_for }
 import ../shapes { Shape }
 
 pub view Paints() {
-  <section class="panel" aria-labelledby="paint-title">
+  <section class="panel paints" aria-labelledby="paint-title">
     <h2 id="paint-title"><span class="step">"1"</span>"Paint a mark"</h2>
     <div class="swatches" role="group" aria-label="Color">
       for color in Color.all { <Swatch color={color}/> }

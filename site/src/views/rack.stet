@@ -7,7 +7,7 @@ import ../rules/steering { Guide }
 import ../session
 
 pub view Rack() {
-  <section class="panel" aria-labelledby="roll-title">
+  <section class="panel rack" aria-labelledby="roll-title">
     <h2 id="roll-title"><span class="step">"2"</span>"Roll through it"</h2>
     <div class="rollers" role="group" aria-label="Roller">
       for roller in Roller.all { <RollerButton roller={roller}/> }

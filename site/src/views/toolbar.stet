@@ -13,12 +13,19 @@ pub view Toolbar() {
   live is_blank = session.report.ledger.supplied == 0
 
   <div class="toolbar">
-    <button class="ghost icon" aria-label="How it works" data-tip="How it works" on.click={@shows_help = true}>
+    <button
+      class="ghost icon"
+      aria-label="How it works"
+      data-tip="How it works"
+      on.click={@shows_help = true}
+    >
       <Icon name={icons.circle_question_mark}/>
     </button>
     if @shows_help { <Help on.close={@shows_help = false}/> }
     <menus.Menu>
-      view label() { <Icon name={icons.play}/> "Show me" }
+      view label() {
+        <Icon name={icons.play}/> <span class="words">"Show me"</span>
+      }
       for example in Example.all {
         <menus.MenuItem on.click={demonstration.start(example)}>{example.label}</menus.MenuItem>
       }
@@ -43,11 +50,11 @@ pub view Toolbar() {
     </button>
     <button disabled={@is_blank} on.click={demonstration.interrupt_with(:new_sheet)}>
       <Icon name={icons.file}/>
-      "New sheet"
+      <span class="words">"New sheet"</span>
     </button>
     <button class="primary" disabled={@is_blank} on.click={download()}>
       <Icon name={icons.download}/>
-      "Save picture"
+      <span class="words">"Save picture"</span>
     </button>
   </div>
 }
