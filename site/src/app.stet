@@ -14,7 +14,13 @@ import ./views/toolbar { Toolbar }
 
 const config = site.Config { base: "./", wasm: ["site/src/engine"] }
 
-task welcome { demonstration.start(:procession) }
+// An example plays for anyone who has no sheet of their own, and hasn't already begun one.
+task welcome {
+  await until session.is_ready
+  if session.report.ledger.supplied == 0 and session.report.draft == 0 {
+    demonstration.start(:procession)
+  }
+}
 
 view Page() {
   <main class="dark" on.keydown={keys.press(event)}>

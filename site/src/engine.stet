@@ -2,6 +2,7 @@
 // commands go in and only pictures and figures come out.
 import ./picture/drum_picture
 import ./picture/sheet_picture { Look, Patch, SheetPicture }
+import ./rules/keepsake
 import ./rules/point { Point }
 import ./rules/press { Ledger, Press }
 import ./rules/roller { Roller }
@@ -24,11 +25,17 @@ pub data Report {
   drums: List<Drum> = List.filled(Roller.all.size, Drum {}),
   can_undo: Bool = false,
   can_redo: Bool = false,
+  draft: Int = 0,
 }
 
 pub fn Report.drum(self, roller: Roller) -> Drum { @drums[Int(roller)] }
 
-export fn start() -> Engine { Engine { studio: Studio(), picture: SheetPicture() } }
+// It begins with a blank sheet if the kept one is missing or can't be read.
+export fn start(kept: [u8]) -> Engine {
+  Engine { studio: Studio(press: keepsake.unpack(kept) else Press()), picture: SheetPicture() }
+}
+
+export fn pack(engine: Engine) -> List<u8> { keepsake.pack(engine.studio.press) }
 
 export fn perform(edit engine: Engine, commands: [Command]) -> Report {
   for command in commands { engine.studio.perform(command) }
@@ -39,6 +46,7 @@ export fn perform(edit engine: Engine, commands: [Command]) -> Report {
     drums: Roller.all.map(roller => drum_of(press, roller)),
     can_undo: engine.studio.history.can_undo(),
     can_redo: engine.studio.history.can_redo(),
+    draft: engine.studio.draft,
   }
 }
 

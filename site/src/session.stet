@@ -1,6 +1,7 @@
 // Runs the engine. Handlers leave commands here, and each frame carries them out and draws them.
 import browser
 import ./engine { Engine, Report }
+import ./keeping
 import ./picture/sheet_picture { Patch }
 import ./rules/roller { Roller }
 import ./rules/studio { Command }
@@ -32,7 +33,7 @@ pub fn fade_dry_paint(is_on: Bool) {
 
 pub fn run(canvas: HTMLCanvasElement) {
   pen = canvas.get_context("2d") else return
-  var running = engine.start()
+  var running = engine.start(await keeping.load())
   loop {
     latest = engine.perform(edit running, replace(edit @commands, []))
     for patch in engine.sheet_changes(edit running, @fades_dry_paint) {
@@ -43,6 +44,7 @@ pub fn run(canvas: HTMLCanvasElement) {
       if not @is_ready or latest.drum(roller) != @report.drum(roller) { unwrap(running, roller) }
     }
 
+    if latest.draft != @report.draft { keeping.save(engine.pack(running)) }
     @report = latest
     @is_ready = true
     @is_drawn = true

@@ -38,9 +38,12 @@ pub fn Press.carriage(self, roller: Roller) -> Carriage { @carriages[Int(roller)
 
 pub fn Press.paint(edit self, place: Place, color: Color, coat: Share) {
   for pigment in Pigment.all {
-    units = portion(portion(full_coat, percent(color.percent_of(pigment))), coat)
-    @separations[Int(pigment)].paint(place, units)
+    @lay(place, pigment, portion(portion(full_coat, percent(color.percent_of(pigment))), coat))
   }
+}
+
+pub fn Press.lay(edit self, place: Place, pigment: Pigment, units: u32) {
+  @separations[Int(pigment)].paint(place, units)
 }
 
 // Carries a roller through the air, so its drum doesn't turn.

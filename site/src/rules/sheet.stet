@@ -18,6 +18,16 @@ pub fn place_at(x: Int, y: Int) -> Place? {
   if 0 <= x < width and 0 <= y < height { Place { x, y } } else { none }
 }
 
+pub fn place_in_tile(index: Int, slot: Slot) -> Place {
+  require 0 <= index < tile_count
+  claim result.tile_index() == index and result.slot() == slot
+
+  Place {
+    x: index % tiles_across * tile.side + slot % tile.side,
+    y: index / tiles_across * tile.side + slot / tile.side,
+  }
+}
+
 fn Place.tile_index(self) -> Int { @y / tile.side * tiles_across + @x / tile.side }
 fn Place.slot(self) -> Slot { @y % tile.side * tile.side + @x % tile.side }
 

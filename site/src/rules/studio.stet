@@ -31,6 +31,8 @@ pub type Studio {
   pub readonly history: History<Press>,
   // This goes up whenever the press is swapped for another, and has to be drawn afresh.
   pub readonly edition: Int = 0,
+  // This goes up whenever the person's own work is ready to be kept.
+  pub readonly draft: Int = 0,
   gesture: Gesture = :idle,
   // The press as this gesture found it, until the gesture has done something that's worth undoing.
   untouched: Press? = none,
@@ -38,8 +40,8 @@ pub type Studio {
   is_in_example: Bool = false,
 }
 
-pub fn Studio.new() -> Studio {
-  Studio { press: Press(), history: History.new(max_steps: undo_steps) }
+pub fn Studio.new(take press: Press = Press()) -> Studio {
+  Studio { press, history: History.new(max_steps: undo_steps) }
 }
 
 pub fn Studio.run(self) -> Run? {
@@ -49,6 +51,7 @@ pub fn Studio.run(self) -> Run? {
 pub fn Studio.perform(edit self, command: Command) {
   // Only time can pass during a gesture. Anything else lifts the tool first.
   if command is not (:drag(_) | :air(_)) { @lift() }
+  if not @is_in_example and command is (:finish | :new_sheet | :undo | :redo) { @draft += 1 }
   match command {
     :begin(tool, point) => @begin(tool, point)
     :drag(point) => @drag(point)

@@ -1,0 +1,25 @@
+// Keeps the sheet in the browser, so that it's still there at the next visit.
+import widgets/toasts
+
+const key = "sheet"
+
+var has_warned = false
+
+// This is empty if nothing was kept.
+pub fn load() -> List<u8> {
+  :found(file) = await Storage.get_file(key) else return []
+  await Files.read_bytes(file) else []
+}
+
+pub action save(packed: List<u8>) {
+  overlap if running
+
+  is_kept = await Storage.set_file(key, Files.from_bytes(key, "application/octet-stream", packed))
+  if not is_kept and not @has_warned {
+    @has_warned = true
+    toasts.show(
+      "This browser won't keep your sheet. Save the picture before you go.",
+      kind: :warning,
+    )
+  }
+}

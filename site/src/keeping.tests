@@ -1,0 +1,51 @@
+import test_tabs { BrowserTab, wait }
+import ./helpers { dab, drag_through, is_inked, ledger, next_frame, open_blank_sheet }
+
+with test_tabs
+
+fn come_back(tab: BrowserTab) {
+  wait(500ms)
+  tab.reload()
+  wait(1s)
+}
+
+test "the sheet is there after a reload, dry, and no example plays over it" {
+  tab = open_blank_sheet()
+  dab(tab, 100.0, 300.0)
+  tab.click("Straight")
+  drag_through(tab, [(50.0, 300.0), (400.0, 300.0)])
+  on_sheet = ledger(tab)[0]
+  come_back(tab)
+  expect is_inked(tab, 100.0, 300.0) and is_inked(tab, 250.0, 300.0)
+  expect ledger(tab) == [0, on_sheet, 0, 0, on_sheet]
+}
+
+test "what was undone stays undone, and watching an example doesn't replace the kept sheet" {
+  tab = open_blank_sheet()
+  dab(tab, 100.0, 300.0)
+  dab(tab, 200.0, 300.0)
+  tab.click("Undo")
+  next_frame()
+  tab.click("Show me")
+  tab.click("A wreath")
+  wait(1s)
+  tab.click("Teal")
+  come_back(tab)
+  expect is_inked(tab, 100.0, 300.0) and not is_inked(tab, 200.0, 300.0)
+}
+
+test "a kept sheet that can't be read gives way to the opening example" {
+  tab = open_blank_sheet()
+  wait(500ms)
+  tab.store_file("sheet", "not a sheet".bytes)
+  come_back(tab)
+  expect ledger(tab)[0] > 0
+}
+
+test "the person is told if the sheet can't be kept" {
+  tab = open_blank_sheet()
+  tab.set_storage_full(true)
+  dab(tab, 100.0, 300.0)
+  wait(500ms)
+  expect tab.is_visible("This browser won't keep your sheet. Save the picture before you go.")
+}
