@@ -101,3 +101,10 @@ test "the page fits a phone, a tablet and a laptop" {
   dab(tab, 1100.0, 700.0)
   expect is_inked(tab, 1100.0, 700.0)
 }
+
+test "the page survives a muddle of clicks, keys and reloads" {
+  set_time_limit(120s)
+  tab = open_blank_sheet()
+  dab(tab, 600.0, 400.0)
+  tab.run_random_steps(30)
+}

@@ -72,7 +72,7 @@ pub proof fn copies_fall_one_circumference_apart(
   run: [Carriage],
   way: Way,
   circumference: Int,
-  offset: Int,
+  offset: i16,
 ) {
   require run.size > 0 and circumference > 0 and is_straight_run(run, way)
 

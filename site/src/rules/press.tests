@@ -120,3 +120,33 @@ test "a roller that keeps going ends up clean" {
   roll_on(edit press, :thimble, 1100)
   expect press.ledger() == Ledger { wet: 100, supplied: 100 }
 }
+
+// One lane of the Thimble on a line of paper, worked out plainly from the rules.
+fn roll_plainly(edit paper: [Int], gives: Int) {
+  var drum = List.filled(60, 0)
+  for x in 0..paper.size {
+    up = paper[x].ceil_div(2)
+    down = (drum[x % 60] * (gives * whole / 100)).ceil_div(whole)
+    paper[x] += down - up
+    drum[x % 60] += up - down
+  }
+}
+
+test "a run along the grid matches a plain model, cell for cell" (
+  marks: List<(u8, u16)>,
+  lane: u8,
+) {
+  (pressure, gives) = each((Pressure.light, 8), (Pressure.firm, 18), (Pressure.heavy, 40))
+  y = 375 + Int(lane) % 50
+  var press = Press(), paper = List.filled(300, 0)
+  for (x, units) in marks {
+    press.lay(Place { x, y }, :black, units)
+    paper[x] = max(paper[x], Int(units))
+  }
+
+  set_down_at(edit press, :thimble, 0, 400, 0.0)
+  roll_on(edit press, :thimble, 300, pressure: pressure)
+  roll_plainly(edit paper, gives)
+  expect List.filled_by(300, x => wet_at(press, x, y)) == paper
+  expect press.ledger().wet == paper.sum()
+}

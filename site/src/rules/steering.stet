@@ -67,6 +67,8 @@ fn on_ring(radius: F64, bearing: F64) -> Point { ring_center + Point.at_angle(be
 
 // Gives none once the handle has gone slack.
 pub fn Guide.next_move(self, roller: Roller, carriage: Carriage, target: Point) -> Move? {
+  claim if self == :straight and result is some(move) { move.heading == carriage.heading }
+
   match self {
     :freehand => tow(roller, carriage, target)
     :straight => follow_ruler(roller, carriage, target)

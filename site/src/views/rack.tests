@@ -1,5 +1,7 @@
 import test_tabs { BrowserTab, TestColor, css }
-import ../helpers { dab, drag_through, is_inked, ledger, next_frame, open_blank_sheet }
+import ../helpers {
+  dab, drag_through, is_inked, ledger, next_frame, open_blank_sheet, point_at, zoom,
+}
 
 with test_tabs
 
@@ -61,4 +63,21 @@ test "a roller keeps its paint when it's lifted, and prints it elsewhere" {
   pick_up_a_dot(tab)
   drag_through(tab, [(500.0, 632.0), (800.0, 632.0)])
   expect is_inked(tab, 600.0, 600.0) and not is_inked(tab, 550.0, 600.0)
+}
+
+test "a mark shows on top of the roller half a turn after it's picked up" {
+  tab = open_blank_sheet()
+  tab.click("Soot")
+  tab.type("Brush size", "12")
+  dab(tab, 100.0, 260.0)
+  tab.click("Straight")
+  point_at(tab, 50.0, 300.0)
+  tab.pointer_down()
+
+  // The Bottle trails the hand by 77 cells, and half a turn is 75.
+  point_at(tab, 252.0, 300.0)
+  next_frame()
+  scale = zoom(tab)
+  expect tab.color_at(css("#overlay"), 217.0 * scale, 300.0 * scale).g < 100
+  expect tab.color_at(css("#overlay"), 217.0 * scale, 380.0 * scale).g > 180
 }
