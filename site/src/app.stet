@@ -17,7 +17,7 @@ const config = site.Config { base: "./", wasm: ["site/src/engine"] }
 // An example plays for anyone who has no sheet of their own, and hasn't already begun one.
 task welcome {
   await until session.is_ready
-  if session.report.ledger.supplied == 0 and session.report.draft == 0 {
+  if session.report.ledger.supplied == 0 and not session.report.can_undo {
     demonstration.start(:procession)
   }
 }

@@ -1,5 +1,5 @@
 // Steps that the page tests share. Their positions are cells of the sheet.
-import test_tabs { BrowserTab, TestColor, css, open_tab, wait }
+import test_tabs { BrowserTab, TestColor, becomes_true, css, open_tab, wait }
 
 pub fn open_page() -> BrowserTab {
   tab = open_tab("/")
@@ -11,6 +11,7 @@ pub fn open_page() -> BrowserTab {
 // This undoes the opening example before it has begun.
 pub fn open_blank_sheet() -> BrowserTab {
   tab = open_page()
+  expect becomes_true(200ms, () => not tab.is_disabled("Undo"))
   tab.press("ctrl+z")
   next_frame()
   tab

@@ -1,5 +1,5 @@
 import test_tabs { BrowserTab, wait }
-import ./helpers { dab, drag_through, is_inked, ledger, next_frame, open_blank_sheet }
+import ./helpers { dab, drag_through, is_inked, ledger, next_frame, open_blank_sheet, open_page }
 
 with test_tabs
 
@@ -48,4 +48,19 @@ test "the person is told if the sheet can't be kept" {
   dab(tab, 100.0, 300.0)
   wait(500ms)
   expect tab.is_visible("This browser won't keep your sheet. Save the picture before you go.")
+}
+
+test "an idle click in an older tab doesn't overwrite the newer tab's sheet" {
+  set_time_limit(120s)
+  older = open_blank_sheet()
+  dab(older, 100.0, 300.0)
+  come_back(older)
+  newer = open_page()
+  wait(500ms)
+  dab(newer, 200.0, 300.0)
+  wait(500ms)
+  dab(older, -30.0, 300.0)
+  older.press("ctrl+z")
+  come_back(older)
+  expect is_inked(older, 100.0, 300.0) and is_inked(older, 200.0, 300.0)
 }

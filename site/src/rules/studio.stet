@@ -31,8 +31,9 @@ pub type Studio {
   pub readonly history: History<Press>,
   // This goes up whenever the press is swapped for another, and has to be drawn afresh.
   pub readonly edition: Int = 0,
-  // This goes up whenever the person's own work is ready to be kept.
+  // This goes up whenever the person has finished a change, which is then ready to be kept.
   pub readonly draft: Int = 0,
+  has_news: Bool = false,
   gesture: Gesture = :idle,
   // The press as this gesture found it, until the gesture has done something that's worth undoing.
   untouched: Press? = none,
@@ -51,7 +52,6 @@ pub fn Studio.run(self) -> Run? {
 pub fn Studio.perform(edit self, command: Command) {
   // Only time can pass during a gesture. Anything else lifts the tool first.
   if command is not (:drag(_) | :air(_)) { @lift() }
-  if not @is_in_example and command is (:finish | :new_sheet | :undo | :redo) { @draft += 1 }
   match command {
     :begin(tool, point) => @begin(tool, point)
     :drag(point) => @drag(point)
@@ -60,10 +60,15 @@ pub fn Studio.perform(edit self, command: Command) {
     :dry_all => @dry_all()
     :wipe(roller) => @wipe(roller)
     :new_sheet => if @press.ledger().supplied > 0 { @new_sheet() }
-    :undo => if @history.undo(edit @press) { @edition += 1 }
-    :redo => if @history.redo(edit @press) { @edition += 1 }
+    :undo => if @history.undo(edit @press) { @note_swap() }
+    :redo => if @history.redo(edit @press) { @note_swap() }
     :start_example => @start_example()
     :end_example => @is_in_example = false
+  }
+
+  if @has_news and @gesture is :idle {
+    @draft += 1
+    @has_news = false
   }
 }
 
@@ -116,14 +121,24 @@ fn Studio.wipe(edit self, roller: Roller) {
 
 fn Studio.new_sheet(edit self) {
   @remember(replace(edit @press, Press()))
+  @note_swap()
+}
+
+fn Studio.note_swap(edit self) {
   @edition += 1
+  @has_news = true
 }
 
 fn Studio.start_example(edit self) {
   @new_sheet()
   @is_in_example = true
+
+  // An example isn't the person's work, so their own sheet stays the one that's kept.
+  @has_news = false
 }
 
 fn Studio.remember(edit self, take before: Press) {
-  if not @is_in_example { @history.record(before) }
+  if @is_in_example { return }
+  @history.record(before)
+  @has_news = true
 }
