@@ -108,3 +108,21 @@ test "the page survives a muddle of clicks, keys and reloads" {
   dab(tab, 600.0, 400.0)
   tab.run_random_steps(30)
 }
+
+test "a ring's guide lines mark the two edges of the roller's track" {
+  tab = open_blank_sheet()
+  tab.click("Ring")
+  point_at(tab, 600.0, 213.0)
+  next_frame()
+
+  // The Bottle is 130 cells wide, on a radius of 191. The lines are dashed, so this tries a few
+  // points.
+  scale = zoom(tab)
+  has_line = [126.0, 191.0, 256.0, 275.0].map(radius => {
+    [-4.0, 0.0, 4.0].any(off => {
+      tab.color_at(css("#overlay"), (640.5 + off) * scale, (440.5 + radius) * scale).a > 0
+    })
+  })
+
+  expect has_line == [true, false, true, false]
+}

@@ -11,6 +11,14 @@ fn color_on(tab: BrowserTab, id: Str, across: F64, down: F64) -> TestColor {
   tab.color_at(css("#{id}"), across * box.width, down * box.height)
 }
 
+// The percentage of the bar under the sheet that each of its parts takes up.
+fn bar_shares(tab: BrowserTab) -> List<Int> {
+  whole = tab.bounding_box(css(".bar")).width
+  ["wet", "dry", "carried", "wiped"].map(part => {
+    (100.0 * tab.bounding_box(css(".bar .{part}")).width / whole).round().to_int_clamped()
+  })
+}
+
 // Leaves a dot that's half picked up by the Bottle, a quarter of the way down its drum.
 fn pick_up_a_dot(tab: BrowserTab) {
   tab.click("Soot")
@@ -52,10 +60,15 @@ test "the figures follow the paint from the sheet to the roller and the rag" {
   expect wet + carried == total and 0 <= carried - wet < 140 and dry == 0 and wiped == 0
   expect tab.texts(css(".unwrapped small")) == ["{carried.with_commas()} units"]
 
+  expect bar_shares(tab) == [50, 0, 50, 0]
+
   tab.click("Wipe")
   next_frame()
   expect ledger(tab) == [wet, 0, 0, carried, total]
   expect color_on(tab, "unwrapped", 0.5, 0.25).g > 215 and tab.is_disabled("Wipe")
+  tab.click("Dry it now")
+  next_frame()
+  expect bar_shares(tab) == [0, 50, 0, 50]
 }
 
 test "a roller keeps its paint when it's lifted, and prints it elsewhere" {
@@ -80,4 +93,14 @@ test "a mark shows on top of the roller half a turn after it's picked up" {
   scale = zoom(tab)
   expect tab.color_at(css("#overlay"), 217.0 * scale, 300.0 * scale).g < 100
   expect tab.color_at(css("#overlay"), 217.0 * scale, 380.0 * scale).g > 180
+}
+
+test "a drum is unwrapped the way round that it will print" {
+  tab = open_blank_sheet()
+  dab(tab, 100.0, 268.0)
+  dab(tab, 130.0, 332.0)
+  tab.click("Straight")
+  drag_through(tab, [(60.0, 300.0), (240.0, 300.0)])
+  expect color_on(tab, "unwrapped", 0.4, 0.25).g < 100
+    and color_on(tab, "unwrapped", 0.6, 0.75).g < 100
 }
