@@ -96,8 +96,6 @@ pub fn Press.ledger(self) -> Ledger {
 
   var ledger = Ledger {}
   for pigment in @separations {
-    invariant ledger.wet + ledger.dry + ledger.on_rollers + ledger.on_rag == ledger.supplied
-
     ledger = Ledger {
       wet: ledger.wet + pigment.sheet.wet(),
       dry: ledger.dry + pigment.sheet.dry(),

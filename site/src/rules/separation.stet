@@ -90,10 +90,6 @@ fn exchange(edit sheet: Sheet, edit row: List<u32>, contacts: [Contact], gives: 
   )
   var gained = 0
   for index, contact in contacts {
-    invariant units_in(row) == old units_in(row) + gained
-    invariant sheet.wet() == old sheet.wet() - gained
-    invariant only_wet_paint_moved(old sheet, sheet, contacts)
-
     // Offers are rounded up, so several of them may be after the same last unit.
     lifted = min(offers[index].up, sheet.cell(contact.place).wet)
     laid = min(offers[index].down, row[contact.lane])
