@@ -151,6 +151,7 @@ main > header p { margin: 0.3rem 0 0; color: var(--faded) }
 
 /* A larger drum is drawn larger, but not to scale, or the smallest would be too small to read. */
 .shelf { display: grid; place-items: center; width: 100%; margin-bottom: 0.3rem }
+.rack canvas { background: #e8e3d6 }
 .shelf canvas { height: auto; border-radius: 2px }
 .roller { grid-template-rows: 1fr auto auto; gap: 0; line-height: 1.25 }
 

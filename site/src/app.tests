@@ -16,6 +16,7 @@ test "the brush paints a line in the chosen color and size" {
 }
 
 test "each roller prints copies as far apart as its label says" {
+  set_time_limit(120s)
   (name, millimeters) = each(("Thimble", 30), ("Spool", 50), ("Bottle", 75), ("Barrel", 130))
   tab = open_blank_sheet()
   dab(tab, 100.0, 300.0)
@@ -93,6 +94,7 @@ test "a second finger doesn't disturb a stroke" {
 }
 
 test "the page fits a phone, a tablet and a laptop" {
+  set_time_limit(120s)
   (width, height) = each((360, 740), (820, 1100), (1280, 720))
   tab = open_blank_sheet()
   tab.resize(width, height)

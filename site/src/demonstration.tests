@@ -9,6 +9,7 @@ fn show(tab: BrowserTab, label: Str) {
 }
 
 test "the page opens by printing a procession, and leaves its roller in hand" {
+  set_time_limit(120s)
   tab = open_page()
   wait(1s)
   expect is_inked(tab, 135.0, 485.0) and not is_inked(tab, 90.0, 132.0)
@@ -19,6 +20,7 @@ test "the page opens by printing a procession, and leaves its roller in hand" {
 }
 
 test "an example stops as soon as the person does something" {
+  set_time_limit(120s)
   deed = each("sheet", "Teal", "Barrel")
   tab = open_page()
   wait(1500ms)

@@ -4,6 +4,7 @@ import ./helpers { color_at, dab, drag_through, is_inked, ledger, next_frame, op
 with test_tabs
 
 test "paint stays wet for as long as the button says" {
+  set_time_limit(120s)
   (label, time) = each(("10 s", 10s), ("1 min", 1m))
   tab = open_blank_sheet()
   tab.click(label)

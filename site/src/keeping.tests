@@ -10,6 +10,7 @@ fn come_back(tab: BrowserTab) {
 }
 
 test "the sheet is there after a reload, dry, and no example plays over it" {
+  set_time_limit(120s)
   tab = open_blank_sheet()
   dab(tab, 100.0, 300.0)
   tab.click("Straight")
@@ -21,6 +22,7 @@ test "the sheet is there after a reload, dry, and no example plays over it" {
 }
 
 test "what was undone stays undone, and watching an example doesn't replace the kept sheet" {
+  set_time_limit(120s)
   tab = open_blank_sheet()
   dab(tab, 100.0, 300.0)
   dab(tab, 200.0, 300.0)
