@@ -3,9 +3,9 @@ import ./carriage { Carriage, Heading, Move, Spot }
 import ./color { Color, Pigment }
 import ./nip
 import ./roller { Pressure, Roller }
-import ./separation { Separation, is_roll }
+import ./separation { Separation, is_airing, is_roll, is_wipe }
 import ./share { Share, percent, portion }
-import ./sheet { Place }
+import ./sheet { Place, open_ticks }
 
 // A brush or a stamp leaves this many units in a cell that it covers.
 pub const full_coat: u32 = 10_000
@@ -25,6 +25,8 @@ pub type Press {
   pub readonly carriages: List<Carriage>,
 }
   claim @separations.size == Pigment.all.size and @carriages.size == Roller.all.size
+  // The pigments all dry by the same clock.
+  claim every pigment in @separations { pigment.sheet.now == @separations[0].sheet.now }
 
 pub fn Press.new() -> Press {
   parked = Carriage { middle: Spot { x: 0, y: 0 }, heading: Heading.at_angle(0.0), turn: 0 }
@@ -79,10 +81,20 @@ fn in_order(a: Carriage, b: Carriage) -> (Carriage, Carriage) {
 }
 
 pub fn Press.wipe(edit self, roller: Roller) {
+  claim every index, before in old @separations { is_wipe(before, @separations[index], roller) }
+  claim @carriages == old @carriages
+
   for edit pigment in @separations { pigment.wipe(roller) }
 }
 
 pub fn Press.air(edit self, ticks: u8) {
+  claim every index, before in old @separations { is_airing(before, @separations[index], ticks) }
+  claim if ticks >= open_ticks {
+    every pigment in @separations { pigment.sheet.wet() == 0 }
+  }
+
+  claim @carriages == old @carriages
+
   for edit pigment in @separations { pigment.air(ticks) }
 }
 

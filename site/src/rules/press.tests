@@ -121,6 +121,28 @@ test "a roller that keeps going ends up clean" {
   expect press.ledger() == Ledger { wet: 100, supplied: 100 }
 }
 
+test "wiping cleans a roller of every pigment, and leaves the others loaded" {
+  var press = Press()
+  for pigment in Pigment.all { press.lay(Place { x: 30, y: 400 }, pigment, 1000) }
+  for roller in [Roller.spool, :barrel] {
+    set_down_at(edit press, roller, 30, 400, 0.0)
+    roll_on(edit press, roller, 1)
+  }
+
+  press.wipe(:spool)
+  expect (press.load_of(:spool), press.load_of(:barrel)) == (0, 1000)
+  expect press.ledger() == Ledger { wet: 1000, on_rollers: 1000, on_rag: 2000, supplied: 4000 }
+}
+
+test "pigments that were laid together dry on the same tick" {
+  var press = Press()
+  for pigment in Pigment.all { press.lay(Place { x: 30, y: 400 }, pigment, 1000) }
+  press.air(239)
+  expect press.ledger() == Ledger { wet: 4000, supplied: 4000 }
+  press.air(1)
+  expect press.ledger() == Ledger { dry: 4000, supplied: 4000 }
+}
+
 // One lane of the Thimble on a line of paper, worked out plainly from the rules.
 fn roll_plainly(edit paper: [Int], gives: Int) {
   var drum = List.filled(60, 0)

@@ -4,6 +4,7 @@ import ./nip { Contact }
 import ./roller { Roller, pickup }
 import ./share { Share, portion, share_of_share }
 import ./sheet { Place, Sheet }
+import ./tile { has_aged }
 
 // The paint on one drum, by row and then by lane.
 pub type Film { pub readonly rows: List<List<u32>>, pub readonly units: Int }
@@ -72,7 +73,7 @@ pub spec fn is_roll(
 
 // Dry paint stays where it is, and so does wet paint that the roller didn't touch.
 spec fn only_wet_paint_moved(before: Sheet, after: Sheet, contacts: [Contact]) -> Bool {
-  after.dry() == before.dry() and every place: Place {
+  after.now == before.now and after.dry() == before.dry() and every place: Place {
     after.cell(place).dry == before.cell(place).dry
       and (after.cell(place) == before.cell(place) or contacts.any(it => it.place == place))
   }
@@ -111,16 +112,34 @@ fn offer(on_sheet: u32, on_roller: u32, covered: Share, gives: Share) -> Offer {
 }
 
 pub fn Separation.wipe(edit self, roller: Roller) {
-  claim @film(roller).units == 0
-  claim @on_rag == old (@on_rag + @film(roller).units)
-  claim @supplied == old @supplied and @sheet == old @sheet
+  claim is_wipe(old self, self, roller)
 
   @on_rag += @film(roller).units
   @films[Int(roller)] = Film.clean(roller)
 }
 
+// All that one roller carried goes to the rag, and nothing else moves.
+pub spec fn is_wipe(before: Separation, after: Separation, roller: Roller) -> Bool {
+  after.film(roller).units == 0
+    and after.on_rag == before.on_rag + before.film(roller).units
+    and after.supplied == before.supplied
+    and after.sheet == before.sheet
+    and every other in Roller.all { other == roller or after.film(other) == before.film(other) }
+}
+
 pub fn Separation.air(edit self, ticks: u8) {
-  claim @supplied == old @supplied and @on_rag == old @on_rag and @films == old @films
+  claim is_airing(old self, self, ticks)
 
   @sheet.air(ticks)
+}
+
+// The sheet's clock goes on, the paint whose time is up dries where it lies, and nothing moves.
+pub spec fn is_airing(before: Separation, after: Separation, ticks: u8) -> Bool {
+  after.sheet.now == before.sheet.now + ticks
+    and after.supplied == before.supplied
+    and after.on_rag == before.on_rag
+    and after.films == before.films
+    and every place: Place {
+      has_aged(before.sheet.cell(place), after.sheet.cell(place), after.sheet.now)
+    }
 }

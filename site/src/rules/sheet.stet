@@ -1,5 +1,5 @@
 // The paper, and all that one pigment has left on it, wet or dry.
-import ./tile { Cell, Slot, Tile }
+import ./tile { Cell, Slot, Tile, has_aged }
 
 // A cell is half a millimeter across.
 pub const width = 1200
@@ -59,7 +59,7 @@ pub fn Sheet.trade(edit self, place: Place, taken: u32, left: u32) {
     == if left > 0 { @now + open_ticks } else { old @cell(place).dries_at }
   claim every other: Place { other == place or @cell(other) == (old self).cell(other) }
   claim @wet() == old @wet() - taken + left
-  claim @dry() == old @dry()
+  claim @dry() == old @dry() and @now == old @now
 
   // A tile that isn't written to stays shared.
   if taken == 0 and left == 0 { return }
@@ -72,7 +72,7 @@ pub fn Sheet.trade(edit self, place: Place, taken: u32, left: u32) {
 // Lets time pass, in which the paint whose time is up dries where it lies.
 pub fn Sheet.air(edit self, ticks: u8) {
   claim @now == old @now + ticks
-  claim every place: Place { @cell(place) == (old self).cell(place).at_time(@now) }
+  claim every place: Place { has_aged((old self).cell(place), @cell(place), @now) }
   claim @wet() + @dry() == old (@wet() + @dry())
   claim if ticks >= open_ticks { @wet() == 0 }
 

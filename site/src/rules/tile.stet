@@ -18,6 +18,14 @@ pub fn Cell.at_time(self, now: u32) -> Cell {
   if now < @dries_at { self } else { Cell { ..self, wet: 0, dry: @dry + @wet } }
 }
 
+// Paint whose time is up by `now` has all dried where it lay, and other paint is as it was.
+pub spec fn has_aged(before: Cell, after: Cell, now: u32) -> Bool {
+  dried = if before.dries_at <= now { before.wet } else { 0 }
+  after.wet == before.wet - dried
+    and after.dry == before.dry + dried
+    and after.dries_at == before.dries_at
+}
+
 pub type Tile {
   pub readonly cells: List<Cell>,
   pub readonly wet: Int,
@@ -47,7 +55,7 @@ pub fn Tile.has_paint_due(self, now: u32) -> Bool {
 }
 
 pub fn Tile.dry_until(edit self, now: u32) {
-  claim every slot in 0..area { @cells[slot] == (old @cells)[slot].at_time(now) }
+  claim every slot in 0..area { has_aged((old @cells)[slot], @cells[slot], now) }
   claim @wet + @dry == old (@wet + @dry)
 
   for slot in 0..area { @set(slot, @cells[slot].at_time(now)) }
