@@ -1,7 +1,7 @@
 // Puts fresh paint on the sheet.
 import ./color { Color }
 import ./point { Point }
-import ./press { Press }
+import ./press { Press, is_painting }
 import ./share { Share, whole }
 import ./sheet { Place, place_at }
 
@@ -9,6 +9,8 @@ pub data Brush { color: Color, radius: F64 }
 
 // Paints a line with round ends.
 pub fn Brush.stroke(self, edit on: Press, from: Point, to: Point) {
+  claim is_painting(old on, on)
+
   (left, right) = span(from.x, to.x, @radius, sheet.width)
   (top, bottom) = span(from.y, to.y, @radius, sheet.height)
   for y in top..bottom {
@@ -24,6 +26,8 @@ pub data Stencil { color: Color, coverage: List<u8> }
 pub data Stamp { size: Int, stencils: List<Stencil> }
 
 pub fn Stamp.print(self, edit on: Press, middle: Point) {
+  claim is_painting(old on, on)
+
   left = middle.x.round().to_int_clamped() - @size / 2
   top = middle.y.round().to_int_clamped() - @size / 2
   for stencil in @stencils {

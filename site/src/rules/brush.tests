@@ -35,3 +35,15 @@ test "a stamp at the corner prints the part that's on the sheet" {
   expect [wet_at(on, 0, 0), wet_at(on, 1, 0), wet_at(on, 0, 1)] == [10_000, 0, 10_000]
   expect on.ledger().supplied == 30_000
 }
+
+test "a second stroke keeps wet only the cells that it adds paint to" {
+  var on = Press()
+  spot = Point { x: 50.0, y: 50.0 }
+  Brush { color: :soot, radius: 5.0 }.stroke(edit on, spot, spot)
+  on.air(200)
+  Brush { color: :soot, radius: 8.0 }.stroke(edit on, spot, spot)
+  on.air(40)
+
+  // The first stroke left a full coat at 54, a thin edge at 55, and nothing at 56.
+  expect [54, 55, 56].map(x => wet_at(on, x, 50)) == [0, 10_000, 10_000]
+}

@@ -3,7 +3,7 @@ import ./carriage { Carriage, Heading, Move, Spot }
 import ./color { Color, Pigment }
 import ./nip
 import ./roller { Pressure, Roller }
-import ./separation { Separation, is_airing, is_roll, is_wipe }
+import ./separation { Separation, is_airing, is_roll, is_wipe, only_adds_wet_paint }
 import ./share { Share, percent, portion }
 import ./sheet { Place, open_ticks }
 
@@ -39,13 +39,23 @@ pub fn Press.new() -> Press {
 pub fn Press.carriage(self, roller: Roller) -> Carriage { @carriages[Int(roller)] }
 
 pub fn Press.paint(edit self, place: Place, color: Color, coat: Share) {
+  claim is_painting(old self, self)
+
   for pigment in Pigment.all {
     @lay(place, pigment, portion(portion(full_coat, percent(color.percent_of(pigment))), coat))
   }
 }
 
 pub fn Press.lay(edit self, place: Place, pigment: Pigment, units: u32) {
+  claim is_painting(old self, self)
+
   @separations[Int(pigment)].paint(place, units)
+}
+
+pub spec fn is_painting(before: Press, after: Press) -> Bool {
+  after.carriages == before.carriages and every index, was in before.separations {
+    only_adds_wet_paint(was, after.separations[index])
+  }
 }
 
 // Carries a roller through the air, so its drum doesn't turn.

@@ -3,7 +3,7 @@
 import ./nip { Contact }
 import ./roller { Roller, pickup }
 import ./share { Share, portion, share_of_share }
-import ./sheet { Place, Sheet }
+import ./sheet { Place, Sheet, open_ticks }
 import ./tile { has_aged }
 
 // The paint on one drum, by row and then by lane.
@@ -38,11 +38,32 @@ pub fn Separation.film(self, roller: Roller) -> read Film { @films[Int(roller)] 
 // Tops up the wet paint at a place to `coat` units. This is the only way that paint comes in.
 pub fn Separation.paint(edit self, place: Place, coat: u32) {
   claim @sheet.cell(place).wet == max(coat, old @sheet.cell(place).wet)
+  claim every other: Place {
+    other == place or @sheet.cell(other) == (old self).sheet.cell(other)
+  }
+
+  claim only_adds_wet_paint(old self, self)
+
+  // The drying time starts again only if some paint is added.
+  spec was = old @sheet.cell(place)
+  claim @sheet.cell(place).dries_at
+    == if coat > was.wet { @sheet.now + open_ticks } else { was.dries_at }
 
   if coat == 0 { return }
   added = coat - min(coat, @sheet.cell(place).wet)
   @sheet.trade(place, 0, added)
   @supplied += added
+}
+
+// Painting takes nothing away, and doesn't wet what has dried.
+pub spec fn only_adds_wet_paint(before: Separation, after: Separation) -> Bool {
+  after.sheet.now == before.sheet.now
+    and after.on_rag == before.on_rag
+    and after.films == before.films
+    and every place: Place {
+      (was, now) = (before.sheet.cell(place), after.sheet.cell(place))
+      now.dry == was.dry and now.wet >= was.wet
+    }
 }
 
 // Presses one row of a roller on the paper.
