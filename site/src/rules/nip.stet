@@ -12,6 +12,11 @@ pub data Contact { lane: Size, place: Place, share: Share }
 pub fn contacts(rear: Carriage, front: Carriage, lanes: Size) -> List<Contact> {
   claim every contact in result { contact.lane < lanes }
 
+  // On any step, a lane touches only cells that lie between where it was and where it gets to.
+  claim every contact in result {
+    is_under_lane(contact.place, rear, front, contact.lane - lanes / 2)
+  }
+
   // In a straight step, a lane touches only the cells right around its own spot.
   claim if is_straight_step(rear, front, :forward) { are_in_lane(result, rear, lanes) }
 
@@ -40,9 +45,32 @@ spec fn is_beside(place: Place, x: Int, y: Int) -> Bool {
   (place.x * cell - x).abs() < cell and (place.y * cell - y).abs() < cell
 }
 
+// The lane is `offset` cells to the right of the drum's middle.
+pub spec fn is_under_lane(place: Place, from: Carriage, to: Carriage, offset: Int) -> Bool {
+  is_between(
+    place.x,
+    from.middle.x - offset * from.heading.dy,
+    to.middle.x - offset * to.heading.dy,
+  )
+    and is_between(
+      place.y,
+      from.middle.y + offset * from.heading.dx,
+      to.middle.y + offset * to.heading.dx,
+    )
+}
+
+// A column or a row of the sheet is between two positions, or less than a cell outside them.
+spec fn is_between(line: Int, a: Int, b: Int) -> Bool {
+  min(a, b) - cell < line * cell < max(a, b) + cell
+}
+
 // A lane's path is cut into pieces of at most one cell, so that it leaves no gaps.
 fn sweep(lane: Size, from: Spot, to: Spot) -> List<Contact> {
   claim every contact in result { contact.lane == lane }
+  claim every contact in result {
+    is_between(contact.place.x, from.x, to.x) and is_between(contact.place.y, from.y, to.y)
+  }
+
   claim if (to.x - from.x) * (to.x - from.x) + (to.y - from.y) * (to.y - from.y) <= cell * cell {
     every contact in result { is_beside(contact.place, from.x, from.y) }
   }
@@ -53,6 +81,8 @@ fn sweep(lane: Size, from: Spot, to: Spot) -> List<Contact> {
   var found = List<Contact>()
   for piece in 0..pieces {
     spot = Spot { x: from.x + dx * piece / pieces, y: from.y + dy * piece / pieces }
+    prove min(from.x, to.x) <= spot.x <= max(from.x, to.x)
+    prove min(from.y, to.y) <= spot.y <= max(from.y, to.y)
     found.append(spread(lane, spot, length / pieces))
   }
 

@@ -1,4 +1,6 @@
+import math { pi }
 import ./carriage { Heading, Move }
+import ./point { Point }
 
 fn carriage_at(x: Int, y: Int, angle: F64) -> Carriage {
   Carriage { middle: Spot { x: x * cell, y: y * cell }, heading: Heading.at_angle(angle), turn: 0 }
@@ -33,6 +35,30 @@ test "on a curve, the outer lanes stretch and the inner ones squeeze" {
   expect area_of_lane(found, 0).is_near(1.5, 0.01)
   expect area_of_lane(found, 50).is_near(1.0, 0.01)
   expect area_of_lane(found, 99).is_near(0.51, 0.01)
+}
+
+test "on any curve, each lane covers as much paper as it travels, and only along its path" {
+  (angle, turn) = (F64(each(0..12)) * 0.55, each(-0.04, -0.013, 0.0, 0.02, 0.04))
+  found = step(carriage_at(300, 300, angle), angle + turn, 50)
+  middle = Point { x: 300.0, y: 300.0 }
+  for lane in 0..50 {
+    offset = F64(lane - 25)
+    from = middle + Point.at_angle(angle + pi / 2.0) * offset
+    to = middle + Point.at_angle(angle + turn) + Point.at_angle(angle + turn + pi / 2.0) * offset
+    path = to - from
+    expect area_of_lane(found, lane).is_near(path.length(), 0.002)
+
+    // No cell is further from the path than a cell's diagonal, and they balance on either side.
+    sideways = Point.at_angle(path.angle() + pi / 2.0)
+    var imbalance = 0.0
+    for contact in found.filter(it => it.lane == lane) {
+      aside = (Point { x: F64(contact.place.x), y: F64(contact.place.y) } - from).dot(sideways)
+      expect aside.abs() < 1.42
+      imbalance += aside * F64(contact.share) / F64(whole)
+    }
+
+    expect imbalance.abs() < 0.002
+  }
 }
 
 test "lanes that hang over the edge touch nothing" {

@@ -3,6 +3,12 @@ fn stand(guide: Guide, roller: Roller, start: Point, target: Point) -> Carriage 
   Carriage { middle: spot_at(stance.middle), heading: Heading.at_angle(stance.angle), turn: 0 }
 }
 
+// How far the lane that's `offset` cells from the middle of the drum goes, in cells.
+fn travel(from: Carriage, to: Carriage, offset: Int) -> F64 {
+  (a, b) = (from.spot(offset), to.spot(offset))
+  F64(b.x - a.x).hypot(F64(b.y - a.y)) / F64(cell)
+}
+
 fn pull(edit carriage: Carriage, guide: Guide, roller: Roller, target: Point) {
   for _ in 0..20_000 {
     move = guide.next_move(roller, carriage, target) else return
@@ -60,5 +66,24 @@ test "a roller comes to rest wherever it's pulled" (
     target = ring_center + at(F64(x), F64(y)) * scale
     pull(edit carriage, guide, roller, target)
     expect guide != :freehand or (target - position_of(carriage)).length() <= handle_length(roller)
+  }
+}
+
+// A lane touches the cells along its path, so a drum that swung round would sweep far too many.
+test "no guide swings the end of a drum much over two cells in a step" (
+  guide: Guide,
+  roller: Roller,
+  start: (i8, i8),
+  targets: List<(i8, i8)>,
+) {
+  var carriage = stand(guide, roller, ring_center + at(F64(start.0), F64(start.1)), ring_center)
+  end = Int(roller.lanes) / 2
+  for (x, y) in targets {
+    target = ring_center + at(F64(x), F64(y)) * 5.0
+    while guide.next_move(roller, carriage, target) is some(move) {
+      next = carriage.after(move)
+      expect travel(carriage, next, -end) < 2.01 and travel(carriage, next, end) < 2.01
+      carriage = next
+    }
   }
 }
