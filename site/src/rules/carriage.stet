@@ -100,7 +100,30 @@ proof fn goes_evenly(run: [Carriage], way: Way) {
   if steps > 0 { goes_evenly(run[..steps], way) }
 }
 
-proof fn rows_repeat(turn: Int, steps: Int, circumference: Int) {
+// Every step is straight, though it may go either way.
+pub spec fn is_ruled(track: [Carriage]) -> Bool {
+  every step in 1..track.size {
+    is_straight_step(track[step - 1], track[step], :forward)
+      or is_straight_step(track[step - 1], track[step], :backward)
+  }
+}
+
+// The roller has kept to its line, and gone one step along it for each row that its drum has
+// turned.
+pub spec fn is_in_gear(from: Carriage, to: Carriage) -> Bool {
+  to.heading == from.heading
+    and to.middle.x == from.middle.x + (to.turn - from.turn) * from.heading.dx
+    and to.middle.y == from.middle.y + (to.turn - from.turn) * from.heading.dy
+}
+
+pub proof fn stays_in_gear(track: [Carriage], earlier: Int, later: Int) {
+  require is_ruled(track) and 0 <= earlier <= later < track.size
+  claim is_in_gear(track[earlier], track[later])
+
+  if earlier < later { stays_in_gear(track, earlier, later - 1) }
+}
+
+pub proof fn rows_repeat(turn: Int, steps: Int, circumference: Int) {
   require circumference > 0
   claim if steps >= 0 {
     ((turn + steps).floor_mod(circumference) == turn.floor_mod(circumference))

@@ -1,5 +1,5 @@
 // One run of a roller, from when it's put down until it's lifted.
-import ./carriage { Heading }
+import ./carriage { Carriage, Heading, is_in_gear, is_ruled, stays_in_gear }
 import ./point { Point }
 import ./press { Press }
 import ./roller { Pressure, Roller }
@@ -14,11 +14,33 @@ pub type Run {
   pub readonly hand: Point,
   pub readonly steps: Int,
   start: Point,
+  // Where the roller stood before its first step, and after each one.
+  pub readonly track: ProofOnly<List<Carriage>> = proof_only([]),
 }
+  claim @steps == 0 or @steps > 0 and @track.size == @steps + 1
+  // Along the ruler, the drum never slips, however the pointer's moves arrive.
+  claim if @setup.guide == :straight { is_ruled(@track) }
 
 pub fn Run.new(setup: Setup, start: Point) -> Run { Run { setup, hand: start, steps: 0, start } }
 
+// Once a run has begun, its roller stands at the end of its track.
+pub spec fn Run.is_on(self, on: Press) -> Bool {
+  @steps == 0 or @track[@steps] == on.carriage(@setup.roller)
+}
+
+pub spec fn Run.continues(self, earlier: Run) -> Bool {
+  @setup == earlier.setup
+    and @steps >= earlier.steps
+    and (earlier.steps == 0 or @track[..earlier.steps + 1] == earlier.track)
+}
+
 pub fn Run.pull(edit self, edit on: Press, hand: Point) {
+  proved require @is_on(on)
+  claim @is_on(on) and @continues(old self)
+
+  // The roller follows the hand until its handle goes slack.
+  claim @setup.guide.next_move(@setup.roller, on.carriage(@setup.roller), hand) is none
+
   Setup { roller, guide, pressure } = @setup
   @hand = hand
 
@@ -26,10 +48,32 @@ pub fn Run.pull(edit self, edit on: Press, hand: Point) {
   if @steps == 0 {
     stance = guide.stance(roller, @start, hand)
     on.set_down(roller, spot_at(stance.middle), Heading.at_angle(stance.angle))
+    @track = proof_only([on.carriage(roller)])
   }
 
   while guide.next_move(roller, on.carriage(roller), hand) is some(move) {
+    invariant @track.size == @steps + 1 and @steps >= 0 and @track[@steps] == on.carriage(roller)
+    invariant if guide == :straight { is_ruled(@track) }
+    invariant @continues(old self)
+
     on.roll(roller, move, pressure)
     @steps += 1
+    @track = proof_only(@track + [on.carriage(roller)])
   }
+}
+
+// Take any two moments of a run along the ruler, even one that goes back and forth. The same row is
+// against the paper just when the roller has got a whole number of circumferences further along.
+pub proof fn ruled_copies_fall_one_circumference_apart(run: Run, earlier: Int, later: Int) {
+  require run.setup.guide == :straight and 0 <= earlier <= later < run.track.size
+
+  spec first = run.track[earlier]
+  spec last = run.track[later]
+  spec around = run.setup.roller.circumference
+  claim is_in_gear(first, last)
+  claim (last.row(around) == first.row(around)) == ((last.turn - first.turn) % around == 0)
+
+  stays_in_gear(run.track, earlier, later)
+  carriage.rows_repeat(first.turn, last.turn - first.turn, around)
+  carriage.rows_repeat(last.turn, first.turn - last.turn, around)
 }

@@ -40,6 +40,8 @@ pub type Studio {
   // A whole example is one step to undo, so that it can't crowd out the picture that it replaced.
   is_in_example: Bool = false,
 }
+  // Nothing but its run moves a roller that's on the paper.
+  claim if @gesture is :rolling(current) { current.is_on(@press) }
 
 pub fn Studio.new(take press: Press = Press()) -> Studio {
   Studio { press, history: History.new(max_steps: undo_steps) }
@@ -50,6 +52,12 @@ pub fn Studio.run(self) -> Run? {
 }
 
 pub fn Studio.perform(edit self, command: Command) {
+  // A drag is one run, from when the roller is put down until something else is done.
+  claim if command is :begin(:roller(setup), _) { @run() is some(begun) and begun.setup == setup }
+  claim if command is (:drag(_) | :air(_)) and (old self).run() is some(earlier) {
+    @run() is some(later) and later.continues(earlier)
+  }
+
   // Only time can pass during a gesture. Anything else lifts the tool first.
   if command is not (:drag(_) | :air(_)) { @lift() }
   match command {
@@ -120,6 +128,8 @@ fn Studio.wipe(edit self, roller: Roller) {
 }
 
 fn Studio.new_sheet(edit self) {
+  proved require @gesture is :idle
+
   @remember(replace(edit @press, Press()))
   @note_swap()
 }
@@ -130,6 +140,8 @@ fn Studio.note_swap(edit self) {
 }
 
 fn Studio.start_example(edit self) {
+  proved require @gesture is :idle
+
   @new_sheet()
   @is_in_example = true
 

@@ -23,6 +23,9 @@ fn wet_at(studio: Studio, point: Point) -> Int {
   studio.press.separations.sum(pigment => Int(pigment.sheet.cell(place).wet))
 }
 
+// A press is too large for a failed `expect` to print.
+fn have_same_paint(a: Press, b: Press) -> Bool { a.separations == b.separations }
+
 test "a steered straight run prints a circumference apart, however the pointer's moves arrive" {
   guide = each(Guide.freehand, Guide.straight)
   stride = each(7, 700)
@@ -35,6 +38,23 @@ test "a steered straight run prints a circumference apart, however the pointer's
   )
   expect [100.0, 250.0, 325.0, 400.0, 550.0].map(x => wet_at(studio, at(x, 300.0)))
     == [5000, 900, 0, 738, 606]
+}
+
+test "on a slant, the ruler makes the same print from many small moves as from one large one" {
+  direction = Point.at_angle(each(15.0, 60.0, 135.0, -150.0).to_radians())
+  start = at(600.0, 400.0)
+  var at_once = Studio()
+  dab(edit at_once, start + direction * 20.0)
+  var bit_by_bit = copy at_once
+  trace_path(edit at_once, bottle(:straight), [start, start + direction * 297.5])
+  trace_path(
+    edit bit_by_bit,
+    bottle(:straight),
+    List.filled_by(86, i => start + direction * (3.5 * F64(i))),
+  )
+  expect bit_by_bit.press.carriages == at_once.press.carriages
+  expect have_same_paint(bit_by_bit.press, at_once.press)
+  expect wet_at(bit_by_bit, start + direction * 170.0) > 500
 }
 
 // How many cells long the first copy is, along a circle about the middle of the sheet.
