@@ -45,8 +45,12 @@ spec fn is_beside(place: Place, x: Int, y: Int) -> Bool {
   (place.x * cell - x).abs() < cell and (place.y * cell - y).abs() < cell
 }
 
+pub spec fn is_under_drum(place: Place, from: Carriage, to: Carriage, lanes: Size) -> Bool {
+  any lane in 0..lanes { is_under_lane(place, from, to, lane - lanes / 2) }
+}
+
 // The lane is `offset` cells to the right of the drum's middle.
-pub spec fn is_under_lane(place: Place, from: Carriage, to: Carriage, offset: Int) -> Bool {
+spec fn is_under_lane(place: Place, from: Carriage, to: Carriage, offset: Int) -> Bool {
   is_between(
     place.x,
     from.middle.x - offset * from.heading.dy,

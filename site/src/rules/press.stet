@@ -76,6 +76,12 @@ pub fn Press.roll(edit self, roller: Roller, move: Move, pressure: Pressure) {
     is_roll(before, @separations[index], roller, back.row(roller.circumference), under)
   }
 
+  // No cell changes unless the drum passes over it.
+  claim every place: Place {
+    is_unchanged_at(old self, self, place)
+      or nip.is_under_drum(place, (old self).carriage(roller), @carriage(roller), roller.lanes)
+  }
+
   from = @carriage(roller)
   to = from.after(move)
   (rear, front) = in_order(from, to)
@@ -83,6 +89,12 @@ pub fn Press.roll(edit self, roller: Roller, move: Move, pressure: Pressure) {
   contacts = nip.contacts(rear, front, roller.lanes)
   for edit pigment in @separations { pigment.roll(roller, row, contacts, pressure.gives) }
   @carriages[Int(roller)] = to
+}
+
+pub spec fn is_unchanged_at(before: Press, after: Press, place: Place) -> Bool {
+  every index, was in before.separations {
+    after.separations[index].sheet.cell(place) == was.sheet.cell(place)
+  }
 }
 
 // A step backward covers the same paper, with the same row, as the step forward that undoes it.

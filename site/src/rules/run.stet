@@ -1,8 +1,11 @@
 // One run of a roller, from when it's put down until it's lifted.
 import ./carriage { Carriage, Heading, is_in_gear, is_ruled, stays_in_gear }
+import ./nip { is_under_drum }
 import ./point { Point }
-import ./press { Press }
+import ./press { Press, is_unchanged_at }
 import ./roller { Pressure, Roller }
+import ./separation { only_trades_wet_paint }
+import ./sheet { Place }
 import ./steering { Guide, spot_at }
 
 // A roller, and how it's to be used.
@@ -34,9 +37,27 @@ pub spec fn Run.continues(self, earlier: Run) -> Bool {
     and (earlier.steps == 0 or @track[..earlier.steps + 1] == earlier.track)
 }
 
+// The steps after the first `skipped` have only traded wet paint, and only where the drum has been.
+pub spec fn Run.accounts_for(self, before: Press, after: Press, skipped: Int) -> Bool {
+  roller = @setup.roller
+  every index, was in before.separations {
+    only_trades_wet_paint(was, after.separations[index], roller)
+  }
+    and every place: Place {
+      is_unchanged_at(before, after, place) or @has_crossed(place, skipped)
+    }
+}
+
+spec fn Run.has_crossed(self, place: Place, skipped: Int) -> Bool {
+  any step in 1..@track.size {
+    step > skipped and is_under_drum(place, @track[step - 1], @track[step], @setup.roller.lanes)
+  }
+}
+
 pub fn Run.pull(edit self, edit on: Press, hand: Point) {
   proved require @is_on(on)
   claim @is_on(on) and @continues(old self)
+  claim @accounts_for(old on, on, old @steps)
 
   // The roller follows the hand until its handle goes slack.
   claim @setup.guide.next_move(@setup.roller, on.carriage(@setup.roller), hand) is none
@@ -55,6 +76,7 @@ pub fn Run.pull(edit self, edit on: Press, hand: Point) {
     invariant @track.size == @steps + 1 and @steps >= 0 and @track[@steps] == on.carriage(roller)
     invariant if guide == :straight { is_ruled(@track) }
     invariant @continues(old self)
+    invariant @accounts_for(old on, on, old @steps)
 
     on.roll(roller, move, pressure)
     @steps += 1

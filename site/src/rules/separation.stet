@@ -84,12 +84,20 @@ pub spec fn is_roll(
   contacts: [Contact],
 ) -> Bool {
   (was, now) = (before.film(roller), after.film(roller))
-  after.supplied == before.supplied
-    and after.on_rag == before.on_rag
-    and after.sheet.wet() + now.units == before.sheet.wet() + was.units
-    and every other in Roller.all { other == roller or after.film(other) == before.film(other) }
+  only_trades_wet_paint(before, after, roller)
     and every other, units in was.rows { other == row or now.rows.get(other) == units }
     and only_wet_paint_moved(before.sheet, after.sheet, contacts)
+}
+
+// What the roller has gained, the wet paint has lost, and all other paint is as it was.
+pub spec fn only_trades_wet_paint(before: Separation, after: Separation, roller: Roller) -> Bool {
+  after.supplied == before.supplied
+    and after.on_rag == before.on_rag
+    and after.sheet.now == before.sheet.now
+    and after.sheet.wet() + after.film(roller).units
+      == before.sheet.wet() + before.film(roller).units
+    and every other in Roller.all { other == roller or after.film(other) == before.film(other) }
+    and every place: Place { after.sheet.cell(place).dry == before.sheet.cell(place).dry }
 }
 
 // Dry paint stays where it is, and so does wet paint that the roller didn't touch.

@@ -52,11 +52,19 @@ pub fn Studio.run(self) -> Run? {
 }
 
 pub fn Studio.perform(edit self, command: Command) {
-  // A drag is one run, from when the roller is put down until something else is done.
-  claim if command is :begin(:roller(setup), _) { @run() is some(begun) and begun.setup == setup }
-  claim if command is (:drag(_) | :air(_)) and (old self).run() is some(earlier) {
-    @run() is some(later) and later.continues(earlier)
+  // A roller's drag is one run, from when it's put down until something else is done. It keeps each
+  // pigment's total and every cell's dry paint, and changes only the cells that it crosses.
+  claim if command is :begin(:roller(setup), _) {
+    @run() is some(begun) and begun.setup == setup and begun.accounts_for(old @press, @press, 0)
   }
+
+  claim if command is :drag(_) and (old self).run() is some(earlier) {
+    @run() is some(later)
+      and later.continues(earlier)
+      and later.accounts_for(old @press, @press, earlier.steps)
+  }
+
+  claim if command is :air(_) { identical(@run(), old @run()) }
 
   // Only time can pass during a gesture. Anything else lifts the tool first.
   if command is not (:drag(_) | :air(_)) { @lift() }
