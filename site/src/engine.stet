@@ -38,6 +38,8 @@ export fn start(kept: [u8]) -> Engine {
 export fn pack(engine: Engine) -> List<u8> { keepsake.pack(engine.studio.press) }
 
 export fn perform(edit engine: Engine, commands: [Command]) -> Report {
+  claim result.ledger == engine.studio.press.ledger()
+
   for command in commands { engine.studio.perform(command) }
   press = engine.studio.press
   Report {

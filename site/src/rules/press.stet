@@ -121,12 +121,24 @@ pub fn Press.air(edit self, ticks: u8) {
 }
 
 pub fn Press.load_of(self, roller: Roller) -> Int {
+  claim if result == 0 {
+    every pigment in @separations { pigment.film(roller).units == 0 }
+  }
+
   @separations.sum(pigment => pigment.film(roller).units)
 }
 
 // Each figure is counted by itself, and none is worked out from the others.
 pub fn Press.ledger(self) -> Ledger {
   claim result.wet + result.dry + result.on_rollers + result.on_rag == result.supplied
+  claim result.wet == @separations.sum(pigment => pigment.sheet.wet())
+  claim if result.wet == 0 {
+    every pigment in @separations { pigment.sheet.wet() == 0 }
+  }
+
+  claim result.dry == @separations.sum(pigment => pigment.sheet.dry())
+  claim result.on_rag == @separations.sum(pigment => pigment.on_rag)
+  claim result.supplied == @separations.sum(pigment => pigment.supplied)
 
   var ledger = Ledger {}
   for pigment in @separations {

@@ -8,7 +8,7 @@ import ./tile { has_aged }
 
 // The paint on one drum, by row and then by lane.
 pub type Film { pub readonly rows: List<List<u32>>, pub readonly units: Int }
-  claim @units == @rows.sum(row => units_in(row))
+  claim @units == @rows.sum(row => units_in(row)) and @units >= 0
 
 spec fn units_in(row: [u32]) -> Int { row.sum(units => Int(units)) }
 

@@ -46,7 +46,12 @@ pub fn Sheet.blank() -> Sheet {
 
 pub fn Sheet.cell(self, place: Place) -> Cell { @tiles[place.tile_index()].cells[place.slot()] }
 
-pub fn Sheet.wet(self) -> Int { @tiles.sum(part => part.wet) }
+pub fn Sheet.wet(self) -> Int {
+  claim result >= 0
+
+  @tiles.sum(part => part.wet)
+}
+
 pub fn Sheet.dry(self) -> Int { @tiles.sum(part => part.dry) }
 
 // Takes some wet paint from a place and leaves some there. Paint that's left stirs up the wet paint

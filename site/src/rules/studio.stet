@@ -2,9 +2,10 @@
 import extra/undo { History }
 import ./brush { Brush, Stamp }
 import ./point { Point }
-import ./press { Press }
+import ./press { Press, is_painting }
 import ./roller { Roller }
 import ./run { Run, Setup }
+import ./separation { is_airing, is_wipe }
 import ./sheet { open_ticks }
 
 const undo_steps = 20
@@ -65,6 +66,23 @@ pub fn Studio.perform(edit self, command: Command) {
   }
 
   claim if command is :air(_) { identical(@run(), old @run()) }
+
+  // The brush and the stamps only add wet paint.
+  claim if command is :begin(:brush(_) | :stamp(_), _) { is_painting(old @press, @press) }
+  claim if command is :drag(_) and old @run() is none { is_painting(old @press, @press) }
+  claim if command is (:finish | :end_example) { identical(@press, old @press) }
+
+  // Drying and wiping reach every pigment.
+  claim every index, before in old @press.separations {
+    after = @press.separations[index]
+    match command {
+      :air(ticks) => is_airing(before, after, ticks)
+      :dry_all =>
+        after.sheet.wet() == 0 and (after == before or is_airing(before, after, open_ticks))
+      :wipe(roller) => is_wipe(before, after, roller)
+      else => true
+    }
+  }
 
   // Only time can pass during a gesture. Anything else lifts the tool first.
   if command is not (:drag(_) | :air(_)) { @lift() }
