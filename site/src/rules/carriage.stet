@@ -62,6 +62,15 @@ pub spec fn is_straight_step(from: Carriage, to: Carriage, way: Way) -> Bool {
     and to.middle.y == from.middle.y + way.sign * from.heading.dy
 }
 
+// It stands on the middle of a cell, and faces along a row or a column.
+pub spec fn is_along_grid(carriage: Carriage) -> Bool {
+  Carriage { middle, heading, .. } = carriage
+  middle.x % cell == 0
+    and middle.y % cell == 0
+    and (heading.dx == 0 and heading.dy.abs() == cell
+      or heading.dy == 0 and heading.dx.abs() == cell)
+}
+
 spec fn is_straight_run(run: [Carriage], way: Way) -> Bool {
   every step in 1..run.size { is_straight_step(run[step - 1], run[step], way) }
 }

@@ -1,5 +1,5 @@
 // The nip is the line where the drum presses on the paper. This works out which cells it meets.
-import ./carriage { Carriage, Spot, cell, is_straight_step }
+import ./carriage { Carriage, Spot, cell, is_along_grid, is_straight_step }
 import ./share { Share, share_of_share, whole }
 import ./sheet { Place, place_at }
 
@@ -20,8 +20,13 @@ pub fn contacts(rear: Carriage, front: Carriage, lanes: Size) -> List<Contact> {
   // In a straight step, a lane touches only the cells right around its own spot.
   claim if is_straight_step(rear, front, :forward) { are_in_lane(result, rear, lanes) }
 
+  // Along the grid, each lane that's on the paper covers the whole of one cell.
+  spec is_square = is_straight_step(rear, front, :forward) and is_along_grid(rear)
+  claim if is_square { cover_whole_cells(result, rear, lanes, lanes) }
+
   var found = List<Contact>()
   for lane in 0..lanes {
+    invariant if is_square { cover_whole_cells(found, rear, lanes, lane) }
     invariant if is_straight_step(rear, front, :forward) { are_in_lane(found, rear, lanes) }
 
     found.append(sweep(lane, rear.spot(lane - lanes / 2), front.spot(lane - lanes / 2)))
@@ -43,6 +48,28 @@ spec fn are_in_lane(found: [Contact], rear: Carriage, lanes: Size) -> Bool {
 
 spec fn is_beside(place: Place, x: Int, y: Int) -> Bool {
   (place.x * cell - x).abs() < cell and (place.y * cell - y).abs() < cell
+}
+
+// Each of the first `count` lanes has one contact if it's on the paper, and there are no others.
+spec fn cover_whole_cells(found: [Contact], rear: Carriage, lanes: Size, count: Int) -> Bool {
+  every index, contact in found {
+    contact.lane < count
+      and contact.share == whole
+      and is_right_under(contact.place, rear, contact.lane - lanes / 2)
+      and every earlier in 0..index { found[earlier].lane < contact.lane }
+  }
+    and every lane in 0..count {
+      every place: Place {
+        if is_right_under(place, rear, lane - lanes / 2) {
+          any contact in found { contact.lane == lane }
+        }
+      }
+    }
+}
+
+pub spec fn is_right_under(place: Place, rear: Carriage, offset: Int) -> Bool {
+  place.x * cell == rear.middle.x - offset * rear.heading.dy
+    and place.y * cell == rear.middle.y + offset * rear.heading.dx
 }
 
 pub spec fn is_under_drum(place: Place, from: Carriage, to: Carriage, lanes: Size) -> Bool {
@@ -79,6 +106,10 @@ fn sweep(lane: Size, from: Spot, to: Spot) -> List<Contact> {
     every contact in result { is_beside(contact.place, from.x, from.y) }
   }
 
+  claim if (to.x - from.x) * (to.x - from.x) + (to.y - from.y) * (to.y - from.y) == cell * cell {
+    is_whole_if_centered(result, lane, from)
+  }
+
   (dx, dy) = (to.x - from.x, to.y - from.y)
   length = (dx * dx + dy * dy).isqrt()
   pieces = length.ceil_div(cell)
@@ -99,6 +130,8 @@ fn spread(lane: Size, spot: Spot, area: Share) -> List<Contact> {
     contact.lane == lane and is_beside(contact.place, spot.x, spot.y)
   }
 
+  claim if area == whole { is_whole_if_centered(result, lane, spot) }
+
   var found = List<Contact>()
   for (y, down) in straddled(spot.y) {
     for (x, across) in straddled(spot.x) {
@@ -108,6 +141,16 @@ fn spread(lane: Size, spot: Spot, area: Share) -> List<Contact> {
   }
 
   found
+}
+
+// A spot at the very middle of a cell isn't shared with any other.
+spec fn is_whole_if_centered(found: [Contact], lane: Size, spot: Spot) -> Bool {
+  if spot.x % cell == 0 and spot.y % cell == 0 {
+    match place_at(spot.x / cell, spot.y / cell) {
+      some(place) => found == [Contact { lane, place, share: whole }]
+      none => found.is_empty()
+    }
+  }
 }
 
 fn straddled(position: Int) -> [(Int, Share); 2] {

@@ -1,9 +1,9 @@
 // The sheet and the rollers, in all four pigments.
-import ./carriage { Carriage, Heading, Move, Spot }
+import ./carriage { Carriage, Heading, Move, Spot, is_along_grid }
 import ./color { Color, Pigment }
 import ./nip
 import ./roller { Pressure, Roller }
-import ./separation { Separation, is_airing, is_roll, is_wipe, only_adds_wet_paint }
+import ./separation { Separation, is_airing, is_pressed, is_roll, is_wipe, only_adds_wet_paint }
 import ./share { Share, percent, portion }
 import ./sheet { Place, open_ticks }
 
@@ -82,6 +82,13 @@ pub fn Press.roll(edit self, roller: Roller, move: Move, pressure: Pressure) {
       or nip.is_under_drum(place, (old self).carriage(roller), @carriage(roller), roller.lanes)
   }
 
+  // Along the grid, each point of that row trades with the one cell that's right under it.
+  spec start = (old self).carriage(roller)
+  claim if move.heading == start.heading and is_along_grid(start) {
+    behind = if move.way == :forward { start } else { @carriage(roller) }
+    is_pressed_squarely(old self, self, roller, behind, pressure.gives)
+  }
+
   from = @carriage(roller)
   to = from.after(move)
   (rear, front) = in_order(from, to)
@@ -89,6 +96,25 @@ pub fn Press.roll(edit self, roller: Roller, move: Move, pressure: Pressure) {
   contacts = nip.contacts(rear, front, roller.lanes)
   for edit pigment in @separations { pigment.roll(roller, row, contacts, pressure.gives) }
   @carriages[Int(roller)] = to
+}
+
+spec fn is_pressed_squarely(
+  before: Press,
+  after: Press,
+  roller: Roller,
+  at: Carriage,
+  gives: Share,
+) -> Bool {
+  row = at.turn.floor_mod(roller.circumference)
+  every lane in 0..roller.lanes {
+    every place: Place {
+      if nip.is_right_under(place, at, lane - roller.lanes / 2) {
+        every index, was in before.separations {
+          is_pressed(was, after.separations[index], roller, row, lane, place, gives)
+        }
+      }
+    }
+  }
 }
 
 pub spec fn is_unchanged_at(before: Press, after: Press, place: Place) -> Bool {

@@ -2,7 +2,7 @@
 // pigment that has left its tube, wherever it has got to.
 import ./nip { Contact }
 import ./roller { Roller, pickup }
-import ./share { Share, portion, share_of_share }
+import ./share { Share, portion, share_of_share, whole }
 import ./sheet { Place, Sheet, open_ticks }
 import ./tile { has_aged }
 
@@ -69,6 +69,11 @@ pub spec fn only_adds_wet_paint(before: Separation, after: Separation) -> Bool {
 // Presses one row of a roller on the paper.
 pub fn Separation.roll(edit self, roller: Roller, row: Int, contacts: [Contact], gives: Share) {
   claim is_roll(old self, self, roller, row, contacts)
+  claim every index, contact in contacts {
+    if is_whole_and_alone(contacts, index) {
+      is_pressed(old self, self, roller, row, contact.lane, contact.place, gives)
+    }
+  }
 
   edit film = @films[Int(roller)]
   gained = exchange(edit @sheet, edit film.rows[row], contacts, gives)
@@ -108,10 +113,31 @@ spec fn only_wet_paint_moved(before: Sheet, after: Sheet, contacts: [Contact]) -
   }
 }
 
+// One point of a drum has traded with the whole of one cell.
+pub spec fn is_pressed(
+  before: Separation,
+  after: Separation,
+  roller: Roller,
+  row: Int,
+  lane: Int,
+  place: Place,
+  gives: Share,
+) -> Bool {
+  was = before.film(roller).rows.get(row) else return false
+  now = after.film(roller).rows.get(row) else return false
+  is_exchanged(before.sheet, after.sheet, was, now, place, lane, gives)
+}
+
 // Paint goes both ways at each contact. This returns how many units the row gains by it.
 fn exchange(edit sheet: Sheet, edit row: List<u32>, contacts: [Contact], gives: Share) -> Int {
   claim units_in(row) == old units_in(row) + result and sheet.wet() == old sheet.wet() - result
   claim only_wet_paint_moved(old sheet, sheet, contacts)
+  claim row.size == old row.size
+  claim every index, contact in contacts {
+    if is_whole_and_alone(contacts, index) {
+      is_exchanged(old sheet, sheet, old row, row, contact.place, contact.lane, gives)
+    }
+  }
 
   // The whole row presses at once. If each lane saw what the last one had done, paint would creep
   // sideways along the drum.
@@ -120,6 +146,18 @@ fn exchange(edit sheet: Sheet, edit row: List<u32>, contacts: [Contact], gives: 
   )
   var gained = 0
   for index, contact in contacts {
+    invariant row.size == old row.size
+    invariant every at, other in contacts {
+      if is_whole_and_alone(contacts, at) {
+        if at < index {
+          is_exchanged(old sheet, sheet, old row, row, other.place, other.lane, gives)
+        } else {
+          sheet.cell(other.place) == (old sheet).cell(other.place)
+            and row.get(other.lane) == (old row).get(other.lane)
+        }
+      }
+    }
+
     // Offers are rounded up, so several of them may be after the same last unit.
     lifted = min(offers[index].up, sheet.cell(contact.place).wet)
     laid = min(offers[index].down, row[contact.lane])
@@ -129,6 +167,32 @@ fn exchange(edit sheet: Sheet, edit row: List<u32>, contacts: [Contact], gives: 
   }
 
   gained
+}
+
+// This contact covers its cell, and no other has the same lane or the same cell.
+spec fn is_whole_and_alone(contacts: [Contact], index: Int) -> Bool {
+  contact = contacts.get(index) else return false
+  contact.share == whole and every at, other in contacts {
+    at == index or other.lane != contact.lane and other.place != contact.place
+  }
+}
+
+// Half of a cell's wet paint has gone up to a lane, and `gives` of the lane's has come down.
+spec fn is_exchanged(
+  before: Sheet,
+  after: Sheet,
+  row_before: [u32],
+  row_after: [u32],
+  place: Place,
+  lane: Int,
+  gives: Share,
+) -> Bool {
+  carried = row_before.get(lane) else return false
+  wet = before.cell(place).wet
+  gained = wet.ceil_div(2) - (carried * gives).ceil_div(whole)
+  after.cell(place).wet == wet - gained
+    and lane < row_after.size
+    and row_after[lane] == carried + gained
 }
 
 data Offer { up: u32, down: u32 }
