@@ -40,3 +40,37 @@ test "wiping moves one roller's paint to the rag" {
   ink.wipe(:spool)
   expect (ink.on_rag, ink.film(:spool).units, ink.film(:barrel).units) == (500, 0, 250)
 }
+
+// On a slant or a curve, a lane meets parts of several cells, and a cell meets several lanes.
+type OneOfThree = Int where 0 <= it < 3
+data Touch { lane: OneOfThree, x: OneOfThree, share: Share }
+
+// Each touch goes by the paint that was there before the row came down, for as long as that lasts.
+fn press_plainly(edit paper: [Int], edit drum: [Int], touches: [Touch], gives: Int) {
+  (paper_before, drum_before) = (paper.map(units => units), drum.map(units => units))
+  for Touch { lane, x, share } in touches {
+    up = min(paper[x], (paper_before[x] * (share / 2)).ceil_div(65_536))
+    down = min(drum[lane], (drum_before[lane] * (share * gives / 65_536)).ceil_div(65_536))
+    paper[x] += down - up
+    drum[lane] += up - down
+  }
+}
+
+test "lanes that share cells match a plain model" (
+  coats: [u16; 3],
+  passes: List<List<Touch>>,
+  gives: Share,
+) {
+  var ink = Separation(), paper = coats.map(coat => Int(coat)), drum = [0, 0, 0]
+  for x, coat in coats { ink.paint(Place { x, y: 0 }, coat) }
+  for touches in passes {
+    contacts =
+      touches.map(it => Contact { lane: it.lane, place: Place { x: it.x, y: 0 }, share: it.share })
+    ink.roll(:spool, 7, contacts, gives)
+    press_plainly(edit paper, edit drum, touches, gives)
+    for at in 0..3 {
+      expect ink.sheet.cell(Place { x: at, y: 0 }).wet == paper[at]
+      expect ink.film(:spool).rows[7][at] == drum[at]
+    }
+  }
+}

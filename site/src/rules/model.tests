@@ -1,0 +1,212 @@
+// Compares the studio with a slow, plain model of the rules, which shares none of its code. The
+// model's rollers keep to the grid. separation.tests has a model for shared cells.
+import ./brush { Stamp, Stencil }
+import ./color { Color, Pigment }
+import ./point { Point }
+import ./press { Ledger }
+import ./roller { Pressure, Roller }
+import ./run { Setup }
+import ./sheet { Place }
+import ./studio { Command, Studio }
+
+table Compass | dx: Int | dy: Int {
+  east        | 1       | 0
+  south       | 0       | 1
+  west        | -1      | 0
+  north       | 0       | -1
+}
+
+// Everything happens near a corner, so that marks and rollers meet, and some go over the edge.
+type Near = Int where -5 <= it <= 70
+type Distance = Int where 1 <= it <= 300
+
+// A run goes out, waits for some ticks, and comes back.
+data Trip {
+  roller: Roller,
+  pressure: Pressure,
+  x: Near,
+  y: Near,
+  toward: Compass,
+  out: Distance,
+  ticks: u8,
+  back: Distance,
+}
+
+type Deed = stamp(Color, x: Near, y: Near) | roll(Trip) | air(u8) | dry_all | wipe(Roller)
+
+table size_of(roller: Roller) -> (Int, Int) {
+  :thimble => (60, 50)
+  :spool   => (100, 84)
+  :bottle  => (150, 130)
+  :barrel  => (260, 210)
+}
+
+// These are 8%, 18% and 40%, in 65,536ths.
+table share_given(pressure: Pressure) -> Int {
+  :light => 5242
+  :firm  => 11_796
+  :heavy => 26_214
+}
+
+data Blot { wet: Int = 0, dry: Int = 0, age: Int = 0 }
+
+data Model {
+  paper: Map<(Pigment, Int, Int), Blot> = Map(),
+  drums: Map<(Pigment, Roller, Int, Int), Int> = Map(),
+  turns: Map<Roller, Int> = Map(),
+  on_rag: Int = 0,
+  supplied: Int = 0,
+}
+
+fn Model.carry_out(edit self, deed: Deed) {
+  match deed {
+    :stamp(color, x, y) => for down in -1..=1 {
+      for across in -1..=1 { @paint(color, x + across, y + down) }
+    }
+    :roll(trip) => @roll(trip)
+    :air(ticks) => @air(ticks)
+    :dry_all => @air(240)
+    :wipe(roller) => {
+      @on_rag += @drums.map((key, units) => if key.1 == roller { units } else { 0 }).sum()
+      @drums.retain((key, _) => key.1 != roller)
+    }
+  }
+}
+
+fn Model.paint(edit self, color: Color, x: Int, y: Int) {
+  if x < 0 or y < 0 { return }
+  for (pigment, percent) in [
+    (Pigment.blue, color.blue),
+    (Pigment.rose, color.rose),
+    (Pigment.yellow, color.yellow),
+    (Pigment.black, color.black),
+  ] {
+    edit blot = @paper.get_or_insert((pigment, x, y), Blot {})
+    if blot.wet >= 100 * percent { continue }
+    @supplied += 100 * percent - blot.wet
+    blot = Blot { wet: 100 * percent, dry: blot.dry }
+  }
+}
+
+fn Model.air(edit self, ticks: Int) {
+  for _, edit blot in @paper {
+    blot.age += ticks
+    if blot.age >= 240 { blot = Blot { dry: blot.dry + blot.wet } }
+  }
+}
+
+fn Model.roll(edit self, trip: Trip) {
+  // A roller that's pulled west faces east, and runs backward.
+  (facing, way) = if trip.toward == :west { (Compass.east, -1) } else { (trip.toward, 1) }
+  var along = 0
+  for step in 0..trip.out + trip.back {
+    if step == trip.out { @air(trip.ticks) }
+    next = if step < trip.out { along + way } else { along - way }
+    @press_row(trip, facing, min(along, next))
+    along = next
+  }
+
+  @turns.get_or_insert(trip.roller, 0) += along
+}
+
+fn Model.press_row(edit self, trip: Trip, facing: Compass, along: Int) {
+  (rows, lanes) = size_of(trip.roller)
+  row = ((@turns.get(trip.roller) else 0) + along).floor_mod(rows)
+  for lane in 0..lanes {
+    x = trip.x + along * facing.dx - (lane - lanes / 2) * facing.dy
+    y = trip.y + along * facing.dy + (lane - lanes / 2) * facing.dx
+    if x < 0 or y < 0 { continue }
+    for pigment in Pigment.all {
+      blot = @paper.get((pigment, x, y)) else Blot {}
+      carried = @drums.get((pigment, trip.roller, row, lane)) else 0
+      if blot.wet == 0 and carried == 0 { continue }
+      up = blot.wet.ceil_div(2)
+      down = (carried * share_given(trip.pressure)).ceil_div(65_536)
+      age = if down > 0 { 0 } else { blot.age }
+      @paper[(pigment, x, y)] = Blot { wet: blot.wet + down - up, dry: blot.dry, age }
+      @drums[(pigment, trip.roller, row, lane)] = carried + up - down
+    }
+  }
+}
+
+// What the page would send.
+fn Deed.commands(self) -> List<Command> {
+  match self {
+    :stamp(color, x, y) => {
+      square = Stamp { size: 3, stencils: [Stencil { color, coverage: List.filled(9, u8(255)) }] }
+      [:begin(:stamp(square), Point { x: F64(x), y: F64(y) }), :finish]
+    }
+    :roll(trip) => {
+      setup = Setup { roller: trip.roller, guide: :straight, pressure: trip.pressure }
+      handle = size_of(trip.roller).1 / 2 + 12
+      [
+        :begin(:roller(setup), trip.point_at(0)),
+        :drag(trip.point_at(trip.out + handle)),
+        :air(trip.ticks),
+        :drag(trip.point_at(trip.out - trip.back - handle)),
+        :finish,
+      ]
+    }
+    :air(ticks) => [:air(ticks)]
+    :dry_all => [:dry_all]
+    :wipe(roller) => [:wipe(roller)]
+  }
+}
+
+fn Trip.point_at(self, distance: Int) -> Point {
+  Point { x: F64(@x + distance * @toward.dx), y: F64(@y + distance * @toward.dy) }
+}
+
+fn compare(deeds: [Deed]) -> Ledger {
+  var bench = Studio(), model = Model {}
+  for deed in deeds {
+    for command in deed.commands() { bench.perform(command) }
+    model.carry_out(deed)
+    pigments = bench.press.separations
+    for (pigment, x, y), blot in model.paper {
+      cell = pigments[Int(pigment)].sheet.cell(Place { x, y })
+      expect (Int(cell.wet), Int(cell.dry)) == (blot.wet, blot.dry)
+    }
+
+    for (pigment, roller, row, lane), units in model.drums {
+      expect pigments[Int(pigment)].film(roller).rows[row][lane] == units
+    }
+
+    // The totals show that there's no paint anywhere else.
+    expect bench.press.ledger() == Ledger {
+      wet: model.paper.values().sum(blot => blot.wet),
+      dry: model.paper.values().sum(blot => blot.dry),
+      on_rollers: model.drums.values().sum(),
+      on_rag: model.on_rag,
+      supplied: model.supplied,
+    }
+  }
+
+  bench.press.ledger()
+}
+
+const marks: List<Deed> = [
+  :stamp(:midnight, 3, 3), :stamp(:marigold, 4, 2), :air(100), :stamp(:teal, 3, 4),
+]
+
+test "every roller matches the model in each direction, out and back, as the paint dries" {
+  set_time_limit(120s)
+  roller = each(Roller.thimble, Roller.spool, Roller.bottle, Roller.barrel)
+  (toward, pressure) = each(
+    (Compass.east, Pressure.light),
+    (Compass.south, Pressure.firm),
+    (Compass.west, Pressure.heavy),
+    (Compass.north, Pressure.firm),
+  )
+  trip = Trip { roller, pressure, x: 3, y: 3, toward, out: 270, ticks: 150, back: 300 }
+  onward = Trip { ..trip, x: 0, y: 30, toward: :east, back: 20 }
+  ledger = compare(marks + [:roll(trip), :roll(onward), :air(100), :wipe(roller)])
+  expect ledger.dry > 0 and ledger.on_rag > 0
+}
+
+type Deeds = List<Deed> where it.size <= 6
+
+test "any session along the grid matches the model, cell for cell" (deeds: Deeds) {
+  set_time_limit(120s)
+  _ = compare(marks + deeds)
+}
