@@ -1,4 +1,5 @@
 import math { pi }
+import ./brush { Stencil }
 import ./color { Color }
 import ./press { Ledger }
 import ./sheet { Place }
@@ -123,6 +124,78 @@ test "undo in the middle of a stroke ends it" {
   studio.perform(:begin(:brush(Brush { color: :soot, radius: 4.0 }), at(100.0, 100.0)))
   studio.perform(:undo)
   studio.perform(:drag(at(200.0, 100.0)))
+  expect studio.press.ledger() == Ledger {}
+}
+
+test "undo goes back 20 steps and no further, and redo brings them all back" {
+  var studio = Studio()
+  var ledgers: List<Ledger> = [Ledger {}]
+  for count in 0..23 {
+    dab(edit studio, at(20.0 + 20.0 * F64(count), 100.0))
+    ledgers.push(studio.press.ledger())
+  }
+
+  for left in reverse 3..23 {
+    studio.perform(:undo)
+    expect studio.press.ledger() == ledgers[left]
+  }
+
+  expect not studio.history.can_undo()
+  for count in 4..=23 {
+    studio.perform(:redo)
+    expect studio.press.ledger() == ledgers[count]
+  }
+
+  expect not studio.history.can_redo()
+}
+
+const speck = Tool.stamp(Stamp { size: 1, stencils: [Stencil { color: :teal, coverage: [255] }] })
+
+test "each kind of change is one step to undo, which brings back every cell and drum" {
+  (start, end) = (at(60.0, 300.0), at(400.0, 340.0))
+  changes: List<List<Command>> = [
+    [:begin(:brush(Brush { color: :plum, radius: 3.0 }), start), :drag(end), :finish],
+    [:begin(speck, start), :finish],
+    [:begin(bottle(:freehand), start), :drag(end), :air(200), :drag(start), :finish],
+    [:wipe(:bottle)],
+    [:dry_all],
+    [:new_sheet],
+    [:start_example, :begin(speck, start), :dry_all, :begin(speck, end), :end_example],
+  ]
+  var studio = Studio()
+  dab(edit studio, at(100.0, 300.0))
+  trace_path(edit studio, bottle(:straight), [start, end])
+  studio.perform(:air(100))
+  before = copy studio.press
+  for command in changes[each(0..changes.size)] { studio.perform(command) }
+  after = copy studio.press
+  expect not have_same_paint(before, after)
+  studio.perform(:undo)
+  expect have_same_paint(studio.press, before) and studio.press.carriages == before.carriages
+  studio.perform(:redo)
+  expect have_same_paint(studio.press, after) and studio.press.carriages == after.carriages
+}
+
+test "once an example is over, a change is a step of its own again" {
+  var studio = Studio()
+  studio.perform(:start_example)
+  dab(edit studio, at(100.0, 300.0))
+  studio.perform(:end_example)
+  printed = studio.press.ledger()
+  dab(edit studio, at(200.0, 300.0))
+  studio.perform(:undo)
+  expect studio.press.ledger() == printed
+}
+
+test "a new sheet comes with clean rollers and a clean rag" {
+  var studio = Studio()
+  dab(edit studio, at(100.0, 300.0))
+  path = [at(50.0, 300.0), at(300.0, 300.0)]
+  trace_path(edit studio, bottle(:straight), path)
+  studio.perform(:wipe(:bottle))
+  trace_path(edit studio, bottle(:straight), path)
+  expect studio.press.ledger().on_rollers > 0 and studio.press.ledger().on_rag > 0
+  studio.perform(:new_sheet)
   expect studio.press.ledger() == Ledger {}
 }
 
