@@ -39,6 +39,29 @@ test "a straight run keeps its line when the pointer wanders" {
   expect position_of(carriage) == at(446.0, 100.0)
 }
 
+test "the ruler snaps to the nearest 15°, and the roller never faces left" {
+  degrees = F64(15 * each(0..24))
+  start = at(600.0, 400.0)
+  target = start + Point.at_angle((degrees + each(-7.4, 0.0, 7.4)).to_radians()) * 300.0
+  var carriage = stand(:straight, :spool, start, target)
+  pull(edit carriage, :straight, :spool, target)
+  gone = position_of(carriage) - start
+  expect (gone / gone.length() - Point.at_angle(degrees.to_radians())).length() < 0.0001
+  expect carriage.heading.dx >= 0
+}
+
+test "a freehand pull in a straight line keeps to it, and turns the drum a row for each cell" {
+  roller = each(Roller.thimble, Roller.barrel)
+  (start, direction) = (at(600.0, 400.0), Point.at_angle(F64(each(0..23)) * 0.28))
+  var carriage = stand(:freehand, roller, start, start + direction)
+  for move in 1..=100 {
+    pull(edit carriage, :freehand, roller, start + direction * (10.0 * F64(move)))
+  }
+
+  rows = F64(carriage.turn.abs())
+  expect rows > 880.0 and (position_of(carriage) - start - direction * rows).length() < 0.02
+}
+
 test "a lap of a ring is a whole number of turns, and ends where it began" {
   roller = each(Roller.thimble, Roller.spool, Roller.bottle, Roller.barrel)
   start = at(600.0, each(100.0, 235.0, 400.0))
