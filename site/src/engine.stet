@@ -35,7 +35,7 @@ export fn start(kept: [u8]) -> Engine {
   Engine { studio: Studio(press: keepsake.unpack(kept) else Press()), picture: SheetPicture() }
 }
 
-export fn pack(engine: Engine) -> List<u8> { keepsake.pack(engine.studio.press) }
+export fn pack(engine: Engine) -> List<u8> { keepsake.pack(engine.studio.own_work()) }
 
 export fn perform(edit engine: Engine, commands: [Command]) -> Report {
   claim result.ledger == engine.studio.press.ledger()

@@ -1,5 +1,7 @@
-import test_tabs { BrowserTab, wait }
-import ./helpers { dab, drag_through, is_inked, ledger, next_frame, open_blank_sheet, open_page }
+import test_tabs { BrowserTab, css, wait }
+import ./helpers {
+  dab, drag_through, is_inked, ledger, next_frame, open_blank_sheet, open_page, zoom,
+}
 
 with test_tabs
 
@@ -34,6 +36,17 @@ test "what was undone stays undone, and watching an example doesn't replace the 
   tab.click("Teal")
   come_back(tab)
   expect is_inked(tab, 100.0, 300.0) and not is_inked(tab, 200.0, 300.0)
+}
+
+test "a stroke that an example interrupts is kept, with the rest of the sheet" {
+  set_time_limit(120s)
+  tab = open_blank_sheet()
+  dab(tab, 100.0, 300.0)
+  tab.finger_down(css("#mat"), 240.0 * zoom(tab), 340.0 * zoom(tab))
+  tab.click("Show me")
+  tab.click("A wreath")
+  come_back(tab)
+  expect is_inked(tab, 100.0, 300.0) and is_inked(tab, 200.0, 300.0)
 }
 
 test "a kept sheet that can't be read gives way to the opening example" {

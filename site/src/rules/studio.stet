@@ -40,6 +40,8 @@ pub type Studio {
   untouched: Press? = none,
   // A whole example is one step to undo, so that it can't crowd out the picture that it replaced.
   is_in_example: Bool = false,
+  // The press that an example replaced, until the person's next change.
+  set_aside: Press? = none,
 }
   // Nothing but its run moves a roller that's on the paper.
   claim if @gesture is :rolling(current) { current.is_on(@press) }
@@ -50,6 +52,11 @@ pub fn Studio.new(take press: Press = Press()) -> Studio {
 
 pub fn Studio.run(self) -> Run? {
   if @gesture is :rolling(current) { current } else { none }
+}
+
+// An example isn't the person's work, so their own sheet stays the one that's kept.
+pub fn Studio.own_work(self) -> read Press {
+  if @set_aside is some(own) { own } else { @press }
 }
 
 pub fn Studio.perform(edit self, command: Command) {
@@ -162,21 +169,28 @@ fn Studio.new_sheet(edit self) {
 
 fn Studio.note_swap(edit self) {
   @edition += 1
+  @note_change()
+}
+
+fn Studio.note_change(edit self) {
   @has_news = true
+  @set_aside = none
 }
 
 fn Studio.start_example(edit self) {
   proved require @gesture is :idle
 
+  (own, had_news) = (copy @own_work(), @has_news)
   @new_sheet()
   @is_in_example = true
 
-  // An example isn't the person's work, so their own sheet stays the one that's kept.
-  @has_news = false
+  // The blank sheet isn't news, but a gesture that the example cut short still has to be kept.
+  @set_aside = own
+  @has_news = had_news
 }
 
 fn Studio.remember(edit self, take before: Press) {
   if @is_in_example { return }
   @history.record(before)
-  @has_news = true
+  @note_change()
 }
