@@ -52,19 +52,20 @@ spec fn is_beside(place: Place, x: Int, y: Int) -> Bool {
 
 // Each of the first `count` lanes has one contact if it's on the paper, and there are no others.
 spec fn cover_whole_cells(found: [Contact], rear: Carriage, lanes: Size, count: Int) -> Bool {
-  every index, contact in found {
+  are_whole = every index, contact in found {
     contact.lane < count
       and contact.share == whole
       and is_right_under(contact.place, rear, contact.lane - lanes / 2)
       and every earlier in 0..index { found[earlier].lane < contact.lane }
   }
-    and every lane in 0..count {
-      every place: Place {
-        if is_right_under(place, rear, lane - lanes / 2) {
-          any contact in found { contact.lane == lane }
-        }
+
+  are_whole and every lane in 0..count {
+    every place: Place {
+      if is_right_under(place, rear, lane - lanes / 2) {
+        any contact in found { contact.lane == lane }
       }
     }
+  }
 }
 
 pub spec fn is_right_under(place: Place, rear: Carriage, offset: Int) -> Bool {
@@ -78,16 +79,11 @@ pub spec fn is_under_drum(place: Place, from: Carriage, to: Carriage, lanes: Siz
 
 // The lane is `offset` cells to the right of the drum's middle.
 spec fn is_under_lane(place: Place, from: Carriage, to: Carriage, offset: Int) -> Bool {
-  is_between(
-    place.x,
-    from.middle.x - offset * from.heading.dy,
-    to.middle.x - offset * to.heading.dy,
-  )
-    and is_between(
-      place.y,
-      from.middle.y + offset * from.heading.dx,
-      to.middle.y + offset * to.heading.dx,
-    )
+  from_x = from.middle.x - offset * from.heading.dy
+  from_y = from.middle.y + offset * from.heading.dx
+  to_x = to.middle.x - offset * to.heading.dy
+  to_y = to.middle.y + offset * to.heading.dx
+  is_between(place.x, from_x, to_x) and is_between(place.y, from_y, to_y)
 }
 
 // A column or a row of the sheet is between two positions, or less than a cell outside them.

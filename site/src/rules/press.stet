@@ -1,5 +1,5 @@
 // The sheet and the rollers, in all four pigments.
-import ./carriage { Carriage, Heading, Move, Spot, is_along_grid }
+import ./carriage { Carriage, Heading, Move, Spot, is_along_grid, is_straight_step }
 import ./color { Color, Pigment }
 import ./nip
 import ./roller { Pressure, Roller }
@@ -67,11 +67,13 @@ pub fn Press.set_down(edit self, roller: Roller, middle: Spot, heading: Heading)
 
 // Rolls one step.
 pub fn Press.roll(edit self, roller: Roller, move: Move, pressure: Pressure) {
-  claim @carriage(roller) == (old self).carriage(roller).after(move)
+  spec start = (old self).carriage(roller)
+  claim @carriage(roller) == start.after(move)
+  claim if move.heading == start.heading { is_straight_step(start, @carriage(roller), move.way) }
 
   // Each pigment is traded between the row that's against the paper and the cells under it.
   claim every index, before in old @separations {
-    (back, ahead) = in_order((old self).carriage(roller), @carriage(roller))
+    (back, ahead) = in_order(start, @carriage(roller))
     under = nip.contacts(back, ahead, roller.lanes)
     is_roll(before, @separations[index], roller, back.row(roller.circumference), under)
   }
@@ -79,11 +81,10 @@ pub fn Press.roll(edit self, roller: Roller, move: Move, pressure: Pressure) {
   // No cell changes unless the drum passes over it.
   claim every place: Place {
     is_unchanged_at(old self, self, place)
-      or nip.is_under_drum(place, (old self).carriage(roller), @carriage(roller), roller.lanes)
+      or nip.is_under_drum(place, start, @carriage(roller), roller.lanes)
   }
 
   // Along the grid, each point of that row trades with the one cell that's right under it.
-  spec start = (old self).carriage(roller)
   claim if move.heading == start.heading and is_along_grid(start) {
     behind = if move.way == :forward { start } else { @carriage(roller) }
     is_pressed_squarely(old self, self, roller, behind, pressure.gives)

@@ -1,5 +1,5 @@
 // One run of a roller, from when it's put down until it's lifted.
-import ./carriage { Carriage, Heading, is_in_gear, is_ruled, stays_in_gear }
+import ./carriage { Carriage, Heading, is_in_gear, is_ruled, is_straight_step, stays_in_gear }
 import ./nip { is_under_drum }
 import ./point { Point }
 import ./press { Press, is_unchanged_at }
@@ -39,13 +39,13 @@ pub spec fn Run.continues(self, earlier: Run) -> Bool {
 
 // The steps after the first `skipped` have only traded wet paint, and only where the drum has been.
 pub spec fn Run.accounts_for(self, before: Press, after: Press, skipped: Int) -> Bool {
-  roller = @setup.roller
-  every index, was in before.separations {
-    only_trades_wet_paint(was, after.separations[index], roller)
+  keeps_paint = every index, was in before.separations {
+    only_trades_wet_paint(was, after.separations[index], @setup.roller)
   }
-    and every place: Place {
-      is_unchanged_at(before, after, place) or @has_crossed(place, skipped)
-    }
+
+  keeps_paint and every place: Place {
+    is_unchanged_at(before, after, place) or @has_crossed(place, skipped)
+  }
 }
 
 spec fn Run.has_crossed(self, place: Place, skipped: Int) -> Bool {

@@ -84,6 +84,13 @@ pub fn Sheet.air(edit self, ticks: u8) {
   now = @now + ticks
   for index in 0..tile_count {
     invariant @tiles.sum(part => part.wet) + @tiles.sum(part => part.dry) == old (@wet() + @dry())
+    invariant @tiles.size == tile_count
+    invariant every later in index..tile_count { identical(@tiles[later], (old @tiles)[later]) }
+    invariant every done in 0..index {
+      every slot in 0..tile.area {
+        has_aged((old @tiles)[done].cells[slot], @tiles[done].cells[slot], now)
+      }
+    }
 
     if @tiles[index].has_paint_due(now) {
       @tiles[index].edit_value((edit part) => part.dry_until(now))
