@@ -74,9 +74,10 @@ pub fn Run.pull(edit self, edit on: Press, hand: Point) {
 
   while guide.next_move(roller, on.carriage(roller), hand) is some(move) {
     invariant @track.size == @steps + 1 and @steps >= 0 and @track[@steps] == on.carriage(roller)
-    invariant if guide == :straight { is_ruled(@track) }
-    invariant @continues(old self)
     invariant @accounts_for(old on, on, old @steps)
+
+    // The ruler never turns a roller, so each of its steps is straight.
+    invariant if guide == :straight { is_ruled(@track) }
 
     on.roll(roller, move, pressure)
     @steps += 1

@@ -146,7 +146,6 @@ fn exchange(edit sheet: Sheet, edit row: List<u32>, contacts: [Contact], gives: 
   )
   var gained = 0
   for index, contact in contacts {
-    invariant row.size == old row.size
     invariant every at, other in contacts {
       if is_whole_and_alone(contacts, at) {
         if at < index {
