@@ -59,6 +59,9 @@ pub fn Run.pull(edit self, edit on: Press, hand: Point) {
   claim @is_on(on) and @continues(old self)
   claim @accounts_for(old on, on, old @steps)
 
+  // Every step is pressed as hard as the person chose.
+  claim before Press.roll(_, _, _, used) { used == old @setup.pressure }
+
   // The roller follows the hand until its handle goes slack.
   claim @setup.guide.next_move(@setup.roller, on.carriage(@setup.roller), hand) is none
 
