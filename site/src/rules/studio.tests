@@ -119,6 +119,14 @@ test "something that changes nothing isn't a step to undo, and doesn't lose the 
   expect not studio.history.can_undo() and studio.history.can_redo()
 }
 
+test "a clean roller that's pulled over bare paper doesn't lose the redo" {
+  var studio = Studio()
+  dab(edit studio, at(100.0, 300.0))
+  studio.perform(:undo)
+  trace_path(edit studio, bottle(:freehand), [at(50.0, 300.0), at(400.0, 300.0)])
+  expect not studio.history.can_undo() and studio.history.can_redo()
+}
+
 test "undo in the middle of a stroke ends it" {
   var studio = Studio()
   studio.perform(:begin(:brush(Brush { color: :soot, radius: 4.0 }), at(100.0, 100.0)))
