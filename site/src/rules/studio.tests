@@ -1,6 +1,7 @@
 import math { pi }
 import ./brush { Stencil }
 import ./color { Color }
+import ./keepsake
 import ./press { Ledger }
 import ./sheet { Place }
 import ./steering { Guide }
@@ -251,4 +252,28 @@ test "in any session, only painting adds paint, and rolling leaves dry paint alo
       else => {}
     }
   }
+}
+
+// All that a picture shows is how much of each pigment lies in each cell, wet or dry.
+fn picture_of(studio: Studio) -> List<u8> { keepsake.pack(studio.press) }
+
+test "any gesture is a step to undo just when it changes the picture" (
+  setup: Setup,
+  from: (u8, u8),
+  to: (u8, u8),
+  ticks: u8,
+) {
+  set_time_limit(120s)
+  tool = each(Tool.roller(setup), Tool.brush(Brush { color: :soot, radius: 2.0 }))
+  var painted = Studio()
+  dab(edit painted, at(40.0, 40.0), radius: 30.0)
+  painted.perform(:air(100))
+  var studio = Studio(press: painted.press)
+  (start, end) = (near_corner(from.0, from.1), near_corner(to.0, to.1))
+  for command in [Command.begin(tool, start), :air(ticks), :drag(end), :finish] {
+    studio.perform(command)
+  }
+
+  has_changed = picture_of(studio) != picture_of(painted)
+  expect studio.history.can_undo() == has_changed
 }
