@@ -155,6 +155,25 @@ pub fn Press.load_of(self, roller: Roller) -> Int {
   @separations.sum(pigment => pigment.film(roller).units)
 }
 
+// Every cell has as much of each pigment, whether it's wet or dry. The rollers don't count.
+pub fn Press.has_same_picture(self, other: Press) -> Bool {
+  claim result == is_same_picture(self, other)
+
+  for index, pigment in @separations {
+    if not pigment.sheet.has_same_picture(other.separations[index].sheet) { return false }
+  }
+
+  true
+}
+
+pub spec fn is_same_picture(a: Press, b: Press) -> Bool {
+  every index, pigment in a.separations {
+    every place: Place {
+      pigment.sheet.cell(place).units() == b.separations[index].sheet.cell(place).units()
+    }
+  }
+}
+
 // Each figure is counted by itself, and none is worked out from the others.
 pub fn Press.ledger(self) -> Ledger {
   claim result.wet + result.dry + result.on_rollers + result.on_rag == result.supplied

@@ -54,6 +54,23 @@ pub fn Sheet.wet(self) -> Int {
 
 pub fn Sheet.dry(self) -> Int { @tiles.sum(part => part.dry) }
 
+pub fn Sheet.has_same_picture(self, other: Sheet) -> Bool {
+  claim result == every place: Place { @cell(place).units() == other.cell(place).units() }
+
+  for index, part in @tiles {
+    if not part.has_same_picture(other.tiles[index]) {
+      // Each slot of a tile is a place on the sheet.
+      prove any slot in 0..tile.area {
+        @cell(place_in_tile(index, slot)).units() != other.cell(place_in_tile(index, slot)).units()
+      }
+
+      return false
+    }
+  }
+
+  true
+}
+
 // Takes some wet paint from a place and leaves some there. Paint that's left stirs up the wet paint
 // that it lands in, so all of that starts drying afresh.
 pub fn Sheet.trade(edit self, place: Place, taken: u32, left: u32) {

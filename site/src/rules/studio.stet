@@ -139,8 +139,7 @@ fn Studio.drag(edit self, point: Point) {
 
 fn Studio.has_begun_to_work(self) -> Bool {
   before = @untouched else return false
-  if @run() is some(current) { return current.steps > 0 }
-  @press.ledger().supplied != before.ledger().supplied
+  not @press.has_same_picture(before)
 }
 
 fn Studio.lift(edit self) {

@@ -10,6 +10,8 @@ pub type Slot = Int where 0 <= it < area
 // The paint at one point of the paper. The wet part sets when the sheet's clock reaches `dries_at`.
 pub data Cell { wet: u32 = 0, dry: u32 = 0, dries_at: u32 = 0 }
 
+pub fn Cell.units(self) -> Int { Int(@wet) + @dry }
+
 // What a cell holds once the clock has reached `now`.
 pub fn Cell.at_time(self, now: u32) -> Cell {
   claim result.wet + result.dry == @wet + @dry
@@ -46,6 +48,17 @@ pub fn Tile.set(edit self, slot: Slot, cell: Cell) {
   @dry += Int(cell.dry) - Int(@cells[slot].dry)
   @cells[slot] = cell
   @revision += 1
+}
+
+pub fn Tile.has_same_picture(self, other: Tile) -> Bool {
+  claim result == every slot in 0..area { @cells[slot].units() == other.cells[slot].units() }
+
+  if @wet + @dry == 0 and other.wet + other.dry == 0 { return true }
+  for slot in 0..area {
+    if @cells[slot].units() != other.cells[slot].units() { return false }
+  }
+
+  true
 }
 
 pub fn Tile.has_paint_due(self, now: u32) -> Bool {
