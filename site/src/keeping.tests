@@ -38,6 +38,21 @@ test "what was undone stays undone, and watching an example doesn't replace the 
   expect is_inked(tab, 100.0, 300.0) and not is_inked(tab, 200.0, 300.0)
 }
 
+test "an example that's redone, or whose roller is wiped, doesn't replace the kept sheet" {
+  set_time_limit(120s)
+  keys: List<Text> = each(["ctrl+z", "ctrl+shift+z"], ["w"])
+  tab = open_blank_sheet()
+  dab(tab, 30.0, 30.0)
+  tab.set_reduced_motion(true)
+  tab.click("Show me")
+  tab.click("A wreath")
+  next_frame()
+  expect not is_inked(tab, 30.0, 30.0) and not tab.is_disabled("Wipe")
+  for chord in keys { tab.press(chord) }
+  come_back(tab)
+  expect is_inked(tab, 30.0, 30.0)
+}
+
 test "a stroke that an example interrupts is kept, with the rest of the sheet" {
   set_time_limit(120s)
   tab = open_blank_sheet()
