@@ -25,3 +25,52 @@ test "the person's sheet is the one that's kept, however the commands fall into 
   next_visit = start(pack(running))
   expect added.draft != draft and perform(edit next_visit, []).ledger.dry == added.ledger.wet
 }
+
+type Deed = paint | roll | watch | wipe | dry | wait | new_sheet | undo | redo
+
+// Each deed paints at an `x` of its own, so no two examples make the same picture.
+fn Deed.commands(self, x: F64) -> List<Command> {
+  thimble = Setup { roller: :thimble, guide: :straight, pressure: :firm }
+  run: List<Command> = [
+    :begin(:roller(thimble), Point { x: 0.0, y: 100.0 }),
+    :drag(Point { x: 100.0, y: 100.0 }),
+    :finish,
+  ]
+
+  match self {
+    :paint => [dab(x, 1.0), :finish]
+    :roll => run
+    :watch => [Command.start_example, dab(x, 2.0)] + run + [Command.end_example]
+    :wipe => [:wipe(:thimble)]
+    :dry => [:dry_all]
+    :wait => [:air(130)]
+    :new_sheet => [:new_sheet]
+    :undo => [:undo]
+    :redo => [:redo]
+  }
+}
+
+type Deeds = List<Deed> where it.size <= 10
+
+// Saving the same picture again would do harm too, since another tab may have saved a newer one.
+test "in any session, the person's own picture is saved each time that it changes, and no other" (
+  deeds: Deeds,
+) {
+  set_time_limit(120s)
+  var running = start([]), draft = 0
+  var shown = keepsake.pack(Press()), kept = keepsake.pack(Press())
+
+  // For each picture that has been on the sheet, this has the person's own as it was then.
+  var own = Map.of([shown], picture => (picture, picture))
+  for index, deed in [Deed.paint, :watch] + deeds {
+    report = perform(edit running, deed.commands(5.0 + 5.0 * F64(index)))
+    before = replace(edit shown, keepsake.pack(running.studio.press))
+    if deed == :watch { own[shown] = copy own[before] }
+    if deed is (:paint | :roll | :new_sheet) and shown != before { own[shown] = copy shown }
+
+    (is_saved, is_due) = (report.draft != draft, own[shown] != kept)
+    if is_saved { (draft, kept) = (report.draft, pack(running)) }
+    is_right = kept == own[shown]
+    expect is_right and is_saved == is_due
+  }
+}

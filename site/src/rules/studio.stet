@@ -2,7 +2,7 @@
 import extra/undo { History }
 import ./brush { Brush, Stamp }
 import ./point { Point }
-import ./press { Press, is_painting }
+import ./press { Press, is_painting, is_same_picture }
 import ./roller { Roller }
 import ./run { Run, Setup }
 import ./separation { is_airing, is_wipe }
@@ -89,6 +89,11 @@ pub fn Studio.perform(edit self, command: Command) {
       :wipe(roller) => is_wipe(before, after, roller)
       else => true
     }
+  }
+
+  // Only a tool, a new sheet, undo and redo change the picture that's kept for the person.
+  claim if command is (:finish | :air(_) | :dry_all | :wipe(_) | :start_example | :end_example) {
+    is_same_picture((old self).own_work(), @own_work())
   }
 
   // Only time can pass during a gesture. Anything else lifts the tool first.
