@@ -27,12 +27,15 @@ pub type Command =
 
 type Gesture = idle | brushing(Brush, last: Point) | rolling(Run)
 
+// What Undo and Redo bring back.
+data Version { press: Press, set_aside: Press? = none }
+
 pub type Studio {
   pub readonly press: Press,
-  pub readonly history: History<Press>,
+  pub readonly history: History<Version>,
   // This goes up whenever the press is swapped for another, and has to be drawn afresh.
   pub readonly edition: Int = 0,
-  // This goes up whenever the person has finished a change, which is then ready to be kept.
+  // This goes up whenever the person's own picture has changed, and is ready to be kept.
   pub readonly draft: Int = 0,
   has_news: Bool = false,
   gesture: Gesture = :idle,
@@ -40,7 +43,7 @@ pub type Studio {
   untouched: Press? = none,
   // A whole example is one step to undo, so that it can't crowd out the picture that it replaced.
   is_in_example: Bool = false,
-  // The press that an example replaced, until the person's next change.
+  // The press that an example replaced, until the person changes the example's picture.
   set_aside: Press? = none,
 }
   // Nothing but its run moves a roller that's on the paper.
@@ -105,9 +108,12 @@ pub fn Studio.perform(edit self, command: Command) {
     :air(ticks) => @press.air(ticks)
     :dry_all => @dry_all()
     :wipe(roller) => @wipe(roller)
-    :new_sheet => if @press.ledger().supplied > 0 { @new_sheet() }
-    :undo => if @history.undo(edit @press) { @note_swap() }
-    :redo => if @history.redo(edit @press) { @note_swap() }
+    :new_sheet => if @press.ledger().supplied > 0 { @change_sheet(set_aside: none) }
+    :undo | :redo => {
+      var version = Version { press: @press, set_aside: @set_aside }
+      has_moved = if command is :undo { @history.undo(edit version) } else { @history.redo(edit version) }
+      if has_moved { @switch_to(version) }
+    }
     :start_example => @start_example()
     :end_example => @is_in_example = false
   }
@@ -139,7 +145,13 @@ fn Studio.drag(edit self, point: Point) {
     :rolling(current) => current.pull(edit @press, point)
   }
 
-  if @has_begun_to_work() and @untouched.take() is some(before) { @remember(before) }
+  if @has_begun_to_work() and @untouched.take() is some(before) and not @is_in_example {
+    @remember(before)
+
+    // Whatever picture the person has worked on is their own.
+    @set_aside = none
+    @has_news = true
+  }
 }
 
 fn Studio.has_begun_to_work(self) -> Bool {
@@ -164,37 +176,31 @@ fn Studio.wipe(edit self, roller: Roller) {
   @press.wipe(roller)
 }
 
-fn Studio.new_sheet(edit self) {
-  proved require @gesture is :idle
-
-  @remember(replace(edit @press, Press()))
-  @note_swap()
-}
-
-fn Studio.note_swap(edit self) {
-  @edition += 1
-  @note_change()
-}
-
-fn Studio.note_change(edit self) {
-  @has_news = true
-  @set_aside = none
-}
-
 fn Studio.start_example(edit self) {
   proved require @gesture is :idle
 
-  (own, had_news) = (copy @own_work(), @has_news)
-  @new_sheet()
+  @change_sheet(set_aside: copy @own_work())
   @is_in_example = true
+}
 
-  // The blank sheet isn't news, but a gesture that the example cut short still has to be kept.
-  @set_aside = own
-  @has_news = had_news
+fn Studio.change_sheet(edit self, take set_aside: Press?) {
+  proved require @gesture is :idle
+
+  @remember(copy @press)
+  @switch_to(Version { press: Press(), set_aside })
+}
+
+fn Studio.switch_to(edit self, take version: Version) {
+  proved require @gesture is :idle
+
+  own = copy @own_work()
+  Version { press, set_aside } = take version
+  @press = press
+  @set_aside = set_aside
+  @edition += 1
+  if not @own_work().has_same_picture(own) { @has_news = true }
 }
 
 fn Studio.remember(edit self, take before: Press) {
-  if @is_in_example { return }
-  @history.record(before)
-  @note_change()
+  if not @is_in_example { @history.record(Version { press: before, set_aside: @set_aside }) }
 }
