@@ -2,6 +2,7 @@ import site
 import widgets/toasts
 import widgets/tooltips
 import ./demonstration
+import ./keeping { BrowserDrawer, Drawer }
 import ./keys
 import ./session
 import ./views/drying_panel { DryingPanel }
@@ -13,6 +14,8 @@ import ./views/rack { Rack }
 import ./views/toolbar { Toolbar }
 
 const config = site.Config { base: "./", wasm: ["site/src/engine"] }
+
+with Drawer = BrowserDrawer {}
 
 // An example plays for anyone who has no sheet of their own, and hasn't already begun one.
 task welcome {

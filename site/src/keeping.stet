@@ -5,10 +5,27 @@ const key = "sheet"
 
 var has_warned = false
 
+// Reading is a port of its own, so that a test can make it fail.
+pub port Drawer {
+  open() within forever -> found(List<u8>) | empty | stuck
+}
+
+pub data BrowserDrawer {}
+
+pub BrowserDrawer is Drawer {
+  fn open(self) -> Drawer.open {
+    match await Storage.get_file(key) {
+      :found(file) => :found(await Files.read_bytes(file) else return :stuck)
+      :missing => :empty
+      :failed(_) => :stuck
+    }
+  }
+}
+
 // This is empty if nothing was kept.
 pub fn load() -> List<u8> {
-  :found(file) = await Storage.get_file(key) else return []
-  await Files.read_bytes(file) else []
+  :found(packed) = await Drawer.open() else return []
+  packed
 }
 
 pub action save(packed: List<u8>) {

@@ -72,6 +72,22 @@ test "a kept sheet that can't be read gives way to the opening example" {
   expect ledger(tab)[0] > 0
 }
 
+type FakeDrawer { answer: Drawer.open }
+
+FakeDrawer is Drawer {
+  fn open(self) -> Drawer.open { @answer }
+}
+
+test "a kept sheet that the browser fails to read isn't overwritten"
+    with Drawer = FakeDrawer { answer: :stuck } {
+  tab = open_blank_sheet()
+  tab.store_file("sheet", "a day's work".bytes)
+  dab(tab, 100.0, 300.0)
+  wait(500ms)
+  is_intact = tab.stored_file("sheet")?.body == "a day's work".bytes
+  expect is_intact and is_inked(tab, 100.0, 300.0)
+}
+
 test "the person is told if the sheet can't be kept" {
   tab = open_blank_sheet()
   tab.set_storage_full(true)
