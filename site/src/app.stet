@@ -17,6 +17,9 @@ const config = site.Config { base: "./", wasm: ["site/src/engine"] }
 
 with Drawer = BrowserDrawer {}
 
+// Nothing else writes over the kept sheet.
+claim never uses Storage.set_file except [keeping.save]
+
 // An example plays for anyone who has no sheet of their own, and hasn't already begun one.
 task welcome {
   await until session.is_ready

@@ -88,6 +88,29 @@ test "a kept sheet that the browser fails to read isn't overwritten"
   expect is_intact and is_inked(tab, 100.0, 300.0)
 }
 
+test "whatever is kept and can't be opened stays as it is, until the person replaces it" {
+  set_time_limit(120s)
+  tab = open_blank_sheet()
+  dab(tab, 30.0, 30.0)
+  wait(500ms)
+  whole = (tab.stored_file("sheet") else panic("it was kept")).body
+  damaged = each(whole[..0], whole[..whole.size - 1], "from some later version".bytes)
+  tab.store_file("sheet", damaged)
+  come_back(tab)
+  tab.click("New sheet")
+  tab.click("Brush")
+  dab(tab, 100.0, 300.0)
+  dab(tab, 200.0, 300.0)
+  wait(1m)
+  is_intact = tab.stored_file("sheet")?.body == damaged
+  expect is_intact and tab.has_text(css("body"), "couldn't be opened")
+
+  tab.click("Replace it")
+  come_back(tab)
+  expect is_inked(tab, 100.0, 300.0) and is_inked(tab, 200.0, 300.0)
+  expect not tab.has_text(css("body"), "couldn't be opened")
+}
+
 test "the person is told if the sheet can't be kept" {
   tab = open_blank_sheet()
   tab.set_storage_full(true)
