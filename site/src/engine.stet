@@ -30,9 +30,11 @@ pub data Report {
 
 pub fn Report.drum(self, roller: Roller) -> Drum { @drums[Int(roller)] }
 
-// It begins with a blank sheet if the kept one is missing or can't be read.
-export fn start(kept: [u8]) -> Engine {
-  Engine { studio: Studio(press: keepsake.unpack(kept) else Press()), picture: SheetPicture() }
+export fn start() -> Engine { Engine { studio: Studio(), picture: SheetPicture() } }
+
+// Gives none if the bytes aren't a sheet.
+export fn resume(kept: [u8]) -> Engine? {
+  Engine { studio: Studio(press: try keepsake.unpack(kept)), picture: SheetPicture() }
 }
 
 export fn pack(engine: Engine) -> List<u8> { keepsake.pack(engine.studio.own_work()) }

@@ -33,7 +33,7 @@ pub fn fade_dry_paint(is_on: Bool) {
 
 pub fn run(canvas: HTMLCanvasElement) {
   pen = canvas.get_context("2d") else return
-  var running = engine.start(await keeping.load())
+  var running = await keeping.load()
   loop {
     latest = engine.perform(edit running, replace(edit @commands, []))
     for patch in engine.sheet_changes(edit running, @fades_dry_paint) {
