@@ -64,6 +64,16 @@ test "a stroke that an example interrupts is kept, with the rest of the sheet" {
   expect is_inked(tab, 100.0, 300.0) and is_inked(tab, 200.0, 300.0)
 }
 
+test "a stroke is kept even if the key that put the brush down never lifts it" {
+  tab = open_blank_sheet()
+  dab(tab, 30.0, 30.0)
+  tab.focus(css("#mat"))
+  for name in ["space", "right", "right"] { tab.press(name) }
+  wait(1s)
+  come_back(tab)
+  expect is_inked(tab, 48.0, 30.0)
+}
+
 test "a kept sheet that can't be read gives way to the opening example" {
   tab = open_blank_sheet()
   wait(500ms)
