@@ -1,7 +1,8 @@
 import test_tabs { BrowserTab, css, wait }
 import ./helpers {
-  dab, drag_through, is_inked, ledger, next_frame, open_blank_sheet, open_page, zoom,
+  dab, drag_through, is_inked, ledger, next_frame, open_blank_sheet, open_page, point_at, zoom,
 }
+import ./rules/keepsake
 
 with test_tabs
 
@@ -9,6 +10,10 @@ fn come_back(tab: BrowserTab) {
   wait(500ms)
   tab.reload()
   wait(1s)
+}
+
+fn units_kept(tab: BrowserTab) -> Int? {
+  (try keepsake.unpack((try tab.stored_file("sheet")).body)).ledger().supplied
 }
 
 test "the sheet is there after a reload, dry, and no example plays over it" {
@@ -72,6 +77,27 @@ test "a stroke is kept even if the key that put the brush down never lifts it" {
   wait(1s)
   come_back(tab)
   expect is_inked(tab, 48.0, 30.0)
+}
+
+test "all that's on the sheet is kept at each pause, whichever tool is down and whatever holds it" {
+  set_time_limit(120s)
+  (tool, holder) = (each("Brush", "Thimble"), each("keys", "pointer"))
+  tab = open_blank_sheet()
+  dab(tab, 110.0, 300.0)
+  tab.click(tool)
+  point_at(tab, 100.0, 300.0)
+  if holder == "keys" { tab.press_in(css("#mat"), "space") } else { tab.pointer_down() }
+  for x in [160.0, 220.0] {
+    before = ledger(tab)[0]
+    if holder == "keys" {
+      for _ in 0..6 { tab.press("right") }
+    } else {
+      point_at(tab, x, 300.0)
+    }
+
+    wait(1s)
+    expect ledger(tab)[0] != before and units_kept(tab) == ledger(tab)[0]
+  }
 }
 
 test "a kept sheet that can't be read gives way to the opening example" {
