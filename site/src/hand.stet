@@ -90,6 +90,15 @@ pub fn lift() {
   if replace(edit @holder, :nobody) != :nobody { session.send(:finish) }
 }
 
+// A key can leave the tool down for good, so keeping the sheet can't wait until it's lifted.
+task report_pause {
+  run while @holder != :nobody
+  restart on @position
+
+  await sleep(500ms)
+  session.send(:pause)
+}
+
 // A button that's let go in another window may never be reported.
 task lift_on_blur {
   loop {

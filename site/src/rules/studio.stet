@@ -15,6 +15,7 @@ pub type Tool = brush(Brush) | stamp(Stamp) | roller(Setup)
 pub type Command =
   | begin(Tool, Point)
   | drag(Point)
+  | pause
   | finish
   | air(ticks: u8)
   | dry_all
@@ -75,12 +76,12 @@ pub fn Studio.perform(edit self, command: Command) {
       and later.accounts_for(old @press, @press, earlier.steps)
   }
 
-  claim if command is :air(_) { identical(@run(), old @run()) }
+  claim if command is (:pause | :air(_)) { identical(@run(), old @run()) }
 
   // The brush and the stamps only add wet paint.
   claim if command is :begin(:brush(_) | :stamp(_), _) { is_painting(old @press, @press) }
   claim if command is :drag(_) and old @run() is none { is_painting(old @press, @press) }
-  claim if command is (:finish | :end_example) { identical(@press, old @press) }
+  claim if command is (:pause | :finish | :end_example) { identical(@press, old @press) }
 
   // Drying and wiping reach every pigment.
   claim every index, before in old @press.separations {
@@ -95,16 +96,16 @@ pub fn Studio.perform(edit self, command: Command) {
   }
 
   // Only a tool, a new sheet, undo and redo change the picture that's kept for the person.
-  claim if command is (:finish | :air(_) | :dry_all | :wipe(_) | :start_example | :end_example) {
+  claim if command is not (:begin(_, _) | :drag(_) | :new_sheet | :undo | :redo) {
     is_same_picture((old self).own_work(), @own_work())
   }
 
   // Only time can pass during a gesture. Anything else lifts the tool first.
-  if command is not (:drag(_) | :air(_)) { @lift() }
+  if command is not (:drag(_) | :pause | :air(_)) { @lift() }
   match command {
     :begin(tool, point) => @begin(tool, point)
     :drag(point) => @drag(point)
-    :finish => {}
+    :pause | :finish => {}
     :air(ticks) => @press.air(ticks)
     :dry_all => @dry_all()
     :wipe(roller) => @wipe(roller)
@@ -118,9 +119,10 @@ pub fn Studio.perform(edit self, command: Command) {
     :end_example => @is_in_example = false
   }
 
-  if @has_news and @gesture is :idle {
+  // A gesture that has paused is kept as far as it has got, and again when it ends.
+  if @has_news and (@gesture is :idle or command is :pause) {
     @draft += 1
-    @has_news = false
+    @has_news = @gesture is not :idle
   }
 }
 
