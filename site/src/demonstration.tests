@@ -1,5 +1,5 @@
 import test_tabs { BrowserTab, css, open_blank_tab, wait }
-import ./helpers { dab, is_inked, ledger, next_frame, open_blank_sheet, open_page }
+import ./helpers { dab, is_inked, ledger, next_frame, open_blank_sheet, open_page, zoom }
 
 with test_tabs
 
@@ -30,6 +30,27 @@ test "an example stops as soon as the person does something" {
   wait(5s)
   expect ledger(tab) == stopped_at
   expect deed == "sheet" or tab.attribute(deed, "aria-pressed") == "true"
+}
+
+test "a finger that was down before an example doesn't lift the example's roller" {
+  tab = open_blank_sheet()
+  tab.finger_down(css("#mat"), 240.0 * zoom(tab), 340.0 * zoom(tab))
+  show(tab, "A wreath")
+  wait(1s)
+  expect tab.count(css(".hint output")) == 1
+  tab.finger_up()
+  next_frame()
+  expect tab.count(css(".hint output")) == 1
+}
+
+test "undo takes back Dry it now, and not the example that it stopped" {
+  tab = open_page()
+  wait(1500ms)
+  tab.click("Dry it now")
+  next_frame()
+  tab.click("Undo")
+  next_frame()
+  expect ledger(tab)[0] > 0 and ledger(tab)[1] == 0
 }
 
 test "one undo brings back the picture that examples replaced" {
