@@ -2,6 +2,8 @@ import site
 import widgets/toasts
 import widgets/tooltips
 import ./demonstration
+import ./drying
+import ./hand
 import ./keeping { BrowserDrawer, Drawer }
 import ./keys
 import ./session
@@ -19,6 +21,13 @@ with Drawer = BrowserDrawer {}
 
 // Nothing else writes over the kept sheet.
 claim never uses Storage.set_file except [keeping.save]
+
+// The person's commands never get in among an example's. Apart from the clock's, and those of a tool
+// that's already down, they all go through interrupt_with.
+claim never uses session.send except [
+  demonstration.start, demonstration.stop, demonstration.interrupt_with,
+  hand.move_to, hand.lift, hand.report_pause, drying.keep_time,
+]
 
 // An example plays for anyone who has no sheet of their own, and hasn't already begun one.
 task welcome {

@@ -1,6 +1,7 @@
 // Plays an example on the sheet, until it ends or the person takes over.
 import ./choices
 import ./examples { Example, Step, stride }
+import ./hand
 import ./rules/point { Point }
 import ./rules/studio { Command }
 import ./session
@@ -11,6 +12,9 @@ const hand_speed = 0.5
 pub var playing: Example? = none
 
 pub fn start(example: Example) {
+  // A finger that was left down would steer the example's roller.
+  claim before session.send(_) { hand.lift() called }
+
   session.send(:start_example)
   @playing = example
   play(example)
