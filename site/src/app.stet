@@ -22,8 +22,8 @@ with Drawer = BrowserDrawer {}
 // Nothing else writes over the kept sheet.
 claim never uses Storage.set_file except [keeping.save]
 
-// The person's commands never get in among an example's. Apart from the clock's, and those of a tool
-// that's already down, they all go through interrupt_with.
+// The person's commands never get in among an example's. Apart from the clock's, and those of a
+// tool that's already down, they all go through interrupt_with.
 claim never uses session.send except [
   demonstration.start, demonstration.stop, demonstration.interrupt_with,
   hand.move_to, hand.lift, hand.report_pause, drying.keep_time,

@@ -13,8 +13,9 @@ pub var playing: Example? = none
 
 pub fn start(example: Example) {
   // A finger that was left down would steer the example's roller.
-  claim before session.send(_) { hand.lift() called }
+  claim before session.send(command) { command is :finish or hand.lift() returned _ }
 
+  hand.lift()
   session.send(:start_example)
   @playing = example
   play(example)

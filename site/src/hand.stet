@@ -75,10 +75,9 @@ fn toggle(here: Point) {
 }
 
 fn put_down(by: Holder, point: Point) {
-  demonstration.stop()
   @holder = by
   @position = point
-  session.send(:begin(choices.tool(), point))
+  demonstration.interrupt_with(:begin(choices.tool(), point))
 }
 
 fn move_to(point: Point) {

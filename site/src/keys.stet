@@ -4,7 +4,6 @@ import ./choices
 import ./demonstration
 import ./hand
 import ./rules/roller { Roller }
-import ./session
 
 pub type Action = brush | roller(Roller) | wipe | dry | undo | redo
 
@@ -29,9 +28,9 @@ pub fn press(event: KeyEvent) {
   match chosen {
     :brush => choices.pick_shape(none)
     :roller(roller) => choices.pick_roller(roller)
-    :wipe => session.send(:wipe(choices.setup.roller))
-    :dry => session.send(:dry_all)
-    :undo => session.send(:undo)
-    :redo => session.send(:redo)
+    :wipe => demonstration.interrupt_with(:wipe(choices.setup.roller))
+    :dry => demonstration.interrupt_with(:dry_all)
+    :undo => demonstration.interrupt_with(:undo)
+    :redo => demonstration.interrupt_with(:redo)
   }
 }

@@ -112,7 +112,12 @@ pub fn Studio.perform(edit self, command: Command) {
     :new_sheet => if @press.ledger().supplied > 0 { @change_sheet(set_aside: none) }
     :undo | :redo => {
       var version = Version { press: @press, set_aside: @set_aside }
-      has_moved = if command is :undo { @history.undo(edit version) } else { @history.redo(edit version) }
+      has_moved = if command is :undo {
+        @history.undo(edit version)
+      } else {
+        @history.redo(edit version)
+      }
+
       if has_moved { @switch_to(version) }
     }
     :start_example => @start_example()
@@ -204,5 +209,7 @@ fn Studio.switch_to(edit self, take version: Version) {
 }
 
 fn Studio.remember(edit self, take before: Press) {
-  if not @is_in_example { @history.record(Version { press: before, set_aside: @set_aside }) }
+  if not @is_in_example {
+    @history.record(Version { press: before, set_aside: @set_aside })
+  }
 }

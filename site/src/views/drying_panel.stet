@@ -1,5 +1,6 @@
 // The controls for how long paint stays wet.
 import icons { Icon }
+import ../demonstration
 import ../drying { Pace }
 import ../session
 
@@ -13,7 +14,10 @@ pub view DryingPanel() {
         </button>
       }
     </div>
-    <button disabled={session.report.ledger.wet == 0} on.click={session.send(:dry_all)}>
+    <button
+      disabled={session.report.ledger.wet == 0}
+      on.click={demonstration.interrupt_with(:dry_all)}
+    >
       <Icon name={icons.wind}/>
       "Dry it now"
     </button>

@@ -2,6 +2,7 @@
 import browser
 import icons { Icon }
 import ../choices
+import ../demonstration
 import ../rules/roller { Pressure, Roller }
 import ../rules/steering { Guide }
 import ../session
@@ -72,7 +73,11 @@ view Unwrapped(roller: Roller) {
           if @drum.units == 0 { "Clean" } else { "{@drum.units.with_commas()} units" }
         </small>
       </span>
-      <button class="small" disabled={@drum.units == 0} on.click={session.send(:wipe(roller))}>
+      <button
+        class="small"
+        disabled={@drum.units == 0}
+        on.click={demonstration.interrupt_with(:wipe(roller))}
+      >
         <Icon name={icons.eraser}/>
         "Wipe"
       </button>
