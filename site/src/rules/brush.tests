@@ -47,3 +47,13 @@ test "a second stroke keeps wet only the cells that it adds paint to" {
   // The first stroke left a full coat at 54, a thin edge at 55, and nothing at 56.
   expect [54, 55, 56].map(x => wet_at(on, x, 50)) == [0, 10_000, 10_000]
 }
+
+test "a fresh mark keeps its color while the older one under it dries" {
+  var on = Press()
+  spot = Point { x: 50.0, y: 50.0 }
+  Brush { color: :cobalt, radius: 5.0 }.stroke(edit on, spot, spot)
+  on.air(230)
+  Brush { color: :midnight, radius: 5.0 }.stroke(edit on, spot, spot)
+  on.air(20)
+  expect wet_at(on, 50, 50, pigment: :blue) >= 6200 and wet_at(on, 50, 50) == 2800
+}
