@@ -41,6 +41,14 @@ pub fn Press.carriage(self, roller: Roller) -> Carriage { @carriages[Int(roller)
 pub fn Press.paint(edit self, place: Place, color: Color, coat: Share) {
   claim is_painting(old self, self)
 
+  // Every pigment of a fresh mark is wet for the full time, whatever was there before.
+  claim every pigment: Pigment {
+    paper = @separations[Int(pigment)].sheet
+    if coat > 0 and color.percent_of(pigment) > 0 {
+      paper.cell(place).wet > 0 and paper.cell(place).dries_at == paper.now + open_ticks
+    }
+  }
+
   for pigment in Pigment.all {
     @lay(place, pigment, portion(portion(full_coat, percent(color.percent_of(pigment))), coat))
   }
