@@ -36,16 +36,17 @@ test "a stamp at the corner prints the part that's on the sheet" {
   expect on.ledger().supplied == 30_000
 }
 
-test "a second stroke keeps wet only the cells that it adds paint to" {
+test "a second stroke keeps wet all that it covers, and nothing else" {
   var on = Press()
   spot = Point { x: 50.0, y: 50.0 }
   Brush { color: :soot, radius: 5.0 }.stroke(edit on, spot, spot)
   on.air(200)
-  Brush { color: :soot, radius: 8.0 }.stroke(edit on, spot, spot)
+  beside = Point { x: 55.0, y: 50.0 }
+  Brush { color: :soot, radius: 3.0 }.stroke(edit on, beside, beside)
   on.air(40)
 
-  // The first stroke left a full coat at 54, a thin edge at 55, and nothing at 56.
-  expect [54, 55, 56].map(x => wet_at(on, x, 50)) == [0, 10_000, 10_000]
+  // The first stroke left a full coat at 51 and 54, a thin edge at 55, and nothing at 56.
+  expect [51, 54, 55, 56].map(x => wet_at(on, x, 50)) == [0, 10_000, 10_000, 10_000]
 }
 
 test "a fresh mark keeps its color while the older one under it dries" {

@@ -82,9 +82,9 @@ fn Model.paint(edit self, color: Color, x: Int, y: Int) {
     (Pigment.black, color.black),
   ] {
     edit blot = @paper.get_or_insert((pigment, x, y), Blot {})
-    if blot.wet >= 100 * percent { continue }
-    @supplied += 100 * percent - blot.wet
-    blot = Blot { wet: 100 * percent, dry: blot.dry }
+    if percent == 0 { continue }
+    @supplied += max(0, 100 * percent - blot.wet)
+    blot = Blot { wet: max(blot.wet, 100 * percent), dry: blot.dry }
   }
 }
 

@@ -43,10 +43,7 @@ pub fn Press.paint(edit self, place: Place, color: Color, coat: Share) {
 
   // Every pigment of a fresh mark is wet for the full time, whatever was there before.
   claim every pigment: Pigment {
-    paper = @separations[Int(pigment)].sheet
-    if coat > 0 and color.percent_of(pigment) > 0 {
-      paper.cell(place).wet > 0 and paper.cell(place).dries_at == paper.now + open_ticks
-    }
+    if coat > 0 and color.percent_of(pigment) > 0 { @is_fresh(place, pigment) }
   }
 
   for pigment in Pigment.all {
@@ -56,8 +53,17 @@ pub fn Press.paint(edit self, place: Place, color: Color, coat: Share) {
 
 pub fn Press.lay(edit self, place: Place, pigment: Pigment, units: u32) {
   claim is_painting(old self, self)
+  claim if units > 0 { @is_fresh(place, pigment) }
+  claim every other: Pigment {
+    other == pigment or identical(@separations[Int(other)], (old @separations)[Int(other)])
+  }
 
   @separations[Int(pigment)].paint(place, units)
+}
+
+spec fn Press.is_fresh(self, place: Place, pigment: Pigment) -> Bool {
+  paper = @separations[Int(pigment)].sheet
+  paper.cell(place).wet > 0 and paper.cell(place).dries_at == paper.now + open_ticks
 }
 
 pub spec fn is_painting(before: Press, after: Press) -> Bool {

@@ -44,15 +44,14 @@ pub fn Separation.paint(edit self, place: Place, coat: u32) {
 
   claim only_adds_wet_paint(old self, self)
 
-  // The drying time starts again only if some paint is added.
-  spec was = old @sheet.cell(place)
+  // The drying time starts again, even if there was enough paint already.
   claim @sheet.cell(place).dries_at
-    == if coat > was.wet { @sheet.now + open_ticks } else { was.dries_at }
+    == if coat > 0 { @sheet.now + open_ticks } else { old @sheet.cell(place).dries_at }
 
   if coat == 0 { return }
-  added = coat - min(coat, @sheet.cell(place).wet)
-  @sheet.trade(place, 0, added)
-  @supplied += added
+  reused = min(coat, @sheet.cell(place).wet)
+  @sheet.trade(place, reused, coat)
+  @supplied += coat - reused
 }
 
 // Painting takes nothing away, and doesn't wet what has dried.
