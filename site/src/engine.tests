@@ -1,4 +1,5 @@
 import ./rules/brush { Brush }
+import ./rules/color { Color }
 
 fn dab(x: F64, radius: F64) -> Command {
   :begin(:brush(Brush { color: :soot, radius }), Point { x, y: 100.0 })
@@ -75,4 +76,20 @@ test "in any session, the person's own picture is saved each time that it change
     is_right = kept == own[shown]
     expect is_right and is_saved == is_due
   }
+}
+
+// On a new sheet, the Thimble picks up a dot that's `off` cells from the middle of its drum.
+fn pick_up(color: Color, off: Int) -> List<Command> {
+  dot = Command.begin(:brush(Brush { color, radius: 2.0 }), Point { x: 20.0, y: 100.0 + F64(off) })
+  [Command.new_sheet, dot] + Deed.roll.commands(0.0)
+}
+
+// The page draws a drum again only when the report on it has changed.
+test "a drum is drawn again when several undos in one frame change its color" {
+  var running = start()
+  cobalt = perform(edit running, pick_up(:cobalt, 0))
+  raspberry = perform(edit running, pick_up(:raspberry, 0))
+  undone = perform(edit running, [:undo, :undo, :undo])
+  expect undone.drum(:thimble) == cobalt.drum(:thimble)
+  expect undone.drum(:thimble) != raspberry.drum(:thimble)
 }
