@@ -93,3 +93,15 @@ test "a drum is drawn again when several undos in one frame change its color" {
   expect undone.drum(:thimble) == cobalt.drum(:thimble)
   expect undone.drum(:thimble) != raspberry.drum(:thimble)
 }
+
+type Offset = Int where -20 <= it <= 20
+
+test "whenever a drum's picture changes, so does its report" (loads: [(Color, Offset); 2]) {
+  set_time_limit(120s)
+  var running = start()
+  first = perform(edit running, pick_up(loads[0].0, loads[0].1)).drum(:thimble)
+  picture = unwrapped(running, :thimble)
+  second = perform(edit running, pick_up(loads[1].0, loads[1].1)).drum(:thimble)
+  looks_the_same = unwrapped(running, :thimble) == picture
+  expect looks_the_same or second != first
+}
