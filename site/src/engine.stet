@@ -15,8 +15,9 @@ pub unique type Engine { studio: Studio, picture: SheetPicture }
 // A roller that's on the paper.
 pub data Rolling { setup: Setup, stance: Stance, hand: Point, steps: Int }
 
-// What a roller is carrying, and which column of its unwrapped picture is against the paper.
-pub data Drum { units: Int = 0, nip_column: Int = 0 }
+// What a roller is carrying, and which column of its unwrapped picture is against the paper. The
+// page draws it again when this changes.
+pub data Drum { units: Int = 0, nip_column: Int = 0, fingerprint: u32 = 0 }
 
 // All that the page shows of the studio, apart from its pictures.
 pub data Report {
@@ -67,7 +68,11 @@ export fn unwrapped(engine: Engine, roller: Roller) -> Patch {
 }
 
 fn drum_of(press: Press, roller: Roller) -> Drum {
-  Drum { units: press.load_of(roller), nip_column: drum_picture.nip_column(press, roller) }
+  Drum {
+    units: press.load_of(roller),
+    nip_column: drum_picture.nip_column(press, roller),
+    fingerprint: drum_picture.fingerprint(press, roller),
+  }
 }
 
 fn rolling_in(bench: Studio) -> Rolling? {

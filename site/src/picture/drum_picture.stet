@@ -14,6 +14,18 @@ pub fn nip_column(press: Press, roller: Roller) -> Int {
   (press.carriage(roller).turn - seam_of(row_loads(press, roller))).floor_mod(roller.circumference)
 }
 
+// A hash of all that the picture is drawn from. Two loads can be the same size and look different.
+pub fn fingerprint(press: Press, roller: Roller) -> u32 {
+  var hash: u32 = 0
+  for pigment in press.separations {
+    for row in pigment.film(roller).rows {
+      for units in row { hash = (hash ^ units) *% 0x9e37_79b1 }
+    }
+  }
+
+  hash
+}
+
 pub fn pixels(press: Press, roller: Roller) -> List<u8> {
   seam = seam_of(row_loads(press, roller))
   around: Int = roller.circumference
