@@ -28,6 +28,19 @@ test "a print can be made with the keyboard alone" {
   expect ledger(tab) == [0, wet, 0, carried, total] and carried > 0
 }
 
+test "the keys can draw a slanting line with the finest brush" {
+  tab = open_blank_sheet()
+  tab.type("Brush size", "2")
+  tab.press_in(css("#mat"), "space")
+  for _ in 0..10 {
+    tab.press("shift+right")
+    tab.press("shift+down")
+  }
+
+  next_frame()
+  expect is_inked(tab, 105.0, 405.0) and not is_inked(tab, 108.0, 400.0)
+}
+
 test "leaving the sheet by the keyboard lifts the brush" {
   tab = open_blank_sheet()
   tab.focus(css("#mat"))
