@@ -41,6 +41,28 @@ test "the keys can draw a slanting line with the finest brush" {
   expect is_inked(tab, 105.0, 405.0) and not is_inked(tab, 108.0, 400.0)
 }
 
+fn walk(tab: BrowserTab, cells: Int, back: Str, on: Str) {
+  arrow = if cells < 0 { back } else { on }
+  press_times(tab, arrow, cells.abs() / 10)
+  press_times(tab, "shift+{arrow}", cells.abs() % 10)
+}
+
+test "the keys can put a mark on any cell, in every direction" {
+  set_time_limit(120s)
+  (across, down) = each((13, -1), (-7, 22))
+  tab = open_blank_sheet()
+  tab.type("Brush size", "2")
+  tab.focus(css("#mat"))
+  walk(tab, across, "left", "right")
+  walk(tab, down, "up", "down")
+  press_times(tab, "space", 2)
+  next_frame()
+  (x, y) = (100.0 + F64(across), 400.0 + F64(down))
+  for (off, is_covered) in [(-3.0, false), (-2.0, true), (2.0, true), (3.0, false)] {
+    expect is_inked(tab, x + off, y) == is_covered and is_inked(tab, x, y + off) == is_covered
+  }
+}
+
 test "leaving the sheet by the keyboard lifts the brush" {
   tab = open_blank_sheet()
   tab.focus(css("#mat"))
