@@ -10,7 +10,7 @@ pub const margin = 40
 pub const mat_width = sheet.width + 2 * margin
 pub const mat_height = sheet.height + 2 * margin
 
-// An arrow key moves the tool by this many cells.
+// An arrow key moves the tool by this many cells, or by one with Shift.
 const key_stride = 10.0
 const keys_start_at = Point { x: 100.0, y: 400.0 }
 
@@ -41,11 +41,12 @@ pub fn leave() {
 pub fn press_key(event: KeyEvent) {
   if @holder is :pointer(_) or event.ctrl or event.meta or event.alt { return }
   here = @position else keys_start_at
+  stride = if event.shift { 1.0 } else { key_stride }
   match event.key {
-    "ArrowLeft" => nudge(here, -1.0, 0.0)
-    "ArrowRight" => nudge(here, 1.0, 0.0)
-    "ArrowUp" => nudge(here, 0.0, -1.0)
-    "ArrowDown" => nudge(here, 0.0, 1.0)
+    "ArrowLeft" => nudge(here, -stride, 0.0)
+    "ArrowRight" => nudge(here, stride, 0.0)
+    "ArrowUp" => nudge(here, 0.0, -stride)
+    "ArrowDown" => nudge(here, 0.0, stride)
     " " | "Enter" => if not event.repeat { toggle(here) }
     else => return
   }
@@ -61,8 +62,8 @@ pub fn lose_focus() {
 fn nudge(from: Point, across: F64, down: F64) {
   edge = F64(margin)
   move_to(Point {
-    x: (from.x + across * key_stride).clamp(-edge, F64(sheet.width) + edge),
-    y: (from.y + down * key_stride).clamp(-edge, F64(sheet.height) + edge),
+    x: (from.x + across).clamp(-edge, F64(sheet.width) + edge),
+    y: (from.y + down).clamp(-edge, F64(sheet.height) + edge),
   })
 }
 

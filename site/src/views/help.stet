@@ -18,7 +18,10 @@ pub view Help(on.close) {
       <b>"Ring"</b>
       " takes it round the middle of the sheet in a whole number of turns."
     </p>
-    <p>"On the sheet, the arrow keys move the tool, and Space puts it down or lifts it."</p>
+    <p>
+      "On the sheet, the arrow keys move the tool, in fine steps if you hold Shift. Space puts it "
+      "down or lifts it."
+    </p>
     <shortcuts.Sheet commands={keys.commands}/>
     <button class="primary" on.click={on.close()}>"Close"</button>
   </dialog.Dialog>

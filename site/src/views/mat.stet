@@ -25,7 +25,7 @@ pub view Mat() {
     id="mat"
     role="application"
     tabindex="0"
-    aria-label="The work surface. The arrow keys move the tool, and Space puts it down or lifts it."
+    aria-label="The work surface. The arrow keys move the tool, finely with Shift, and Space puts it down or lifts it."
     on.keydown={hand.press_key(event)}
     on.blur={hand.lose_focus()}
     on.pointerdown={hand.press(event)}
