@@ -38,7 +38,8 @@ action ask_to_replace() {
 
   @may_overwrite = false
   @may_overwrite = await toasts.show_with_button(
-    "Your last sheet couldn't be opened. Reload to try again. New work isn't kept unless it replaces that sheet.",
+    "Your last sheet couldn't be opened. Reload to try again. "
+      + "New work isn't kept unless it replaces that sheet.",
     "Replace it",
     kind: :error,
     duration: 0s,

@@ -29,7 +29,7 @@ pub type Command =
 type Gesture = idle | brushing(Brush, last: Point) | rolling(Run)
 
 // What Undo and Redo bring back.
-data Version { press: Press, set_aside: Press? = none }
+data Version { press: Press, set_aside: Press? }
 
 pub type Studio {
   pub readonly press: Press,
@@ -110,16 +110,8 @@ pub fn Studio.perform(edit self, command: Command) {
     :dry_all => @dry_all()
     :wipe(roller) => @wipe(roller)
     :new_sheet => if @press.ledger().supplied > 0 { @change_sheet(set_aside: none) }
-    :undo | :redo => {
-      var version = Version { press: @press, set_aside: @set_aside }
-      has_moved = if command is :undo {
-        @history.undo(edit version)
-      } else {
-        @history.redo(edit version)
-      }
-
-      if has_moved { @switch_to(version) }
-    }
+    :undo => @undo()
+    :redo => @redo()
     :start_example => @start_example()
     :end_example => @is_in_example = false
   }
@@ -181,6 +173,20 @@ fn Studio.wipe(edit self, roller: Roller) {
   if @press.load_of(roller) == 0 { return }
   @remember(copy @press)
   @press.wipe(roller)
+}
+
+fn Studio.undo(edit self) {
+  proved require @gesture is :idle
+
+  var version = Version { press: @press, set_aside: @set_aside }
+  if @history.undo(edit version) { @switch_to(version) }
+}
+
+fn Studio.redo(edit self) {
+  proved require @gesture is :idle
+
+  var version = Version { press: @press, set_aside: @set_aside }
+  if @history.redo(edit version) { @switch_to(version) }
 }
 
 fn Studio.start_example(edit self) {

@@ -53,6 +53,7 @@ pub fn Tile.set(edit self, slot: Slot, cell: Cell) {
 pub fn Tile.has_same_picture(self, other: Tile) -> Bool {
   claim result == every slot in 0..area { @cells[slot].units() == other.cells[slot].units() }
 
+  // Most tiles are blank in most pigments.
   if @wet + @dry == 0 and other.wet + other.dry == 0 { return true }
   for slot in 0..area {
     if @cells[slot].units() != other.cells[slot].units() { return false }
