@@ -19,6 +19,20 @@ pub fn open_blank_sheet() -> BrowserTab {
 
 pub fn next_frame() { wait(150ms) }
 
+pub fn come_back(tab: BrowserTab) {
+  wait(500ms)
+  tab.reload()
+  wait(1s)
+}
+
+// With reduced motion, an example is printed at once.
+pub fn play_to_end(tab: BrowserTab, example: Str) {
+  tab.set_reduced_motion(true)
+  tab.click("Show me")
+  tab.click(example)
+  next_frame()
+}
+
 // The screen pixels that one cell takes up.
 pub fn zoom(tab: BrowserTab) -> F64 { tab.bounding_box(css("#sheet")).width / 1200.0 }
 
@@ -34,6 +48,9 @@ pub fn drag_through(tab: BrowserTab, points: [(F64, F64)]) {
   tab.pointer_up()
   next_frame()
 }
+
+// The units in a dab of the page's first brush and color, on bare paper.
+pub const one_dab = 1_029_303
 
 pub fn dab(tab: BrowserTab, x: F64, y: F64) { drag_through(tab, [(x, y)]) }
 

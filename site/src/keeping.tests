@@ -1,16 +1,11 @@
 import test_tabs { BrowserTab, css, wait }
 import ./helpers {
-  dab, drag_through, is_inked, ledger, next_frame, open_blank_sheet, open_page, point_at, zoom,
+  come_back, dab, drag_through, is_inked, ledger, next_frame, one_dab, open_blank_sheet, open_page,
+  play_to_end, point_at, zoom,
 }
 import ./rules/keepsake
 
 with test_tabs
-
-fn come_back(tab: BrowserTab) {
-  wait(500ms)
-  tab.reload()
-  wait(1s)
-}
 
 fn units_kept(tab: BrowserTab) -> Int? {
   (try keepsake.unpack((try tab.stored_file("sheet")).body)).ledger().supplied
@@ -56,6 +51,19 @@ test "an example that's redone, or whose roller is wiped, doesn't replace the ke
   for chord in keys { tab.press(chord) }
   come_back(tab)
   expect is_inked(tab, 30.0, 30.0)
+}
+
+test "painting on an example, or a new sheet over it, doesn't replace the kept sheet" {
+  set_time_limit(120s)
+  tab = open_blank_sheet()
+  dab(tab, 30.0, 30.0)
+  play_to_end(tab, "A wreath")
+  tab.click("Brush")
+  for count in 0..25 { dab(tab, 100.0 + 40.0 * F64(count), 770.0) }
+  tab.click("New sheet")
+  dab(tab, 200.0, 200.0)
+  come_back(tab)
+  expect is_inked(tab, 30.0, 30.0) and ledger(tab) == [0, one_dab, 0, 0, one_dab]
 }
 
 test "a stroke that an example interrupts is kept, with the rest of the sheet" {
