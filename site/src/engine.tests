@@ -1,5 +1,6 @@
 import ./rules/brush { Brush }
 import ./rules/color { Color }
+import ./rules/sheet { Place }
 
 fn dab(x: F64, radius: F64) -> Command {
   :begin(:brush(Brush { color: :soot, radius }), Point { x, y: 100.0 })
@@ -22,11 +23,21 @@ test "the person's sheet is the one that's kept, however the commands fall into 
   var alone = start(), next_visit = reopen(kept)
   units = perform(edit alone, mine).ledger.wet
   expect perform(edit next_visit, []).ledger == Ledger { dry: units, supplied: units }
+}
 
-  // Once the person adds to an example, it's theirs.
+test "someone with no paint on their own paper makes an example theirs by adding to it" {
+  // The roller lifts the whole of this mark, since it has just one unit to a cell.
+  var press = Press()
+  press.lay(Place { x: 20, y: 100 }, :rose, each(0, 1))
+  var running = Engine { studio: Studio(press: press), picture: SheetPicture() }
+  lifted = perform(edit running, Deed.roll.commands(0.0)).ledger
+  expect lifted.on_rollers == lifted.supplied
+
+  watched = perform(edit running, Deed.watch.commands(300.0))
   added = perform(edit running, [dab(400.0, 2.0), :finish])
-  next_visit = reopen(pack(running))
-  expect added.draft != draft and perform(edit next_visit, []).ledger.dry == added.ledger.wet
+  var next_visit = reopen(pack(running))
+  expect added.draft != watched.draft
+  expect perform(edit next_visit, []).ledger.dry == added.ledger.wet
 }
 
 type Deed = paint | roll | watch | wipe | dry | wait | new_sheet | undo | redo
@@ -55,25 +66,49 @@ fn Deed.commands(self, x: F64) -> List<Command> {
 
 type Deeds = List<Deed> where it.size <= 10
 
+// A plain model of which picture is the person's own, and whether it's waiting behind another.
+data Owned { picture: List<u8>, is_waiting: Bool = false }
+data Model { own: Owned, earlier: List<Owned> = [], later: List<Owned> = [] }
+
+const blank = keepsake.pack(Press())
+
+// `before` has the figures from before the deed, and `shown` is the picture after it.
+fn Model.follow(edit self, deed: Deed, before: Report, shown: [u8], has_changed: Bool) {
+  worked_on = if @own.is_waiting { copy @own } else { Owned { picture: shown } }
+  match deed {
+    :paint | :roll => if has_changed { @step(worked_on) }
+    :new_sheet => if before.ledger.supplied > 0 { @step(worked_on) }
+    :watch => @step(Owned { picture: @own.picture, is_waiting: @own.picture != blank })
+    :wipe => if before.drum(:thimble).units > 0 { @step(@own) }
+    :dry => if before.ledger.wet > 0 { @step(@own) }
+    :wait => {}
+    :undo => if @earlier.pop() is some(own) { @later.push(replace(edit @own, own)) }
+    :redo => if @later.pop() is some(own) { @earlier.push(replace(edit @own, own)) }
+  }
+}
+
+fn Model.step(edit self, take own: Owned) {
+  @earlier.push(replace(edit @own, own))
+  @later.clear()
+}
+
 // Saving the same picture again would do harm too, since another tab may have saved a newer one.
 test "in any session, the person's own picture is saved each time that it changes, and no other" (
+  has_own: Bool,
   deeds: Deeds,
 ) {
   set_time_limit(120s)
-  var running = start(), draft = 0
-  var shown = keepsake.pack(Press()), kept = keepsake.pack(Press())
+  var running = start(), report = Report {}, shown = copy blank, kept = copy blank
+  var model = Model { own: Owned { picture: blank } }
+  opening: List<Deed> = if has_own { [:paint, :watch] } else { [:watch] }
+  for index, deed in opening + deeds {
+    before = replace(edit report, perform(edit running, deed.commands(5.0 + 5.0 * F64(index))))
+    was_shown = replace(edit shown, keepsake.pack(running.studio.press))
+    model.follow(deed, before, shown, shown != was_shown)
 
-  // For each picture that has been on the sheet, this has the person's own as it was then.
-  var own = Map.of([shown], picture => (picture, picture))
-  for index, deed in [Deed.paint, :watch] + deeds {
-    report = perform(edit running, deed.commands(5.0 + 5.0 * F64(index)))
-    before = replace(edit shown, keepsake.pack(running.studio.press))
-    if deed == :watch { own[shown] = copy own[before] }
-    if deed is (:paint | :roll | :new_sheet) and shown != before { own[shown] = copy shown }
-
-    (is_saved, is_due) = (report.draft != draft, own[shown] != kept)
-    if is_saved { (draft, kept) = (report.draft, pack(running)) }
-    is_right = kept == own[shown]
+    (is_saved, is_due) = (report.draft != before.draft, model.own.picture != kept)
+    if is_saved { kept = pack(running) }
+    is_right = kept == model.own.picture
     expect is_right and is_saved == is_due
   }
 }

@@ -169,6 +169,10 @@ pub fn Press.load_of(self, roller: Roller) -> Int {
   @separations.sum(pigment => pigment.film(roller).units)
 }
 
+pub fn Press.has_paint_on_paper(self) -> Bool {
+  @separations.any(pigment => pigment.sheet.wet() + pigment.sheet.dry() > 0)
+}
+
 // Every cell has as much of each pigment, whether it's wet or dry. The rollers don't count.
 pub fn Press.has_same_picture(self, other: Press) -> Bool {
   claim result == is_same_picture(self, other)

@@ -63,6 +63,11 @@ pub fn Studio.own_work(self) -> read Press {
   if @set_aside is some(own) { own } else { @press }
 }
 
+// The person has a picture of their own, and it isn't the one on show.
+pub fn Studio.is_own_waiting(self) -> Bool {
+  @set_aside is some(own) and own.has_paint_on_paper()
+}
+
 pub fn Studio.perform(edit self, command: Command) {
   // A roller's drag is one run, from when it's put down until something else is done. It keeps each
   // pigment's total and every cell's dry paint, and changes only the cells that it crosses.
@@ -98,6 +103,16 @@ pub fn Studio.perform(edit self, command: Command) {
   // Only a tool, a new sheet, undo and redo change the picture that's kept for the person.
   claim if command is not (:begin(_, _) | :drag(_) | :new_sheet | :undo | :redo) {
     is_same_picture((old self).own_work(), @own_work())
+  }
+
+  // If the person has paint on their paper when an example starts, their sheet is set aside whole.
+  // It stays so, whatever they do with the one on show.
+  claim if command is :start_example and (old self).own_work().has_paint_on_paper() {
+    @is_own_waiting() and identical(@own_work(), (old self).own_work())
+  }
+
+  claim if (old self).is_own_waiting() and command is not (:undo | :redo) {
+    @is_own_waiting() and identical(@own_work(), (old self).own_work())
   }
 
   // Only time can pass during a gesture. Anything else lifts the tool first.
