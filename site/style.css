@@ -168,6 +168,11 @@ main > header p { margin: 0.3rem 0 0; color: var(--faded) }
 .hint { display: flex; justify-content: space-between; gap: 1rem; margin: 0.6rem 0.2rem 0; font-size: 1rem }
 .hint output { color: var(--chosen); font-variant-numeric: tabular-nums; white-space: nowrap }
 
+/* Notices come after the mat, so that they neither cover the paper nor move it under the hand. */
+
+.notices .alert { display: flex; flex-wrap: wrap; align-items: center; gap: 0.4rem; margin-top: 0.5rem; padding: 0.4rem 0.75rem }
+.notices p { flex: 1 1 14rem; margin: 0 }
+
 /* The ledger. */
 
 .ledger { grid-area: ledger; gap: 0.5rem }

@@ -11,6 +11,7 @@ import ./views/drying_panel { DryingPanel }
 import ./views/hint { Hint }
 import ./views/ledger { LedgerBar }
 import ./views/mat { Mat }
+import ./views/notices { Notices }
 import ./views/paints { Paints }
 import ./views/rack { Rack }
 import ./views/toolbar { Toolbar }
@@ -44,7 +45,7 @@ view Page() {
       <p>"Roll through a wet mark, and it prints again with every turn."</p>
       <Toolbar/>
     </header>
-    <div class="table"><Mat/><Hint/></div>
+    <div class="table"><Mat/><Notices/><Hint/></div>
     <div
       class="controls"
       role="presentation"

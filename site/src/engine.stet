@@ -26,6 +26,7 @@ pub data Report {
   drums: List<Drum> = List.filled(Roller.all.size, Drum {}),
   can_undo: Bool = false,
   can_redo: Bool = false,
+  is_own_waiting: Bool = false,
   draft: Int = 0,
 }
 
@@ -42,6 +43,7 @@ export fn pack(engine: Engine) -> List<u8> { keepsake.pack(engine.studio.own_wor
 
 export fn perform(edit engine: Engine, commands: [Command]) -> Report {
   claim result.ledger == engine.studio.press.ledger()
+  claim result.is_own_waiting == engine.studio.is_own_waiting()
 
   for command in commands { engine.studio.perform(command) }
   press = engine.studio.press
@@ -51,6 +53,7 @@ export fn perform(edit engine: Engine, commands: [Command]) -> Report {
     drums: Roller.all.map(roller => drum_of(press, roller)),
     can_undo: engine.studio.history.can_undo(),
     can_redo: engine.studio.history.can_redo(),
+    is_own_waiting: engine.studio.is_own_waiting(),
     draft: engine.studio.draft,
   }
 }

@@ -109,7 +109,7 @@ test "in any session, the person's own picture is saved each time that it change
     (is_saved, is_due) = (report.draft != before.draft, model.own.picture != kept)
     if is_saved { kept = pack(running) }
     is_right = kept == model.own.picture
-    expect is_right and is_saved == is_due
+    expect is_right and is_saved == is_due and report.is_own_waiting == model.own.is_waiting
   }
 }
 

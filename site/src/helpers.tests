@@ -65,5 +65,9 @@ pub fn ledger(tab: BrowserTab) -> List<Int> {
     .map(text => text.replace(",", "").to_int() else panic("not a number"))
 }
 
+pub const example_note = "The sheet on show isn't being kept."
+
+pub fn notices(tab: BrowserTab) -> List<Text> { tab.texts(css(".notices p")) }
+
 // This is true of any clear mark in a color that isn't yellow.
 pub fn is_inked(tab: BrowserTab, x: F64, y: F64) -> Bool { color_at(tab, x, y).g < 215 }

@@ -1,7 +1,7 @@
 import test_tabs { BrowserTab, css, wait }
 import ./helpers {
-  come_back, dab, drag_through, is_inked, ledger, next_frame, one_dab, open_blank_sheet, open_page,
-  play_to_end, point_at, zoom,
+  come_back, dab, example_note, notices, drag_through, is_inked, ledger, next_frame, one_dab,
+  open_blank_sheet, open_page, play_to_end, point_at, zoom,
 }
 import ./rules/keepsake
 
@@ -58,12 +58,31 @@ test "painting on an example, or a new sheet over it, doesn't replace the kept s
   tab = open_blank_sheet()
   dab(tab, 30.0, 30.0)
   play_to_end(tab, "A wreath")
-  tab.click("Brush")
-  for count in 0..25 { dab(tab, 100.0 + 40.0 * F64(count), 770.0) }
-  tab.click("New sheet")
-  dab(tab, 200.0, 200.0)
+  always(
+    () => notices(tab) == [example_note],
+    () => {
+      tab.click("Brush")
+      for count in 0..25 { dab(tab, 100.0 + 40.0 * F64(count), 770.0) }
+      tab.click("New sheet")
+      dab(tab, 200.0, 200.0)
+    },
+  )
+
   come_back(tab)
   expect is_inked(tab, 30.0, 30.0) and ledger(tab) == [0, one_dab, 0, 0, one_dab]
+  expect notices(tab) == []
+}
+
+test "with no paint of one's own there's no note, and a dab makes an example one's own" {
+  set_time_limit(120s)
+  tab = open_blank_sheet()
+  play_to_end(tab, "A wreath")
+  expect notices(tab) == []
+  tab.click("Brush")
+  dab(tab, 30.0, 30.0)
+  expect notices(tab) == []
+  come_back(tab)
+  expect is_inked(tab, 30.0, 30.0) and is_inked(tab, 600.0, 608.0)
 }
 
 test "a stroke that an example interrupts is kept, with the rest of the sheet" {

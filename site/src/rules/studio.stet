@@ -44,7 +44,8 @@ pub type Studio {
   untouched: Press? = none,
   // A whole example is one step to undo, so that it can't crowd out the picture that it replaced.
   is_in_example: Bool = false,
-  // The press that an example replaced, until the person changes the example's picture.
+  // The press that an example replaced. One with bare paper goes when the person changes the
+  // example's picture.
   set_aside: Press? = none,
 }
   // Nothing but its run moves a roller that's on the paper.
@@ -124,7 +125,7 @@ pub fn Studio.perform(edit self, command: Command) {
     :air(ticks) => @press.air(ticks)
     :dry_all => @dry_all()
     :wipe(roller) => @wipe(roller)
-    :new_sheet => if @press.ledger().supplied > 0 { @change_sheet(set_aside: none) }
+    :new_sheet => @new_sheet()
     :undo => @undo()
     :redo => @redo()
     :start_example => @start_example()
@@ -162,9 +163,11 @@ fn Studio.drag(edit self, point: Point) {
   if @has_begun_to_work() and @untouched.take() is some(before) and not @is_in_example {
     @remember(before)
 
-    // Whatever picture the person has worked on is their own.
-    @set_aside = none
-    @has_news = true
+    // Someone who has no picture waiting makes this one their own by working on it.
+    if not @is_own_waiting() {
+      @set_aside = none
+      @has_news = true
+    }
   }
 }
 
@@ -188,6 +191,13 @@ fn Studio.wipe(edit self, roller: Roller) {
   if @press.load_of(roller) == 0 { return }
   @remember(copy @press)
   @press.wipe(roller)
+}
+
+fn Studio.new_sheet(edit self) {
+  proved require @gesture is :idle
+
+  if @press.ledger().supplied == 0 { return }
+  @change_sheet(set_aside: if @is_own_waiting() { copy @set_aside } else { none })
 }
 
 fn Studio.undo(edit self) {
