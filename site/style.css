@@ -229,6 +229,14 @@ main > header p { margin: 0.3rem 0 0; color: var(--faded) }
   .unwrapped figcaption { flex-direction: column; align-items: start; justify-content: center; gap: 0.3rem }
 }
 
+/* A phone on its side has no room under the sheet, so notices go beside it. */
+
+@media (40rem <= width < 66rem) and (height < 34rem) {
+  .table { display: grid; grid-template-columns: min(30rem, 70%) 1fr; align-items: start; column-gap: 0.75rem; width: 100% }
+  .notices { grid-area: 1 / 2 / 3 }
+  .notices .alert:first-child { margin-top: 0 }
+}
+
 @media (width < 40rem) {
   main { grid-template: "header" "table" "paints" "rack" "drying" "ledger" / minmax(0, 1fr); padding-inline: 0.5rem }
   main > header p { display: none }

@@ -40,7 +40,7 @@ test "someone with no paint on their own paper makes an example theirs by adding
   expect perform(edit next_visit, []).ledger.dry == added.ledger.wet
 }
 
-type Deed = paint | roll | watch | wipe | dry | wait | new_sheet | undo | redo
+type Deed = paint | roll | watch | wipe | dry | wait | new_sheet | undo | redo | go_back | keep
 
 // Each deed paints at an `x` of its own, so no two examples make the same picture.
 fn Deed.commands(self, x: F64) -> List<Command> {
@@ -61,6 +61,8 @@ fn Deed.commands(self, x: F64) -> List<Command> {
     :new_sheet => [:new_sheet]
     :undo => [:undo]
     :redo => [:redo]
+    :go_back => [:back_to_own]
+    :keep => [:keep_shown]
   }
 }
 
@@ -81,6 +83,8 @@ fn Model.follow(edit self, deed: Deed, before: Report, shown: [u8], has_changed:
     :watch => @step(Owned { picture: @own.picture, is_waiting: @own.picture != blank })
     :wipe => if before.drum(:thimble).units > 0 { @step(@own) }
     :dry => if before.ledger.wet > 0 { @step(@own) }
+    :go_back => if @own.is_waiting { @step(Owned { picture: @own.picture }) }
+    :keep => if @own.is_waiting { @step(Owned { picture: shown }) }
     :wait => {}
     :undo => if @earlier.pop() is some(own) { @later.push(replace(edit @own, own)) }
     :redo => if @later.pop() is some(own) { @earlier.push(replace(edit @own, own)) }
@@ -109,7 +113,11 @@ test "in any session, the person's own picture is saved each time that it change
     (is_saved, is_due) = (report.draft != before.draft, model.own.picture != kept)
     if is_saved { kept = pack(running) }
     is_right = kept == model.own.picture
-    expect is_right and is_saved == is_due and report.is_own_waiting == model.own.is_waiting
+
+    // With no note up, the picture on show is the kept one, unless it's an example's alone.
+    is_told = report.is_own_waiting or shown == kept or kept == blank
+    expect is_right and is_saved == is_due
+    expect is_told and report.is_own_waiting == model.own.is_waiting
   }
 }
 

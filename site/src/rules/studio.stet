@@ -25,6 +25,8 @@ pub type Command =
   | redo
   | start_example
   | end_example
+  | back_to_own
+  | keep_shown
 
 type Gesture = idle | brushing(Brush, last: Point) | rolling(Run)
 
@@ -65,9 +67,7 @@ pub fn Studio.own_work(self) -> read Press {
 }
 
 // The person has a picture of their own, and it isn't the one on show.
-pub fn Studio.is_own_waiting(self) -> Bool {
-  @set_aside is some(own) and own.has_paint_on_paper()
-}
+pub fn Studio.is_own_waiting(self) -> Bool { @set_aside is some(own) and own.has_paint_on_paper() }
 
 pub fn Studio.perform(edit self, command: Command) {
   // A roller's drag is one run, from when it's put down until something else is done. It keeps each
@@ -101,19 +101,24 @@ pub fn Studio.perform(edit self, command: Command) {
     }
   }
 
-  // Only a tool, a new sheet, undo and redo change the picture that's kept for the person.
-  claim if command is not (:begin(_, _) | :drag(_) | :new_sheet | :undo | :redo) {
+  // Only these change the picture that's kept for the person.
+  claim if command is not (:begin(_, _) | :drag(_) | :new_sheet | :undo | :redo | :keep_shown) {
     is_same_picture((old self).own_work(), @own_work())
   }
 
   // If the person has paint on their paper when an example starts, their sheet is set aside whole.
-  // It stays so, whatever they do with the one on show.
+  // It stays so, whatever they do with the one on show, until they choose between the two.
   claim if command is :start_example and (old self).own_work().has_paint_on_paper() {
     @is_own_waiting() and identical(@own_work(), (old self).own_work())
   }
 
-  claim if (old self).is_own_waiting() and command is not (:undo | :redo) {
-    @is_own_waiting() and identical(@own_work(), (old self).own_work())
+  claim if (old self).is_own_waiting() {
+    match command {
+      :back_to_own => @set_aside is none and identical(@press, (old self).own_work())
+      :keep_shown => @set_aside is none and identical(@press, old @press) and @draft > old @draft
+      :undo | :redo => true
+      else => @is_own_waiting() and identical(@own_work(), (old self).own_work())
+    }
   }
 
   // Only time can pass during a gesture. Anything else lifts the tool first.
@@ -130,6 +135,8 @@ pub fn Studio.perform(edit self, command: Command) {
     :redo => @redo()
     :start_example => @start_example()
     :end_example => @is_in_example = false
+    :back_to_own => @back_to_own()
+    :keep_shown => @keep_shown()
   }
 
   // A gesture that has paused is kept as far as it has got, and again when it ends.
@@ -197,7 +204,7 @@ fn Studio.new_sheet(edit self) {
   proved require @gesture is :idle
 
   if @press.ledger().supplied == 0 { return }
-  @change_sheet(set_aside: if @is_own_waiting() { copy @set_aside } else { none })
+  @change_sheet(Press(), set_aside: if @is_own_waiting() { copy @set_aside } else { none })
 }
 
 fn Studio.undo(edit self) {
@@ -217,15 +224,28 @@ fn Studio.redo(edit self) {
 fn Studio.start_example(edit self) {
   proved require @gesture is :idle
 
-  @change_sheet(set_aside: copy @own_work())
+  @change_sheet(Press(), set_aside: copy @own_work())
   @is_in_example = true
 }
 
-fn Studio.change_sheet(edit self, take set_aside: Press?) {
+fn Studio.back_to_own(edit self) {
+  proved require @gesture is :idle
+
+  if @is_own_waiting() { @change_sheet(copy @own_work(), set_aside: none) }
+}
+
+fn Studio.keep_shown(edit self) {
+  if not @is_own_waiting() { return }
+  @remember(copy @press)
+  @set_aside = none
+  @has_news = true
+}
+
+fn Studio.change_sheet(edit self, take press: Press, take set_aside: Press?) {
   proved require @gesture is :idle
 
   @remember(copy @press)
-  @switch_to(Version { press: Press(), set_aside })
+  @switch_to(Version { press, set_aside })
 }
 
 fn Studio.switch_to(edit self, take version: Version) {

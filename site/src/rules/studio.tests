@@ -196,6 +196,24 @@ test "once an example is over, a change is a step of its own again" {
   expect studio.press.ledger() == printed
 }
 
+test "going back and keeping are each one step to undo, and a second press does nothing" {
+  choice = each(Command.back_to_own, Command.keep_shown)
+  var studio = Studio()
+  dab(edit studio, at(100.0, 300.0))
+  trace_path(edit studio, bottle(:straight), [at(50.0, 300.0), at(300.0, 300.0)])
+  mine = copy studio.press
+  for command in [Command.start_example, :end_example] { studio.perform(command) }
+  for count in 0..25 { dab(edit studio, at(20.0 + 20.0 * F64(count), 100.0)) }
+  studio.perform(:air(240))
+  shown = copy studio.press
+
+  for command in [choice, :back_to_own, :keep_shown] { studio.perform(command) }
+  chosen = if choice is :back_to_own { mine } else { shown }
+  expect have_same_paint(studio.press, chosen) and have_same_paint(studio.own_work(), chosen)
+  studio.perform(:undo)
+  expect have_same_paint(studio.press, shown) and have_same_paint(studio.own_work(), mine)
+}
+
 test "a new sheet comes with clean rollers and a clean rag" {
   var studio = Studio()
   dab(edit studio, at(100.0, 300.0))
