@@ -11,6 +11,16 @@ fn units_kept(tab: BrowserTab) -> Int? {
   (try keepsake.unpack((try tab.stored_file("sheet")).body)).ledger().supplied
 }
 
+// Which of three dabs a new tab shows.
+fn dabs_kept() -> List<Int> {
+  tab = open_page()
+  wait(500ms)
+  found = [100, 200, 300].filter(x => is_inked(tab, F64(x), 300.0))
+  expect ledger(tab)[1] == found.size * one_dab
+  tab.close()
+  found
+}
+
 test "the sheet is there after a reload, dry, and no example plays over it" {
   set_time_limit(120s)
   tab = open_blank_sheet()
@@ -174,12 +184,28 @@ test "whatever is kept and can't be opened stays as it is, until the person repl
   expect not tab.has_text(css("body"), "couldn't be opened")
 }
 
-test "the person is told if the sheet can't be kept" {
+const warning = "This browser won't keep your sheet. Save the picture before you go."
+
+test "the person is told if the sheet can't be kept, until it can, and again if it can't" {
+  set_time_limit(120s)
   tab = open_blank_sheet()
+  tab.click("Always")
   tab.set_storage_full(true)
   dab(tab, 100.0, 300.0)
   wait(500ms)
-  expect tab.is_visible("This browser won't keep your sheet. Save the picture before you go.")
+  expect tab.is_visible(warning)
+  wait(1m)
+  expect tab.is_visible(warning)
+
+  tab.set_storage_full(false)
+  dab(tab, 200.0, 300.0)
+  wait(500ms)
+  expect not tab.is_visible(warning) and dabs_kept() == [100, 200]
+
+  tab.set_storage_full(true)
+  dab(tab, 300.0, 300.0)
+  wait(500ms)
+  expect tab.is_visible(warning)
 }
 
 test "an idle click in an older tab doesn't overwrite the newer tab's sheet" {
