@@ -8,13 +8,17 @@ pub fn open_page() -> BrowserTab {
   tab
 }
 
-// This undoes the opening example before it has begun.
 pub fn open_blank_sheet() -> BrowserTab {
   tab = open_page()
+  undo_opening_example(tab)
+  tab
+}
+
+// This is before it has begun.
+pub fn undo_opening_example(tab: BrowserTab) {
   expect becomes_true(200ms, () => not tab.is_disabled("Undo"))
   tab.press("ctrl+z")
   next_frame()
-  tab
 }
 
 pub fn next_frame() { wait(150ms) }

@@ -1,9 +1,11 @@
+import random
 import test_tabs { BrowserTab, css, wait }
 import ./helpers {
   come_back, dab, example_note, notices, drag_through, is_inked, ledger, next_frame, one_dab,
-  open_blank_sheet, open_page, play_to_end, point_at, zoom,
+  open_blank_sheet, open_page, play_to_end, point_at, undo_opening_example, zoom,
 }
 import ./rules/keepsake
+import ./rules/sheet { Place }
 
 with test_tabs
 
@@ -206,6 +208,47 @@ test "the person is told if the sheet can't be kept, until it can, and again if 
   dab(tab, 300.0, 300.0)
   wait(500ms)
   expect tab.is_visible(warning)
+}
+
+// A picture here is its row of dabs, each known by its `x`.
+const spots = List.filled_by(50, index => 20 + 20 * index)
+
+fn kept_dabs(tab: BrowserTab) -> List<Int>? {
+  blue = (try keepsake.unpack((try tab.stored_file("sheet")).body)).separations[0].sheet
+  spots.filter(x => blue.cell(Place { x, y: 300 }).dry > 0)
+}
+
+fn says_work_is_not_kept(tab: BrowserTab) -> Bool {
+  tab.has_text(css("body"), "won't keep") or tab.has_text(css("body"), "isn't kept")
+}
+
+// The person clears away whatever they can, and leaves the page for a minute.
+fn linger(tab: BrowserTab) {
+  if tab.count("Dismiss") == 1 { tab.click("Dismiss") }
+  wait(1m)
+}
+
+test "in any session, the page says that work isn't kept for just as long as it isn't" {
+  set_time_limit(120s)
+  (is_damaged, seed) = each((false, 1), (true, 2))
+  tab = open_blank_sheet()
+  if is_damaged {
+    tab.store_file("sheet", "not a sheet".bytes)
+    tab.reload()
+    undo_opening_example(tab)
+  }
+
+  tab.click("Always")
+  var rng = random.new(seed), shown = List<Int>()
+  for x in spots[..16] {
+    tab.set_storage_full(rng.below(2) == 0)
+    dab(tab, F64(x), 300.0)
+    shown.push(x)
+    if rng.below(2) == 0 { linger(tab) }
+    if rng.below(4) == 0 and tab.is_visible("Replace it") { tab.click("Replace it") }
+    wait(500ms)
+    expect says_work_is_not_kept(tab) == (kept_dabs(tab) != shown)
+  }
 }
 
 test "an idle click in an older tab doesn't overwrite the newer tab's sheet" {
