@@ -1,13 +1,14 @@
 // Keeps the sheet in the browser, so that it's still there at the next visit.
-import widgets/toasts
 import ./engine { Engine }
 
 const key = "sheet"
 
-var has_warned = false
+// Why the person's work isn't being kept.
+pub type Trouble = unopened | refused
+pub var trouble: Trouble? = none
 
-// A sheet that couldn't be opened may open next time, so only the person can give it up.
-var may_overwrite = true
+// The person's own picture, once they've changed it.
+var latest: List<u8>? = none
 
 // Reading is a port of its own, so that a test can make it fail.
 pub port Drawer {
@@ -29,33 +30,25 @@ pub BrowserDrawer is Drawer {
 pub fn load() -> Engine {
   answer = await Drawer.open()
   if answer is :found(packed) and engine.resume(packed) is some(resumed) { return resumed }
-  if answer is not :empty { ask_to_replace() }
+  if answer is not :empty { @trouble = :unopened }
   engine.start()
 }
 
-action ask_to_replace() {
-  skip if running
-
-  @may_overwrite = false
-  @may_overwrite = await toasts.show_with_button(
-    "Your last sheet couldn't be opened. Reload to try again. "
-      + "New work isn't kept unless it replaces that sheet.",
-    "Replace it",
-    kind: :error,
-    duration: 0s,
-  )
+pub fn save(take packed: List<u8>) {
+  @latest = packed
+  write()
 }
 
-pub action save(packed: List<u8>) {
+pub fn replace_kept() {
+  @trouble = none
+  write()
+}
+
+action write() {
   restart if running
 
-  await until @may_overwrite
-  is_kept = await Storage.set_file(key, Files.from_bytes(key, "application/octet-stream", packed))
-  if not is_kept and not @has_warned {
-    @has_warned = true
-    toasts.show(
-      "This browser won't keep your sheet. Save the picture before you go.",
-      kind: :warning,
-    )
-  }
+  // A sheet that couldn't be opened may open next time, so only the person can give it up.
+  if @trouble is :unopened { return }
+  file = Files.from_bytes(key, "application/octet-stream", @latest else return)
+  @trouble = if await Storage.set_file(key, file) { none } else { :refused }
 }

@@ -1,5 +1,6 @@
 // Says so whenever work isn't being kept. A notice can't be dismissed, and goes with its cause.
 import ../demonstration
+import ../keeping { Trouble }
 import ../session
 
 pub view Notices() {
@@ -15,5 +16,22 @@ pub view Notices() {
         </button>
       </div>
     }
+    if keeping.trouble is some(trouble) {
+      <div class="alert danger">
+        <p>{explanation(trouble)}</p>
+        if trouble != :refused {
+          <button class="small" on.click={keeping.replace_kept()}>"Replace it"</button>
+        }
+      </div>
+    }
   </div>
+}
+
+fn explanation(trouble: Trouble) -> Text {
+  match trouble {
+    :unopened =>
+      "Your last sheet couldn't be opened. Reload to try again. "
+        + "New work isn't kept unless it replaces that sheet."
+    :refused => "This browser won't keep your sheet. Save the picture before you go."
+  }
 }
