@@ -210,6 +210,34 @@ test "the person is told if the sheet can't be kept, until it can, and again if 
   expect tab.is_visible(warning)
 }
 
+const clash =
+  "Another tab has changed the sheet, so work here isn't kept unless it replaces that one."
+
+test "a tab doesn't save over another tab's picture until the person says so" {
+  set_time_limit(120s)
+  first = open_blank_sheet()
+  dab(first, 100.0, 300.0)
+  second = open_page()
+  wait(500ms)
+  dab(second, 200.0, 300.0)
+  wait(500ms)
+  expect notices(first) == [] and notices(second) == []
+
+  dab(first, 300.0, 300.0)
+  expect dabs_kept() == [100, 200]
+  expect notices(first) == [clash] and notices(second) == []
+
+  first.click("Replace it")
+  expect dabs_kept() == [100, 300]
+  expect notices(first) == [] and notices(second) == []
+
+  dab(second, 400.0, 300.0)
+  expect dabs_kept() == [100, 300] and notices(second) == [clash]
+  come_back(second)
+  expect is_inked(second, 300.0, 300.0) and not is_inked(second, 200.0, 300.0)
+  expect notices(second) == []
+}
+
 // A picture here is its row of dabs, each known by its `x`.
 const spots = List.filled_by(50, index => 20 + 20 * index)
 
