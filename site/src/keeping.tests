@@ -279,6 +279,43 @@ test "in any session, the page says that work isn't kept for just as long as it 
   }
 }
 
+// A plain model of one tab. It's behind if another has saved since it opened or saved the sheet.
+data Visit { tab: BrowserTab, shown: List<Int>, is_behind: Bool = false, is_told: Bool = false }
+
+test "in any session with several tabs, only Replace it gives up another tab's work" {
+  set_time_limit(120s)
+  var rng = random.new(each(1, 2)), kept: List<Int> = [spots[0]]
+  first = open_blank_sheet()
+  dab(first, F64(spots[0]), 300.0)
+  var visits = [first, open_page(), open_page()].map(tab => Visit { tab, shown: kept })
+  wait(500ms)
+  for x in spots[1..20] {
+    edit visit = visits[rng.below(visits.size)]
+    var saves = false
+    if visit.is_told and rng.below(3) == 0 {
+      visit.tab.reload()
+      visit = Visit { tab: visit.tab, shown: kept }
+    } else if visit.is_told and rng.below(2) == 0 {
+      visit.tab.click("Replace it")
+      saves = true
+    } else {
+      dab(visit.tab, F64(x), 300.0)
+      visit.shown.push(x)
+      (saves, visit.is_told) = (not visit.is_behind, visit.is_behind)
+    }
+
+    if saves {
+      (kept, visit.is_told) = (copy visit.shown, false)
+      saver = visit.tab
+      for edit other in visits { other.is_behind = other.tab != saver }
+    }
+
+    wait(500ms)
+    expect kept_dabs(first) == kept
+    for other in visits { expect says_work_is_not_kept(other.tab) == other.is_told }
+  }
+}
+
 test "an idle click in an older tab doesn't overwrite the newer tab's sheet" {
   set_time_limit(120s)
   older = open_blank_sheet()
