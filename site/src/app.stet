@@ -21,7 +21,7 @@ const config = site.Config { base: "./", wasm: ["site/src/engine"] }
 with Drawer = BrowserDrawer {}
 
 // Nothing else writes over the kept sheet.
-claim never uses Storage.set_file except [keeping.write]
+claim never uses Storage.set_file except [keeping.keep]
 
 // The person's commands never get in among an example's. Apart from the clock's, and those of a
 // tool that's already down, they all go through interrupt_with.

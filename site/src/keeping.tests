@@ -5,6 +5,7 @@ import ./helpers {
   open_blank_sheet, open_page, play_to_end, point_at, undo_opening_example, zoom,
 }
 import ./rules/keepsake
+import ./rules/press { Press }
 import ./rules/sheet { Place }
 
 with test_tabs
@@ -314,6 +315,85 @@ test "in any session with several tabs, only Replace it gives up another tab's w
     expect kept_dabs(first) == kept
     for other in visits { expect says_work_is_not_kept(other.tab) == other.is_told }
   }
+}
+
+test "if two tabs save at the same moment, one is kept whole, and the other is told by its next save" {
+  set_time_limit(120s)
+  tabs = [open_blank_sheet(), open_blank_sheet()]
+  for index, tab in tabs {
+    point_at(tab, 100.0 + 100.0 * F64(index), 300.0)
+    tab.pointer_down()
+  }
+
+  for tab in tabs { tab.pointer_up() }
+  wait(500ms)
+  kept = dabs_kept()
+  expect kept == [100] or kept == [200]
+  (winner, loser) = if kept == [100] { (tabs[0], tabs[1]) } else { (tabs[1], tabs[0]) }
+  dab(loser, 300.0, 300.0)
+  expect dabs_kept() == kept and notices(loser) == [clash] and notices(winner) == []
+}
+
+test "saves that follow hard on one another aren't taken for another tab's" {
+  set_time_limit(120s)
+  tab = open_blank_sheet()
+  tab.set_frame_rate(60)
+  always(
+    () => notices(tab) == [],
+    () => {
+      for x in spots[..8] {
+        point_at(tab, F64(x), 300.0)
+        tab.pointer_down()
+        tab.pointer_up()
+        wait(17ms)
+      }
+
+      wait(500ms)
+    },
+  )
+
+  expect kept_dabs(tab) == spots[..8]
+}
+
+test "a sheet that an earlier version of the page kept is opened, and guarded in the same way" {
+  set_time_limit(120s)
+  is_changed_meanwhile = each(false, true)
+  tab = open_blank_sheet()
+  tab.store_file("sheet", one_speck(100))
+  expect tab.stored_file("sheet")?.name == "sheet"
+  come_back(tab)
+  if is_changed_meanwhile { tab.store_file("sheet", one_speck(200)) }
+  dab(tab, 300.0, 300.0)
+  wait(500ms)
+  expected: List<Int> = if is_changed_meanwhile { [200] } else { [100, 300] }
+  expect kept_dabs(tab) == expected and says_work_is_not_kept(tab) == is_changed_meanwhile
+}
+
+fn one_speck(x: Int) -> List<u8> {
+  var press = Press()
+  press.lay(Place { x, y: 300 }, :blue, 700)
+  keepsake.pack(press)
+}
+
+test "a sheet is kept again after the browser has cleared its storage" {
+  tab = open_blank_sheet()
+  dab(tab, 100.0, 300.0)
+  wait(500ms)
+  tab.store_file("sheet", none)
+  dab(tab, 200.0, 300.0)
+  wait(500ms)
+  expect kept_dabs(tab) == [100, 200] and notices(tab) == []
+}
+
+test "Replace it keeps the person's own picture, and not an example that's on show" {
+  set_time_limit(120s)
+  tab = open_blank_sheet()
+  tab.store_file("sheet", one_speck(200))
+  dab(tab, 100.0, 300.0)
+  play_to_end(tab, "A wreath")
+  expect notices(tab) == [example_note, clash]
+  tab.click("Replace it")
+  expect dabs_kept() == [100] and notices(tab) == [example_note]
 }
 
 test "an idle click in an older tab doesn't overwrite the newer tab's sheet" {
