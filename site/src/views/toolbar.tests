@@ -1,4 +1,4 @@
-import test_tabs
+import test_tabs { BrowserTab }
 import ../helpers { color_at, dab, drag_through, is_inked, ledger, next_frame, open_blank_sheet }
 
 with test_tabs
@@ -17,6 +17,57 @@ test "undo and redo take a run off the sheet and put it back" {
   tab.click("Redo")
   next_frame()
   expect is_inked(tab, 250.0, 300.0) and not tab.is_visible("Clean")
+}
+
+fn press_and_read(tab: BrowserTab, button: Str) -> List<Int> {
+  tab.click(button)
+  next_frame()
+  ledger(tab)
+}
+
+// To and fro across the whole sheet, at this many levels.
+fn zigzag(passes: Int) -> List<(F64, F64)> {
+  List.filled_by(2 * passes, corner => {
+    (
+      if corner % 4 is (0 | 3) { -35.0 } else { 1235.0 },
+      (F64(corner / 2) + 0.5) * 800.0 / F64(passes),
+    )
+  })
+}
+
+test "20 runs over a sheet that's covered in every pigment fit in 500 MB, and three can be undone" {
+  set_time_limit(5m)
+  tab = open_blank_sheet()
+  tab.click("Always")
+  tab.type("Brush size", "24")
+  for color in ["Midnight", "Sunflower"] {
+    tab.click(color)
+    drag_through(tab, zigzag(18))
+  }
+
+  expect ledger(tab)[0] >= 1200 * 800 * 19_990
+  tab.click("Barrel")
+  var after: List<List<Int>> = [ledger(tab)]
+  for _ in 0..20 {
+    drag_through(tab, zigzag(4))
+    after.push(ledger(tab))
+  }
+
+  expect tab.memory() < 500_000_000
+  for run in [19, 18, 17] { expect press_and_read(tab, "Undo") == after[run] }
+  for run in [18, 19, 20] { expect press_and_read(tab, "Redo") == after[run] }
+}
+
+test "20 light steps can all be undone" {
+  set_time_limit(120s)
+  tab = open_blank_sheet()
+  tab.click("Always")
+  tab.click("Goose")
+  dab(tab, 100.0, 400.0)
+  tab.click("Straight")
+  for _ in 0..19 { drag_through(tab, [(30.0, 400.0), (1200.0, 400.0)]) }
+  for _ in 0..19 { tab.click("Undo") }
+  expect press_and_read(tab, "Undo") == [0, 0, 0, 0, 0]
 }
 
 test "a new sheet is blank, and can be undone from the keyboard" {
