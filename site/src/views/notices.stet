@@ -29,10 +29,10 @@ pub view Notices() {
 
 fn explanation(trouble: Trouble) -> Text {
   match trouble {
-    :unopened =>
-      "Your last sheet couldn't be opened. Reload to try again. "
-        + "New work isn't kept unless it replaces that sheet."
-    :changed_elsewhere => "Another tab has changed the sheet, so work here isn't kept unless it replaces that one."
+    :unopened => "Your last sheet couldn't be opened. Reload to try again. "
+      + "New work isn't kept unless it replaces that sheet."
+    :changed_elsewhere =>
+      "Another tab has changed the sheet, so work here isn't kept unless it replaces that one."
     :refused => "This browser won't keep your sheet. Save the picture before you go."
   }
 }

@@ -1,5 +1,7 @@
-import test_tabs { BrowserTab }
-import ../helpers { color_at, dab, drag_through, is_inked, ledger, next_frame, open_blank_sheet }
+import test_tabs { BrowserTab, wait }
+import ../helpers {
+  color_at, dab, drag_through, is_inked, ledger, next_frame, open_blank_sheet, play_to_end,
+}
 
 with test_tabs
 
@@ -56,6 +58,53 @@ test "20 runs over a sheet that's covered in every pigment fit in 500 MB, and th
   expect tab.memory() < 500_000_000
   for run in [19, 18, 17] { expect press_and_read(tab, "Undo") == after[run] }
   for run in [18, 19, 20] { expect press_and_read(tab, "Redo") == after[run] }
+}
+
+// These two strokes reach every tile, and between them have every pigment.
+fn hatch(tab: BrowserTab) {
+  tab.click("Brush")
+  for color in ["Midnight", "Marigold"] {
+    tab.click(color)
+    drag_through(tab, List.filled_by(21, row => (1200.0 * F64(row % 2), 40.0 * F64(row))))
+  }
+}
+
+type Work = painting_on_an_example | undoing_while_it_dries | swapping_sheets
+
+test "the page stays under 500 MB, whatever it is that makes the steps large" {
+  set_time_limit(5m)
+  tab = open_blank_sheet()
+  tab.click("Always")
+  hatch(tab)
+  mine = ledger(tab)
+  work = Work.all[each(0..Work.all.size)]
+  match work {
+    :painting_on_an_example => {
+      play_to_end(tab, "A wreath")
+      for _ in 0..5 {
+        hatch(tab)
+        tab.click("Dry it now")
+      }
+    }
+    :undoing_while_it_dries => {
+      for count in 0..12 { dab(tab, 20.0 + 40.0 * F64(count), 40.0) }
+      tab.click("10 s")
+      for _ in 0..12 {
+        if tab.is_enabled("Undo") { tab.click("Undo") }
+        wait(11s)
+      }
+    }
+    :swapping_sheets => for _ in 0..5 {
+      play_to_end(tab, "A wreath")
+      hatch(tab)
+      tab.click("Keep this one")
+    }
+  }
+
+  expect tab.memory() < 500_000_000
+
+  // A sheet that's waiting isn't forgotten with the step that set it aside.
+  if work == :painting_on_an_example { expect press_and_read(tab, "Back to my sheet") == mine }
 }
 
 test "20 light steps can all be undone" {
