@@ -1,14 +1,13 @@
 // Turns what a person does into work for the press, and remembers it so that it can be undone.
-import extra/undo { History }
 import ./brush { Brush, Stamp }
+import ./history { History, Step }
+import ./meter { Meter }
 import ./point { Point }
 import ./press { Press, is_painting, is_same_picture }
 import ./roller { Roller }
 import ./run { Run, Setup }
 import ./separation { is_airing, is_wipe }
 import ./sheet { open_ticks }
-
-const undo_steps = 20
 
 pub type Tool = brush(Brush) | stamp(Stamp) | roller(Setup)
 
@@ -36,6 +35,7 @@ data Version { press: Press, set_aside: Press? }
 pub type Studio {
   pub readonly press: Press,
   pub readonly history: History<Version>,
+  meter: Meter,
   // This goes up whenever the press is swapped for another, and has to be drawn afresh.
   pub readonly edition: Int = 0,
   // This goes up whenever the person's own picture has changed, and is ready to be kept.
@@ -54,7 +54,7 @@ pub type Studio {
   claim if @gesture is :rolling(current) { current.is_on(@press) }
 
 pub fn Studio.new(take press: Press = Press()) -> Studio {
-  Studio { press, history: History.new(max_steps: undo_steps) }
+  Studio { meter: Meter(press), press, history: History() }
 }
 
 pub fn Studio.run(self) -> Run? {
@@ -210,15 +210,13 @@ fn Studio.new_sheet(edit self) {
 fn Studio.undo(edit self) {
   proved require @gesture is :idle
 
-  var version = Version { press: @press, set_aside: @set_aside }
-  if @history.undo(edit version) { @switch_to(version) }
+  if @history.undo(@step_for(@press)) is some(step) { @switch_to(step) }
 }
 
 fn Studio.redo(edit self) {
   proved require @gesture is :idle
 
-  var version = Version { press: @press, set_aside: @set_aside }
-  if @history.redo(edit version) { @switch_to(version) }
+  if @history.redo(@step_for(@press)) is some(step) { @switch_to(step) }
 }
 
 fn Studio.start_example(edit self) {
@@ -245,14 +243,15 @@ fn Studio.change_sheet(edit self, take press: Press, take set_aside: Press?) {
   proved require @gesture is :idle
 
   @remember(copy @press)
-  @switch_to(Version { press, set_aside })
+  @switch_to(Step { version: Version { press, set_aside }, bytes: 0 })
 }
 
-fn Studio.switch_to(edit self, take version: Version) {
+fn Studio.switch_to(edit self, take step: Step<Version>) {
   proved require @gesture is :idle
 
   own = copy @own_work()
-  Version { press, set_aside } = take version
+  @meter = Meter(step.version.press, counted: step.bytes)
+  Version { press, set_aside } = take step.version
   @press = press
   @set_aside = set_aside
   @edition += 1
@@ -260,7 +259,13 @@ fn Studio.switch_to(edit self, take version: Version) {
 }
 
 fn Studio.remember(edit self, take before: Press) {
-  if not @is_in_example {
-    @history.record(Version { press: before, set_aside: @set_aside })
-  }
+  if @is_in_example { return }
+  step = @step_for(before)
+  @meter = Meter(step.version.press)
+  @history.record(step)
+}
+
+// What's set aside was counted when it was on show.
+fn Studio.step_for(self, take press: Press) -> Step<Version> {
+  Step { bytes: @meter.bytes(press), version: Version { press, set_aside: @set_aside } }
 }

@@ -1,6 +1,6 @@
 import math { pi }
 import ./brush { Stencil }
-import ./color { Color }
+import ./color { Color, Pigment }
 import ./keepsake
 import ./press { Ledger }
 import ./sheet { Place }
@@ -156,6 +156,40 @@ test "undo goes back 20 steps and no further, and redo brings them all back" {
   }
 
   expect not studio.history.can_redo()
+}
+
+// This has a unit of each pigment in every tile, and so is as large as a press can be.
+fn covered() -> Press {
+  var press = Press()
+  for index in 0..sheet.tile_count {
+    for pigment in Pigment.all { press.lay(sheet.place_in_tile(index, 0), pigment, 1) }
+  }
+
+  press
+}
+
+fn undo_all(edit studio: Studio) -> Int {
+  var steps = 0
+  while studio.history.can_undo() {
+    studio.perform(:undo)
+    steps += 1
+  }
+
+  steps
+}
+
+test "light work keeps all 20 steps, even on a covered sheet or with one waiting" {
+  set_time_limit(120s)
+  var studio = Studio(press: covered())
+  studio.perform(:dry_all)
+  for count in 0..5 {
+    dab(edit studio, at(20.0 + 20.0 * F64(count), 100.0))
+    for command in [Command.start_example, :end_example] { studio.perform(command) }
+    dab(edit studio, at(20.0, 100.0))
+    studio.perform(:back_to_own)
+  }
+
+  expect undo_all(edit studio) == 20
 }
 
 const speck = Tool.stamp(Stamp { size: 1, stencils: [Stencil { color: :teal, coverage: [255] }] })
