@@ -104,6 +104,7 @@ test "the help lists the keys, and closes" {
   tab = open_blank_sheet()
   tab.click("How it works")
   expect tab.is_visible("Wipe the roller")
+  expect tab.has_text(css(".help"), "A roller lifts about half of the wet paint")
   tab.press("escape")
   expect not tab.is_visible("Wipe the roller")
 }

@@ -7,9 +7,10 @@ pub view Help(on.close) {
   <dialog.Dialog class="help" aria-labelledby="help-title" on.close={on.close()}>
     <h2 id="help-title">"How it works"</h2>
     <p>
-      "A roller lifts half of any wet paint that it crosses, and gives a little back each time it "
-      "comes round. On a straight run the copies fall one circumference apart, and on a curve they "
-      "stretch on the outside. Dry paint stays put, and rolling never makes or loses a unit."
+      "A roller lifts about half of the wet paint that it crosses, and gives a little back each "
+      "time it comes round. On a straight run the copies fall one circumference apart, and on a "
+      "curve they stretch on the outside. Dry paint stays put, and rolling never makes or loses a "
+      "unit."
     </p>
     <p>
       "Pull a roller by its handle. "
