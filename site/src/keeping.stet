@@ -68,7 +68,7 @@ pub fn replace_kept() { keep(is_replacing: true) }
 action keep(is_replacing: Bool) {
   queue if running
 
-  claim before write() { is_replacing or last objection(_, _) returned none }
+  claim before Storage.set_file(_, _) { is_replacing or last objection(_, _) returned none }
 
   found = await recognize(await Drawer.open())
   if is_replacing { @known = copy found }

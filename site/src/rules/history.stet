@@ -13,7 +13,7 @@ pub data Step<T> { version: T, bytes: Size }
 // The last of each list is the nearest to the present.
 pub type History<T> { past: List<Step<T>>, future: List<Step<T>> }
   claim @past.size + @future.size <= max_steps
-  // Nothing is left to undo while the steps are too large, unless it's among the newest three.
+  // Steps that are too large are kept only if they're the newest three, or can be redone.
   claim @past.is_empty()
     or @past.size + @future.size <= min_steps
     or bytes_in(@past) + bytes_in(@future) <= max_bytes
@@ -22,6 +22,8 @@ pub fn History.new<T>() -> History<T> { History { past: [], future: [] } }
 
 pub fn History.can_undo(self) -> Bool { not @past.is_empty() }
 pub fn History.can_redo(self) -> Bool { not @future.is_empty() }
+
+spec fn History.size(self) -> Int { @past.size + @future.size }
 
 pub fn History.record(edit self, take before: Step<T>) {
   // Only the oldest steps are forgotten, never the last three, and none while they all fit.
@@ -39,6 +41,7 @@ pub fn History.record(edit self, take before: Step<T>) {
 pub fn History.undo(edit self, take present: Step<T>) -> Step<T>? {
   claim identical(result, (old @past).last())
   claim if result is not none { identical(@future, old @future + [old present]) }
+  claim @size() >= min(min_steps, old @size())
 
   earlier = try @past.pop()
   @future.push(present)
@@ -50,6 +53,8 @@ pub fn History.undo(edit self, take present: Step<T>) -> Step<T>? {
 
 pub fn History.redo(edit self, take present: Step<T>) -> Step<T>? {
   claim identical(result, (old @future).last())
+  claim if result is not none { identical(@future, (old @future)[..old @future.size - 1]) }
+  claim @size() >= min(min_steps, old @size())
 
   later = try @future.pop()
   @past.push(present)

@@ -170,7 +170,8 @@ pub fn Press.load_of(self, roller: Roller) -> Int {
 }
 
 pub fn Press.has_paint_on_paper(self) -> Bool {
-  @separations.any(pigment => pigment.sheet.wet() + pigment.sheet.dry() > 0)
+  figures = @ledger()
+  figures.wet + figures.dry > 0
 }
 
 // Every cell has as much of each pigment, whether it's wet or dry. The rollers don't count.
