@@ -96,7 +96,7 @@ fn Model.step(edit self, take own: Owned) {
   @later.clear()
 }
 
-// Saving the same picture again would do harm too, since another tab may have saved a newer one.
+// Saving the same picture again would do harm too, since every other tab would then be behind.
 test "in any session, the person's own picture is saved each time that it changes, and no other" (
   has_own: Bool,
   deeds: Deeds,

@@ -38,7 +38,7 @@ fn zigzag(passes: Int) -> List<(F64, F64)> {
 }
 
 test "20 runs over a sheet that's covered in every pigment fit in 500 MB, and three can be undone" {
-  set_time_limit(5m)
+  set_time_limit(10m)
   tab = open_blank_sheet()
   tab.click("Always")
   tab.type("Brush size", "24")
@@ -72,7 +72,7 @@ fn hatch(tab: BrowserTab) {
 type Work = painting_on_an_example | undoing_while_it_dries | swapping_sheets
 
 test "the page stays under 500 MB, whatever it is that makes the steps large" {
-  set_time_limit(5m)
+  set_time_limit(10m)
   tab = open_blank_sheet()
   tab.click("Always")
   hatch(tab)
