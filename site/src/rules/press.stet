@@ -1,4 +1,4 @@
-// The sheet and the rollers, in all four pigments.
+// The sheet, its tape and the rollers, in all four pigments.
 import ./carriage { Carriage, Heading, Move, Spot, is_along_grid, is_straight_step }
 import ./color { Color, Pigment }
 import ./nip
@@ -6,6 +6,7 @@ import ./roller { Pressure, Roller }
 import ./separation { Separation, is_airing, is_pressed, is_roll, is_wipe, only_adds_wet_paint }
 import ./share { Share, percent, portion }
 import ./sheet { Place, open_ticks }
+import ./tape { Area, Mask, TapeTool }
 
 // A brush or a stamp leaves this many units in a cell that it covers.
 pub const full_coat: u32 = 10_000
@@ -23,6 +24,7 @@ pub data Ledger {
 pub type Press {
   pub readonly separations: List<Separation>,
   pub readonly carriages: List<Carriage>,
+  pub readonly mask: Mask,
 }
   claim @separations.size == Pigment.all.size and @carriages.size == Roller.all.size
   // The pigments all dry by the same clock.
@@ -33,6 +35,7 @@ pub fn Press.new() -> Press {
   Press {
     separations: List.filled(Pigment.all.size, Separation()),
     carriages: List.filled(Roller.all.size, parked),
+    mask: Mask(),
   }
 }
 
@@ -141,6 +144,26 @@ pub spec fn is_unchanged_at(before: Press, after: Press, place: Place) -> Bool {
 // A step backward covers the same paper, with the same row, as the step forward that undoes it.
 fn in_order(a: Carriage, b: Carriage) -> (Carriage, Carriage) {
   if a.turn < b.turn { (a, b) } else { (b, a) }
+}
+
+// Lays tape on an area, or peels it off.
+pub fn Press.retape(edit self, tool: TapeTool, area: Area) {
+  for y in 0..sheet.height {
+    for x in 0..sheet.width {
+      place = Place { x, y }
+      if not area.has(place, @units_at(place)) { continue }
+      if tool == :tape { @cover(place) } else { @uncover(place) }
+    }
+  }
+}
+
+pub fn Press.cover(edit self, place: Place) { @mask.set(place, true) }
+
+fn Press.uncover(edit self, place: Place) { @mask.set(place, false) }
+
+// All that the paper holds at a place, in every pigment, wet or dry.
+pub fn Press.units_at(self, place: Place) -> Int {
+  @separations.sum(pigment => pigment.sheet.cell(place).units())
 }
 
 pub fn Press.wipe(edit self, roller: Roller) {

@@ -28,8 +28,8 @@ pub fn place_in_tile(index: Int, slot: Slot) -> Place {
   }
 }
 
-fn Place.tile_index(self) -> Int { @y / tile.side * tiles_across + @x / tile.side }
-fn Place.slot(self) -> Slot { @y % tile.side * tile.side + @x % tile.side }
+pub fn Place.tile_index(self) -> Int { @y / tile.side * tiles_across + @x / tile.side }
+pub fn Place.slot(self) -> Slot { @y % tile.side * tile.side + @x % tile.side }
 
 pub type Sheet { pub readonly tiles: List<Frozen<Tile>>, pub readonly now: u32 }
   claim @tiles.size == tile_count
