@@ -1,5 +1,5 @@
-// A number for each cell of the sheet. It's kept in tiles as the paper is, so the versions that Undo
-// keeps share what they have in common.
+// A number for each cell of the sheet. It's kept in tiles as the paper is, so the versions that
+// Undo keeps share what they have in common.
 import ./sheet { Place, place_in_tile, tile_count }
 import ./tile { Slot }
 

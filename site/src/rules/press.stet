@@ -3,7 +3,7 @@ import ./carriage { Carriage, Heading, Move, Spot, is_along_grid, is_straight_st
 import ./color { Color, Pigment }
 import ./nip
 import ./roller { Pressure, Roller }
-import ./separation { Separation, is_airing, is_pressed, is_roll, is_wipe, only_adds_wet_paint }
+import ./separation { Separation, heeds, is_airing, is_pressed, is_roll, is_wipe, only_adds_paint }
 import ./share { Share, percent, portion }
 import ./sheet { Place, open_ticks }
 import ./tape { Area, Mask, TapeTool }
@@ -16,6 +16,7 @@ pub data Ledger {
   wet: Int = 0,
   dry: Int = 0,
   on_rollers: Int = 0,
+  on_tape: Int = 0,
   on_rag: Int = 0,
   supplied: Int = 0,
 }
@@ -29,6 +30,10 @@ pub type Press {
   claim @separations.size == Pigment.all.size and @carriages.size == Roller.all.size
   // The pigments all dry by the same clock.
   claim every pigment in @separations { pigment.sheet.now == @separations[0].sheet.now }
+  // Paint only counts as on tape where there is tape.
+  claim every pigment in @separations {
+    every place: Place { @mask.covers(place) or pigment.on_tape.at(place) == 0 }
+  }
 
 pub fn Press.new() -> Press {
   parked = Carriage { middle: Spot { x: 0, y: 0 }, heading: Heading.at_angle(0.0), turn: 0 }
@@ -61,23 +66,32 @@ pub fn Press.lay(edit self, place: Place, pigment: Pigment, units: u32) {
     other == pigment or identical(@separations[Int(other)], (old @separations)[Int(other)])
   }
 
-  @separations[Int(pigment)].paint(place, units)
+  edit ink = @separations[Int(pigment)]
+  if @mask.covers(place) { ink.paint_tape(place, units) } else { ink.paint(place, units) }
 }
 
+// Paint that has landed on tape is neither wet nor dry.
 spec fn Press.is_fresh(self, place: Place, pigment: Pigment) -> Bool {
+  if @mask.covers(place) { return @separations[Int(pigment)].on_tape.at(place) > 0 }
   paper = @separations[Int(pigment)].sheet
   paper.cell(place).wet > 0 and paper.cell(place).dries_at == paper.now + open_ticks
 }
 
 pub spec fn is_painting(before: Press, after: Press) -> Bool {
-  after.carriages == before.carriages and every index, was in before.separations {
-    only_adds_wet_paint(was, after.separations[index])
-  }
+  after.carriages == before.carriages
+    and heeds_tape(before, after)
+    and every index, was in before.separations { only_adds_paint(was, after.separations[index]) }
+}
+
+// The tape is where it was, and has kept the paper under it from any change.
+pub spec fn heeds_tape(before: Press, after: Press) -> Bool {
+  identical(after.mask, before.mask)
+    and every index, was in before.separations { heeds(before.mask, was, after.separations[index]) }
 }
 
 // Carries a roller through the air, so its drum doesn't turn.
 pub fn Press.set_down(edit self, roller: Roller, middle: Spot, heading: Heading) {
-  claim identical(@separations, old @separations)
+  claim identical(@separations, old @separations) and identical(@mask, old @mask)
 
   @carriages[Int(roller)] = Carriage { ..@carriage(roller), middle, heading }
 }
@@ -87,6 +101,8 @@ pub fn Press.roll(edit self, roller: Roller, move: Move, pressure: Pressure) {
   spec start = (old self).carriage(roller)
   claim @carriage(roller) == start.after(move)
   claim if move.heading == start.heading { is_straight_step(start, @carriage(roller), move.way) }
+
+  claim heeds_tape(old self, self)
 
   // Each pigment is traded between the row that's against the paper and the cells under it.
   claim every index, before in old @separations {
@@ -112,7 +128,7 @@ pub fn Press.roll(edit self, roller: Roller, move: Move, pressure: Pressure) {
   (rear, front) = in_order(from, to)
   row = rear.row(roller.circumference)
   contacts = nip.contacts(rear, front, roller.lanes)
-  for edit pigment in @separations { pigment.roll(roller, row, contacts, pressure.gives) }
+  for edit pigment in @separations { pigment.roll(@mask, roller, row, contacts, pressure.gives) }
   @carriages[Int(roller)] = to
 }
 
@@ -128,7 +144,7 @@ spec fn is_pressed_squarely(
     every place: Place {
       if nip.is_right_under(place, at, lane - roller.lanes / 2) {
         every index, was in before.separations {
-          is_pressed(was, after.separations[index], roller, row, lane, place, gives)
+          is_pressed(was, after.separations[index], before.mask, roller, row, lane, place, gives)
         }
       }
     }
@@ -137,7 +153,9 @@ spec fn is_pressed_squarely(
 
 pub spec fn is_unchanged_at(before: Press, after: Press, place: Place) -> Bool {
   every index, was in before.separations {
-    after.separations[index].sheet.cell(place) == was.sheet.cell(place)
+    now = after.separations[index]
+    now.sheet.cell(place) == was.sheet.cell(place)
+      and now.on_tape.at(place) == was.on_tape.at(place)
   }
 }
 
@@ -159,7 +177,11 @@ pub fn Press.retape(edit self, tool: TapeTool, area: Area) {
 
 pub fn Press.cover(edit self, place: Place) { @mask.set(place, true) }
 
-fn Press.uncover(edit self, place: Place) { @mask.set(place, false) }
+fn Press.uncover(edit self, place: Place) {
+  if not @mask.covers(place) { return }
+  for edit pigment in @separations { pigment.peel(place) }
+  @mask.set(place, false)
+}
 
 // All that the paper holds at a place, in every pigment, wet or dry.
 pub fn Press.units_at(self, place: Place) -> Int {
@@ -168,7 +190,7 @@ pub fn Press.units_at(self, place: Place) -> Int {
 
 pub fn Press.wipe(edit self, roller: Roller) {
   claim every index, before in old @separations { is_wipe(before, @separations[index], roller) }
-  claim @carriages == old @carriages
+  claim @carriages == old @carriages and identical(@mask, old @mask)
 
   for edit pigment in @separations { pigment.wipe(roller) }
 }
@@ -179,7 +201,7 @@ pub fn Press.air(edit self, ticks: u8) {
     every pigment in @separations { pigment.sheet.wet() == 0 }
   }
 
-  claim @carriages == old @carriages
+  claim @carriages == old @carriages and identical(@mask, old @mask)
 
   for edit pigment in @separations { pigment.air(ticks) }
 }
@@ -218,13 +240,15 @@ pub spec fn is_same_picture(a: Press, b: Press) -> Bool {
 
 // Each figure is counted by itself, and none is worked out from the others.
 pub fn Press.ledger(self) -> Ledger {
-  claim result.wet + result.dry + result.on_rollers + result.on_rag == result.supplied
+  claim result.wet + result.dry + result.on_rollers + result.on_tape + result.on_rag
+    == result.supplied
   claim result.wet == @separations.sum(pigment => pigment.sheet.wet())
   claim if result.wet == 0 {
     every pigment in @separations { pigment.sheet.wet() == 0 }
   }
 
   claim result.dry == @separations.sum(pigment => pigment.sheet.dry())
+  claim result.on_tape == @separations.sum(pigment => pigment.on_tape.total())
   claim result.on_rag == @separations.sum(pigment => pigment.on_rag)
   claim result.supplied == @separations.sum(pigment => pigment.supplied)
 
@@ -234,6 +258,7 @@ pub fn Press.ledger(self) -> Ledger {
       wet: ledger.wet + pigment.sheet.wet(),
       dry: ledger.dry + pigment.sheet.dry(),
       on_rollers: ledger.on_rollers + pigment.films.sum(film => film.units),
+      on_tape: ledger.on_tape + pigment.on_tape.total(),
       on_rag: ledger.on_rag + pigment.on_rag,
       supplied: ledger.supplied + pigment.supplied,
     }

@@ -1,6 +1,7 @@
 import ./carriage { Way, cell }
 import ./share { whole }
 import ./sheet
+import ./tape { Rectangle }
 
 // A square of full paint that's 5 cells across.
 fn paint_dot(edit press: Press, x: Int, y: Int, color: Color = :soot) {
@@ -141,6 +142,48 @@ test "pigments that were laid together dry on the same tick" {
   expect press.ledger() == Ledger { wet: 4000, supplied: 4000 }
   press.air(1)
   expect press.ledger() == Ledger { dry: 4000, supplied: 4000 }
+}
+
+fn columns(left: Int, right: Int) -> Area {
+  :within(Rectangle { left, top: 0, right, bottom: 800 })
+}
+
+test "paint tops tape up to one coat, and peeling moves just the peeled paint to the rag" {
+  var press = Press()
+  press.retape(:tape, columns(30, 40))
+  for _ in 0..2 { paint_dot(edit press, 30, 400, color: :teal) }
+  expect press.ledger() == Ledger { wet: 100_000, on_tape: 150_000, supplied: 250_000 }
+  press.air(sheet.open_ticks)
+  press.retape(:peel, columns(0, 31))
+  expect press.ledger()
+    == Ledger { dry: 100_000, on_tape: 100_000, on_rag: 50_000, supplied: 250_000 }
+}
+
+test "a roller gives tape a copy and doesn't take it back, and the copies beyond are as ever" {
+  var press = Press()
+  press.paint(Place { x: 30, y: 410 }, :soot, whole)
+  press.retape(:tape, columns(80, 100))
+  set_down_at(edit press, :thimble, 20, 400, 0.0)
+  roll_on(edit press, :thimble, 200)
+  expect [30, 90, 150, 210].map(x => wet_at(press, x, 410)) == [5000, 0, 738, 606]
+  set_down_at(edit press, :spool, 80, 400, 0.0)
+  roll_on(edit press, :spool, 20)
+  expect press.ledger() == Ledger { wet: 6344, on_rollers: 2756, on_tape: 900, supplied: 10_000 }
+}
+
+test "wet paint under tape dries on time, whatever passes over it" {
+  var press = Press()
+  paint_dot(edit press, 30, 400)
+  press.retape(:tape, :paint)
+  paint_dot(edit press, 90, 400)
+  press.air(239)
+  paint_dot(edit press, 30, 400)
+  set_down_at(edit press, :thimble, 100, 400, 0.0)
+  roll_on(edit press, :thimble, 80, way: :backward)
+  expect wet_at(press, 30, 400) == 10_000
+  press.air(1)
+  expect wet_at(press, 30, 400) == 0 and press.units_at(Place { x: 30, y: 400 }) == 10_000
+  expect press.ledger().on_tape == 25 * (10_000 + 900)
 }
 
 // One lane of the Thimble on a line of paper, worked out plainly from the rules.

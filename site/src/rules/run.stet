@@ -2,7 +2,7 @@
 import ./carriage { Carriage, Heading, is_in_gear, is_ruled, is_straight_step, stays_in_gear }
 import ./nip { is_under_drum }
 import ./point { Point }
-import ./press { Press, is_unchanged_at }
+import ./press { Press, heeds_tape, is_unchanged_at }
 import ./roller { Pressure, Roller }
 import ./separation { only_trades_wet_paint }
 import ./sheet { Place }
@@ -37,13 +37,14 @@ pub spec fn Run.continues(self, earlier: Run) -> Bool {
     and (earlier.steps == 0 or @track[..earlier.steps + 1] == earlier.track)
 }
 
-// The steps after the first `skipped` have only traded wet paint, and only where the drum has been.
+// The steps after the first `skipped` have only traded wet paint, only where the drum has been, and
+// never through tape.
 pub spec fn Run.accounts_for(self, before: Press, after: Press, skipped: Int) -> Bool {
   keeps_paint = every index, was in before.separations {
     only_trades_wet_paint(was, after.separations[index], @setup.roller)
   }
 
-  keeps_paint and every place: Place {
+  keeps_paint and heeds_tape(before, after) and every place: Place {
     is_unchanged_at(before, after, place) or @has_crossed(place, skipped)
   }
 }

@@ -1,9 +1,11 @@
 // Printers call the part of a picture that's in one pigment a separation. This is all of one
 // pigment that has left its tube, wherever it has got to.
+import ./layer { Layer }
 import ./nip { Contact }
 import ./roller { Roller, pickup }
 import ./share { Share, portion, share_of_share, whole }
 import ./sheet { Place, Sheet, open_ticks }
+import ./tape { Mask }
 import ./tile { has_aged }
 
 // The paint on one drum, by row and then by lane.
@@ -19,30 +21,32 @@ fn Film.clean(roller: Roller) -> Film {
 pub type Separation {
   pub readonly sheet: Sheet,
   pub readonly films: List<Film>,
+  pub readonly on_tape: Layer,
   pub readonly on_rag: Int,
   pub readonly supplied: Int,
 }
-  // Every unit that has left the tube is on the sheet, on a roller or on the rag.
-  claim @supplied == @sheet.wet() + @sheet.dry() + @films.sum(film => film.units) + @on_rag
+  // Every unit that has left the tube is on the sheet, on a roller, on tape or on the rag.
+  claim @supplied
+    == @sheet.wet() + @sheet.dry() + @films.sum(film => film.units) + @on_tape.total() + @on_rag
   claim @films.size == Roller.all.size
 
 pub fn Separation.new() -> Separation {
   claim result.supplied == 0
 
   films = Roller.all.map(roller => Film.clean(roller))
-  Separation { sheet: Sheet.blank(), films, on_rag: 0, supplied: 0 }
+  Separation { sheet: Sheet.blank(), films, on_tape: Layer.blank(), on_rag: 0, supplied: 0 }
 }
 
 pub fn Separation.film(self, roller: Roller) -> read Film { @films[Int(roller)] }
 
-// Tops up the wet paint at a place to `coat` units. This is the only way that paint comes in.
+// Tops up the wet paint at a place to `coat` units. Paint only comes in by this and paint_tape.
 pub fn Separation.paint(edit self, place: Place, coat: u32) {
   claim @sheet.cell(place).wet == max(coat, old @sheet.cell(place).wet)
   claim every other: Place {
     other == place or @sheet.cell(other) == (old self).sheet.cell(other)
   }
 
-  claim only_adds_wet_paint(old self, self)
+  claim only_adds_paint(old self, self) and identical(@on_tape, old @on_tape)
 
   // The drying time starts again, even if there was enough paint already.
   claim @sheet.cell(place).dries_at
@@ -54,32 +58,88 @@ pub fn Separation.paint(edit self, place: Place, coat: u32) {
   @supplied += coat - reused
 }
 
+// Tops up the paint on the tape at a place to `coat` units.
+pub fn Separation.paint_tape(edit self, place: Place, coat: u32) {
+  claim @on_tape.at(place) == max(coat, old @on_tape.at(place))
+  claim every other: Place {
+    other == place or @on_tape.at(other) == (old @on_tape).at(other)
+  }
+
+  claim only_adds_paint(old self, self) and identical(@sheet, old @sheet)
+
+  there = @on_tape.at(place)
+  if coat <= there { return }
+  @on_tape.set(place, coat)
+  @supplied += coat - there
+}
+
+// The paint on a piece of tape goes to the rag with it.
+pub fn Separation.peel(edit self, place: Place) {
+  claim is_peeling(old self, self) and @on_tape.at(place) == 0
+  claim every other: Place {
+    other == place or @on_tape.at(other) == (old @on_tape).at(other)
+  }
+
+  @on_rag += @on_tape.at(place)
+  @on_tape.set(place, 0)
+}
+
+// What the tape has lost, the rag has gained, and nothing else moves.
+pub spec fn is_peeling(before: Separation, after: Separation) -> Bool {
+  after.on_tape.total() + after.on_rag == before.on_tape.total() + before.on_rag
+    and after.supplied == before.supplied
+    and identical(after.sheet, before.sheet)
+    and identical(after.films, before.films)
+}
+
 // Painting takes nothing away, and doesn't wet what has dried.
-pub spec fn only_adds_wet_paint(before: Separation, after: Separation) -> Bool {
+pub spec fn only_adds_paint(before: Separation, after: Separation) -> Bool {
   after.sheet.now == before.sheet.now
     and after.on_rag == before.on_rag
     and after.films == before.films
     and every place: Place {
       (was, now) = (before.sheet.cell(place), after.sheet.cell(place))
-      now.dry == was.dry and now.wet >= was.wet
+      now.dry == was.dry
+        and now.wet >= was.wet
+        and after.on_tape.at(place) >= before.on_tape.at(place)
     }
 }
 
-// Presses one row of a roller on the paper.
-pub fn Separation.roll(edit self, roller: Roller, row: Int, contacts: [Contact], gives: Share) {
-  claim is_roll(old self, self, roller, row, contacts)
+// Under tape, the paper is just as it was, down to its drying time. Paint on tape stays there, and
+// only gets there where there's tape.
+pub spec fn heeds(mask: Mask, before: Separation, after: Separation) -> Bool {
+  every place: Place {
+    if mask.covers(place) {
+      after.sheet.cell(place) == before.sheet.cell(place)
+        and after.on_tape.at(place) >= before.on_tape.at(place)
+    } else {
+      after.on_tape.at(place) == before.on_tape.at(place)
+    }
+  }
+}
+
+// Presses one row of a roller on the paper, and on any tape that's in the way.
+pub fn Separation.roll(
+  edit self,
+  mask: Mask,
+  roller: Roller,
+  row: Int,
+  contacts: [Contact],
+  gives: Share,
+) {
+  claim is_roll(old self, self, roller, row, contacts) and heeds(mask, old self, self)
   claim every index, contact in contacts {
     if is_whole_and_alone(contacts, index) {
-      is_pressed(old self, self, roller, row, contact.lane, contact.place, gives)
+      is_pressed(old self, self, mask, roller, row, contact.lane, contact.place, gives)
     }
   }
 
   edit film = @films[Int(roller)]
-  gained = exchange(edit @sheet, edit film.rows[row], contacts, gives)
+  gained = exchange(edit @sheet, edit @on_tape, edit film.rows[row], mask, contacts, gives)
   film.units += gained
 }
 
-// Rolling only moves paint about, and only between the wet paint at the contacts and that one row.
+// Rolling only moves paint about, and only between the contacts and that one row.
 pub spec fn is_roll(
   before: Separation,
   after: Separation,
@@ -91,15 +151,17 @@ pub spec fn is_roll(
   only_trades_wet_paint(before, after, roller)
     and every other, units in was.rows { other == row or now.rows.get(other) == units }
     and only_wet_paint_moved(before.sheet, after.sheet, contacts)
+    and only_differ_at(contacts, before.on_tape, after.on_tape)
 }
 
-// What the roller has gained, the wet paint has lost, and all other paint is as it was.
+// What the roller and the tape have gained, the wet paint has lost, and all other paint is as it
+// was.
 pub spec fn only_trades_wet_paint(before: Separation, after: Separation, roller: Roller) -> Bool {
   after.supplied == before.supplied
     and after.on_rag == before.on_rag
     and after.sheet.now == before.sheet.now
-    and after.sheet.wet() + after.film(roller).units
-      == before.sheet.wet() + before.film(roller).units
+    and after.sheet.wet() + after.film(roller).units + after.on_tape.total()
+      == before.sheet.wet() + before.film(roller).units + before.on_tape.total()
     and every other in Roller.all { other == roller or after.film(other) == before.film(other) }
     and every place: Place { after.sheet.cell(place).dry == before.sheet.cell(place).dry }
 }
@@ -112,10 +174,17 @@ spec fn only_wet_paint_moved(before: Sheet, after: Sheet, contacts: [Contact]) -
   }
 }
 
-// One point of a drum has traded with the whole of one cell.
+spec fn only_differ_at(contacts: [Contact], before: Layer, after: Layer) -> Bool {
+  every place: Place {
+    after.at(place) == before.at(place) or contacts.any(it => it.place == place)
+  }
+}
+
+// One point of a drum has traded with the whole of one cell, or given paint to the tape on it.
 pub spec fn is_pressed(
   before: Separation,
   after: Separation,
+  mask: Mask,
   roller: Roller,
   row: Int,
   lane: Int,
@@ -124,17 +193,43 @@ pub spec fn is_pressed(
 ) -> Bool {
   was = before.film(roller).rows.get(row) else return false
   now = after.film(roller).rows.get(row) else return false
-  is_exchanged(before.sheet, after.sheet, was, now, place, lane, gives)
+  if mask.covers(place) {
+    is_given(before.on_tape, after.on_tape, was, now, place, lane, gives)
+  } else {
+    is_exchanged(before.sheet, after.sheet, was, now, place, lane, gives)
+  }
 }
 
-// Paint goes both ways at each contact. This returns how many units the row gains by it.
-fn exchange(edit sheet: Sheet, edit row: List<u32>, contacts: [Contact], gives: Share) -> Int {
-  claim units_in(row) == old units_in(row) + result and sheet.wet() == old sheet.wet() - result
+// Paint goes both ways at each contact with the paper, and only down at one with tape. This returns
+// how many units the row gains by it.
+fn exchange(
+  edit sheet: Sheet,
+  edit on_tape: Layer,
+  edit row: List<u32>,
+  mask: Mask,
+  contacts: [Contact],
+  gives: Share,
+) -> Int {
+  claim units_in(row) == old units_in(row) + result
+  claim sheet.wet() + on_tape.total() == old (sheet.wet() + on_tape.total()) - result
   claim only_wet_paint_moved(old sheet, sheet, contacts)
+  claim only_differ_at(contacts, old on_tape, on_tape)
   claim row.size == old row.size
+  claim every place: Place {
+    if mask.covers(place) {
+      sheet.cell(place) == (old sheet).cell(place) and on_tape.at(place) >= (old on_tape).at(place)
+    } else {
+      on_tape.at(place) == (old on_tape).at(place)
+    }
+  }
+
   claim every index, contact in contacts {
     if is_whole_and_alone(contacts, index) {
-      is_exchanged(old sheet, sheet, old row, row, contact.place, contact.lane, gives)
+      if mask.covers(contact.place) {
+        is_given(old on_tape, on_tape, old row, row, contact.place, contact.lane, gives)
+      } else {
+        is_exchanged(old sheet, sheet, old row, row, contact.place, contact.lane, gives)
+      }
     }
   }
 
@@ -147,19 +242,32 @@ fn exchange(edit sheet: Sheet, edit row: List<u32>, contacts: [Contact], gives: 
   for index, contact in contacts {
     invariant every at, other in contacts {
       if is_whole_and_alone(contacts, at) {
-        if at < index {
-          is_exchanged(old sheet, sheet, old row, row, other.place, other.lane, gives)
-        } else {
+        if at >= index {
           sheet.cell(other.place) == (old sheet).cell(other.place)
+            and on_tape.at(other.place) == (old on_tape).at(other.place)
             and row.get(other.lane) == (old row).get(other.lane)
+        } else if mask.covers(other.place) {
+          is_given(old on_tape, on_tape, old row, row, other.place, other.lane, gives)
+        } else {
+          is_exchanged(old sheet, sheet, old row, row, other.place, other.lane, gives)
         }
       }
     }
 
+    // Most contacts are between a clean lane and bare paper.
+    Offer { up, down } = offers[index]
+    if up == 0 and down == 0 { continue }
+
     // Offers are rounded up, so several of them may be after the same last unit.
-    lifted = min(offers[index].up, sheet.cell(contact.place).wet)
-    laid = min(offers[index].down, row[contact.lane])
-    sheet.trade(contact.place, lifted, laid)
+    is_covered = mask.covers(contact.place)
+    lifted: u32 = if is_covered { 0 } else { min(up, sheet.cell(contact.place).wet) }
+    laid = min(down, row[contact.lane])
+    if is_covered {
+      on_tape.set(contact.place, on_tape.at(contact.place) + laid)
+    } else {
+      sheet.trade(contact.place, lifted, laid)
+    }
+
     row[contact.lane] = row[contact.lane] - laid + lifted
     gained += Int(lifted) - Int(laid)
   }
@@ -193,6 +301,23 @@ spec fn is_exchanged(
     and row_after[lane] == carried + gained
 }
 
+// `gives` of a lane's paint has come down on tape, as it would on bare paper, and none has gone up.
+spec fn is_given(
+  before: Layer,
+  after: Layer,
+  row_before: [u32],
+  row_after: [u32],
+  place: Place,
+  lane: Int,
+  gives: Share,
+) -> Bool {
+  carried = row_before.get(lane) else return false
+  given = (carried * gives).ceil_div(whole)
+  after.at(place) == before.at(place) + given
+    and lane < row_after.size
+    and row_after[lane] == carried - given
+}
+
 data Offer { up: u32, down: u32 }
 
 fn offer(on_sheet: u32, on_roller: u32, covered: Share, gives: Share) -> Offer {
@@ -215,6 +340,7 @@ pub spec fn is_wipe(before: Separation, after: Separation, roller: Roller) -> Bo
     and after.on_rag == before.on_rag + before.film(roller).units
     and after.supplied == before.supplied
     and after.sheet == before.sheet
+    and identical(after.on_tape, before.on_tape)
     and every other in Roller.all { other == roller or after.film(other) == before.film(other) }
 }
 
@@ -230,6 +356,7 @@ pub spec fn is_airing(before: Separation, after: Separation, ticks: u8) -> Bool 
     and after.supplied == before.supplied
     and after.on_rag == before.on_rag
     and after.films == before.films
+    and identical(after.on_tape, before.on_tape)
     and every place: Place {
       has_aged(before.sheet.cell(place), after.sheet.cell(place), after.sheet.now)
     }
