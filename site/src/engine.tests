@@ -40,7 +40,27 @@ test "someone with no paint on their own paper makes an example theirs by adding
   expect perform(edit next_visit, []).ledger.dry == added.ledger.wet
 }
 
-type Deed = paint | roll | watch | wipe | dry | wait | new_sheet | undo | redo | go_back | keep
+test "paint that lands only on an example's tape makes the example one's own too" {
+  var running = start()
+  watched = perform(edit running, [:start_example, :retape(:tape, :margin), :end_example])
+  added = perform(edit running, [dab(20.0, 2.0), :finish])
+  expect added.draft != watched.draft and reopen(pack(running)).studio.press.has_picture()
+}
+
+type Deed =
+  | paint
+  | roll
+  | tape
+  | peel
+  | watch
+  | wipe
+  | dry
+  | wait
+  | new_sheet
+  | undo
+  | redo
+  | go_back
+  | keep
 
 // Each deed paints at an `x` of its own, so no two examples make the same picture.
 fn Deed.commands(self, x: F64) -> List<Command> {
@@ -54,6 +74,12 @@ fn Deed.commands(self, x: F64) -> List<Command> {
   match self {
     :paint => [dab(x, 1.0), :finish]
     :roll => run
+    :tape => [
+      :begin(:tape(:tape), Point { x, y: 90.0 }),
+      :drag(Point { x: x + 20.0, y: 110.0 }),
+      :finish,
+    ]
+    :peel => [:retape(:peel, :everywhere)]
     :watch => [Command.start_example, dab(x, 2.0)] + run + [Command.end_example]
     :wipe => [:wipe(:thimble)]
     :dry => [:dry_all]
@@ -78,8 +104,8 @@ const blank = keepsake.pack(Press())
 fn Model.follow(edit self, deed: Deed, before: Report, shown: [u8], has_changed: Bool) {
   worked_on = if @own.is_waiting { copy @own } else { Owned { picture: shown } }
   match deed {
-    :paint | :roll => if has_changed { @step(worked_on) }
-    :new_sheet => if before.ledger.supplied > 0 { @step(worked_on) }
+    :paint | :roll | :tape | :peel => if has_changed { @step(worked_on) }
+    :new_sheet => if before.ledger.supplied > 0 or has_changed { @step(worked_on) }
     :watch => @step(Owned { picture: @own.picture, is_waiting: @own.picture != blank })
     :wipe => if before.drum(:thimble).units > 0 { @step(@own) }
     :dry => if before.ledger.wet > 0 { @step(@own) }
@@ -99,16 +125,19 @@ fn Model.step(edit self, take own: Owned) {
 // Saving the same picture again would do harm too, since every other tab would then be behind.
 test "in any session, the person's own picture is saved each time that it changes, and no other" (
   has_own: Bool,
+  is_only_tape: Bool,
   deeds: Deeds,
 ) {
   set_time_limit(120s)
   var running = start(), report = Report {}, shown = copy blank, kept = copy blank
   var model = Model { own: Owned { picture: blank } }
-  opening: List<Deed> = if has_own { [:paint, :watch] } else { [:watch] }
+  own = if is_only_tape { Deed.tape } else { Deed.paint }
+  opening: List<Deed> = if has_own { [own, :watch] } else { [:watch] }
   for index, deed in opening + deeds {
     before = replace(edit report, perform(edit running, deed.commands(5.0 + 5.0 * F64(index))))
     was_shown = replace(edit shown, keepsake.pack(running.studio.press))
-    model.follow(deed, before, shown, shown != was_shown)
+    has_changed = shown != was_shown or report.ledger.on_tape != before.ledger.on_tape
+    model.follow(deed, before, shown, has_changed)
 
     (is_saved, is_due) = (report.draft != before.draft, model.own.picture != kept)
     if is_saved { kept = pack(running) }

@@ -32,6 +32,8 @@ pub fn Layer.at(self, place: Place) -> u32 { @tiles[place.tile_index()].cells[pl
 
 pub fn Layer.total(self) -> Int { @tiles.sum(part => part.total) }
 
+pub fn Layer.revisions(self) -> List<Int> { @tiles.map(part => part.revision) }
+
 pub fn Layer.set(edit self, place: Place, number: u32) {
   claim @at(place) == number
   claim every other: Place { other == place or @at(other) == (old self).at(other) }

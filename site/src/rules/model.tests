@@ -8,6 +8,7 @@ import ./roller { Pressure, Roller }
 import ./run { Setup }
 import ./sheet { Place }
 import ./studio { Command, Studio }
+import ./tape { TapeTool }
 
 table Compass | dx: Int | dy: Int {
   east        | 1       | 0
@@ -32,7 +33,16 @@ data Trip {
   back: Distance,
 }
 
-type Deed = stamp(Color, x: Near, y: Near) | roll(Trip) | air(u8) | dry_all | wipe(Roller)
+type Deed =
+  | stamp(Color, x: Near, y: Near)
+  | roll(Trip)
+  | air(u8)
+  | dry_all
+  | wipe(Roller)
+  | drag(TapeTool, from: (Near, Near), to: (Near, Near))
+  | tape_margin
+  | mask_paint
+  | peel_all
 
 table size_of(roller: Roller) -> (Int, Int) {
   :thimble => (60, 50)
@@ -54,6 +64,8 @@ data Model {
   paper: Map<(Pigment, Int, Int), Blot> = Map(),
   drums: Map<(Pigment, Roller, Int, Int), Int> = Map(),
   turns: Map<Roller, Int> = Map(),
+  covered: Set<(Int, Int)> = Set(),
+  on_tape: Map<(Pigment, Int, Int), Int> = Map(),
   on_rag: Int = 0,
   supplied: Int = 0,
 }
@@ -70,7 +82,34 @@ fn Model.carry_out(edit self, deed: Deed) {
       @on_rag += @drums.map((key, units) => if key.1 == roller { units } else { 0 }).sum()
       @drums.retain((key, _) => key.1 != roller)
     }
+    :drag(tool, from, to) => for y in snapped(min(from.1, to.1))..snapped(max(from.1, to.1)) {
+      for x in snapped(min(from.0, to.0))..snapped(max(from.0, to.0)) {
+        if tool == :tape { _ = @covered.add((x, y)) } else { @peel(x, y) }
+      }
+    }
+    :tape_margin => for y in 0..800 {
+      for x in 0..1200 {
+        if not (40 <= x < 1160 and 40 <= y < 760) { _ = @covered.add((x, y)) }
+      }
+    }
+    :mask_paint => {
+      var units = Map<(Int, Int), Int>()
+      for (_, x, y), blot in @paper { units.get_or_insert((x, y), 0) += blot.wet + blot.dry }
+      for cell, total in units {
+        if total >= 50 { _ = @covered.add(cell) }
+      }
+    }
+    :peel_all => for (x, y) in copy @covered { @peel(x, y) }
   }
+}
+
+fn snapped(cells: Int) -> Int {
+  max(0, cells - cells.floor_mod(10) + if cells.floor_mod(10) >= 5 { 10 } else { 0 })
+}
+
+fn Model.peel(edit self, x: Int, y: Int) {
+  _ = @covered.swap_remove((x, y))
+  for pigment in Pigment.all { @on_rag += @on_tape.swap_remove((pigment, x, y)) else 0 }
 }
 
 fn Model.paint(edit self, color: Color, x: Int, y: Int) {
@@ -83,6 +122,13 @@ fn Model.paint(edit self, color: Color, x: Int, y: Int) {
   ] {
     edit blot = @paper.get_or_insert((pigment, x, y), Blot {})
     if percent == 0 { continue }
+    if @covered.has((x, y)) {
+      edit units = @on_tape.get_or_insert((pigment, x, y), 0)
+      @supplied += max(0, 100 * percent - units)
+      units = max(units, 100 * percent)
+      continue
+    }
+
     @supplied += max(0, 100 * percent - blot.wet)
     blot = Blot { wet: max(blot.wet, 100 * percent), dry: blot.dry }
   }
@@ -122,6 +168,12 @@ fn Model.press_row(edit self, trip: Trip, facing: Compass, along: Int) {
       if blot.wet == 0 and carried == 0 { continue }
       up = blot.wet.ceil_div(2)
       down = (carried * share_given(trip.pressure)).ceil_div(65_536)
+      if @covered.has((x, y)) {
+        @on_tape.get_or_insert((pigment, x, y), 0) += down
+        @drums[(pigment, trip.roller, row, lane)] = carried - down
+        continue
+      }
+
       age = if down > 0 { 0 } else { blot.age }
       @paper[(pigment, x, y)] = Blot { wet: blot.wet + down - up, dry: blot.dry, age }
       @drums[(pigment, trip.roller, row, lane)] = carried + up - down
@@ -150,6 +202,14 @@ fn Deed.commands(self) -> List<Command> {
     :air(ticks) => [:air(ticks)]
     :dry_all => [:dry_all]
     :wipe(roller) => [:wipe(roller)]
+    :drag(tool, from, to) => [
+      :begin(:tape(tool), Point { x: F64(from.0), y: F64(from.1) }),
+      :drag(Point { x: F64(to.0), y: F64(to.1) }),
+      :finish,
+    ]
+    :tape_margin => [:retape(:tape, :margin)]
+    :mask_paint => [:retape(:tape, :paint)]
+    :peel_all => [:retape(:peel, :everywhere)]
   }
 }
 
@@ -172,11 +232,19 @@ fn compare(deeds: [Deed]) -> Ledger {
       expect pigments[Int(pigment)].film(roller).rows[row][lane] == units
     }
 
-    // The totals show that there's no paint anywhere else.
+    for (pigment, x, y), units in model.on_tape {
+      expect pigments[Int(pigment)].on_tape.at(Place { x, y }) == units
+    }
+
+    for (x, y) in model.covered { expect bench.press.mask.covers(Place { x, y }) }
+
+    // The totals show that there's no tape or paint anywhere else.
+    expect bench.press.mask.layer.total() == model.covered.size
     expect bench.press.ledger() == Ledger {
       wet: model.paper.values().sum(blot => blot.wet),
       dry: model.paper.values().sum(blot => blot.dry),
       on_rollers: model.drums.values().sum(),
+      on_tape: model.on_tape.values().sum(),
       on_rag: model.on_rag,
       supplied: model.supplied,
     }
@@ -201,6 +269,17 @@ test "every roller matches the model in each direction, out and back, as the pai
   trip = Trip { roller, pressure, x: 3, y: 3, toward, out: 270, ticks: 150, back: 300 }
   onward = Trip { ..trip, x: 0, y: 30, toward: :east, back: 20 }
   ledger = compare(marks + [:roll(trip), :roll(onward), :air(100), :wipe(roller)])
+  expect ledger.dry > 0 and ledger.on_rag > 0
+}
+
+test "every roller matches the model over tape, and over what's left once it's peeled" {
+  set_time_limit(120s)
+  roller = each(Roller.thimble, Roller.spool, Roller.bottle, Roller.barrel)
+  trip = Trip { roller, pressure: :firm, x: 0, y: 3, toward: :east, out: 270, ticks: 50, back: 300 }
+  taping = each(Deed.drag(:tape, (70, -5), (5, 15)), Deed.tape_margin, Deed.mask_paint)
+  taped: List<Deed> = [:roll(trip), taping, :stamp(:plum, 9, 4), :stamp(:soot, 3, 3), :roll(trip)]
+  ledger =
+    compare(marks + taped + [:drag(:peel, (0, 0), (14, 5)), :roll(trip), :air(240), :peel_all])
   expect ledger.dry > 0 and ledger.on_rag > 0
 }
 

@@ -214,12 +214,17 @@ pub fn Press.load_of(self, roller: Roller) -> Int {
   @separations.sum(pigment => pigment.film(roller).units)
 }
 
-pub fn Press.has_paint_on_paper(self) -> Bool {
+// There's paint or tape on the paper.
+pub fn Press.has_picture(self) -> Bool {
   figures = @ledger()
-  figures.wet + figures.dry > 0
+  figures.wet + figures.dry > 0 or not @mask.is_empty()
 }
 
-// Every cell has as much of each pigment, whether it's wet or dry. The rollers don't count.
+// Nothing would change if this were swapped for a new sheet.
+pub fn Press.is_blank(self) -> Bool { @ledger().supplied == 0 and @mask.is_empty() }
+
+// Every cell has as much of each pigment, whether it's wet or dry, and the same cells are covered.
+// The paint on the rollers and on the tape doesn't count, since it isn't kept.
 pub fn Press.has_same_picture(self, other: Press) -> Bool {
   claim result == is_same_picture(self, other)
 
@@ -227,11 +232,11 @@ pub fn Press.has_same_picture(self, other: Press) -> Bool {
     if not pigment.sheet.has_same_picture(other.separations[index].sheet) { return false }
   }
 
-  true
+  @mask.covers_same_cells(other.mask)
 }
 
 pub spec fn is_same_picture(a: Press, b: Press) -> Bool {
-  every index, pigment in a.separations {
+  a.mask.covers_same_cells(b.mask) and every index, pigment in a.separations {
     every place: Place {
       pigment.sheet.cell(place).units() == b.separations[index].sheet.cell(place).units()
     }

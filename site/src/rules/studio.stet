@@ -8,14 +8,18 @@ import ./roller { Roller }
 import ./run { Run, Setup }
 import ./separation { is_airing, is_wipe }
 import ./sheet { open_ticks }
+import ./tape { Area, Outline, Rectangle, TapeTool }
 
-pub type Tool = brush(Brush) | stamp(Stamp) | roller(Setup)
+pub type Tool = brush(Brush) | stamp(Stamp) | roller(Setup) | tape(TapeTool)
 
 pub type Command =
   | begin(Tool, Point)
   | drag(Point)
   | pause
   | finish
+  // This ends a gesture too, but drops a rectangle that was being dragged out.
+  | break_off
+  | retape(TapeTool, Area)
   | air(ticks: u8)
   | dry_all
   | wipe(Roller)
@@ -27,7 +31,11 @@ pub type Command =
   | back_to_own
   | keep_shown
 
-type Gesture = idle | brushing(Brush, last: Point) | rolling(Run)
+type Gesture =
+  | idle
+  | brushing(Brush, last: Point)
+  | rolling(Run)
+  | outlining(TapeTool, first: Point, last: Point)
 
 // What Undo and Redo bring back.
 data Version { press: Press, set_aside: Press? }
@@ -42,8 +50,11 @@ pub type Studio {
   pub readonly draft: Int = 0,
   has_news: Bool = false,
   gesture: Gesture = :idle,
-  // The press as this gesture found it, until the gesture has done something that's worth undoing.
+  // The press as this gesture found it, until the gesture has changed the picture.
   untouched: Press? = none,
+  // This gesture is already a step to undo. One that has only put paint on tape is, though the
+  // picture is the same.
+  is_remembered: Bool = false,
   // A whole example is one step to undo, so that it can't crowd out the picture that it replaced.
   is_in_example: Bool = false,
   // The press that an example replaced. One with bare paper goes when the person changes the
@@ -61,13 +72,18 @@ pub fn Studio.run(self) -> Run? {
   if @gesture is :rolling(current) { current } else { none }
 }
 
+pub fn Studio.outline(self) -> Outline? {
+  :outlining(tool, first, last) = @gesture else return none
+  Outline { tool, rectangle: Rectangle.between(first, last) }
+}
+
 // An example isn't the person's work, so their own sheet stays the one that's kept.
 pub fn Studio.own_work(self) -> read Press {
   if @set_aside is some(own) { own } else { @press }
 }
 
 // The person has a picture of their own, and it isn't the one on show.
-pub fn Studio.is_own_waiting(self) -> Bool { @set_aside is some(own) and own.has_paint_on_paper() }
+pub fn Studio.is_own_waiting(self) -> Bool { @set_aside is some(own) and own.has_picture() }
 
 pub fn Studio.perform(edit self, command: Command) {
   // A roller's drag is one run, from when it's put down until something else is done. It keeps each
@@ -84,10 +100,18 @@ pub fn Studio.perform(edit self, command: Command) {
 
   claim if command is (:pause | :air(_)) { identical(@run(), old @run()) }
 
-  // The brush and the stamps only add wet paint.
+  // The brush and the stamps only add paint.
   claim if command is :begin(:brush(_) | :stamp(_), _) { is_painting(old @press, @press) }
   claim if command is :drag(_) and old @run() is none { is_painting(old @press, @press) }
-  claim if command is (:pause | :finish | :end_example) { identical(@press, old @press) }
+  claim if command is (:pause | :break_off | :end_example) { identical(@press, old @press) }
+
+  // A rectangle takes effect when it's lifted, and not before.
+  spec dragged = (old self).outline()
+  claim if command is :begin(:tape(_), _) or command is :drag(_) and dragged is not none {
+    identical(@press, old @press)
+  }
+
+  claim if command is :finish and dragged is none { identical(@press, old @press) }
 
   // Drying and wiping reach every pigment.
   claim every index, before in old @press.separations {
@@ -102,13 +126,15 @@ pub fn Studio.perform(edit self, command: Command) {
   }
 
   // Only these change the picture that's kept for the person.
-  claim if command is not (:begin(_, _) | :drag(_) | :new_sheet | :undo | :redo | :keep_shown) {
+  spec is_taping = command is :retape(_, _) or command is :finish and dragged is not none
+  claim if not is_taping
+      and command is not (:begin(_, _) | :drag(_) | :new_sheet | :undo | :redo | :keep_shown) {
     is_same_picture((old self).own_work(), @own_work())
   }
 
-  // If the person has paint on their paper when an example starts, their sheet is set aside whole.
-  // It stays so, whatever they do with the one on show, until they choose between the two.
-  claim if command is :start_example and (old self).own_work().has_paint_on_paper() {
+  // If the person has paint or tape on their paper when an example starts, their sheet is set aside
+  // whole. It stays so, whatever they do with the one on show, until they choose between the two.
+  claim if command is :start_example and (old self).own_work().has_picture() {
     @is_own_waiting() and identical(@own_work(), (old self).own_work())
   }
 
@@ -122,11 +148,14 @@ pub fn Studio.perform(edit self, command: Command) {
   }
 
   // Only time can pass during a gesture. Anything else lifts the tool first.
+  outlined = @outline()
   if command is not (:drag(_) | :pause | :air(_)) { @lift() }
   match command {
     :begin(tool, point) => @begin(tool, point)
     :drag(point) => @drag(point)
-    :pause | :finish => {}
+    :pause | :break_off => {}
+    :finish => if outlined is some(done) { @retape(done.tool, :within(done.rectangle)) }
+    :retape(tool, area) => @retape(tool, area)
     :air(ticks) => @press.air(ticks)
     :dry_all => @dry_all()
     :wipe(roller) => @wipe(roller)
@@ -152,6 +181,7 @@ fn Studio.begin(edit self, tool: Tool, point: Point) {
     :brush(brush) => @gesture = :brushing(brush, point)
     :stamp(stamp) => stamp.print(edit @press, point)
     :roller(setup) => @gesture = :rolling(Run(setup, point))
+    :tape(chosen) => @gesture = :outlining(chosen, point, point)
   }
 
   @drag(point)
@@ -165,27 +195,48 @@ fn Studio.drag(edit self, point: Point) {
       last = point
     }
     :rolling(current) => current.pull(edit @press, point)
-  }
-
-  if @has_begun_to_work() and @untouched.take() is some(before) and not @is_in_example {
-    @remember(before)
-
-    // Someone who has no picture waiting makes this one their own by working on it.
-    if not @is_own_waiting() {
-      @set_aside = none
-      @has_news = true
+    :outlining(_, _, last) => {
+      last = point
+      return
     }
   }
+
+  @note_work()
 }
 
-fn Studio.has_begun_to_work(self) -> Bool {
-  before = @untouched else return false
-  not @press.has_same_picture(before)
+fn Studio.retape(edit self, tool: TapeTool, area: Area) {
+  proved require @gesture is :idle
+
+  @untouched = copy @press
+  @press.retape(tool, area)
+  @note_work()
+  @lift()
+}
+
+// Makes a gesture a step to undo once it has changed anything, and news once it has changed the
+// picture.
+fn Studio.note_work(edit self) {
+  if @is_in_example { return }
+  before = @untouched else return
+  is_new_picture = not @press.has_same_picture(before)
+  if not @is_remembered and (is_new_picture or @press.ledger().on_tape != before.ledger().on_tape) {
+    @remember(before)
+    @is_remembered = true
+
+    // Someone who has no picture waiting makes this one their own by working on it.
+    if not @is_own_waiting() and @set_aside.take() is not none { @has_news = true }
+  }
+
+  if is_new_picture {
+    @untouched = none
+    if not @is_own_waiting() { @has_news = true }
+  }
 }
 
 fn Studio.lift(edit self) {
   @gesture = :idle
   @untouched = none
+  @is_remembered = false
 }
 
 fn Studio.dry_all(edit self) {
@@ -203,7 +254,7 @@ fn Studio.wipe(edit self, roller: Roller) {
 fn Studio.new_sheet(edit self) {
   proved require @gesture is :idle
 
-  if @press.ledger().supplied == 0 { return }
+  if @press.is_blank() { return }
   @change_sheet(Press(), set_aside: if @is_own_waiting() { copy @set_aside } else { none })
 }
 

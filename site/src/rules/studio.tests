@@ -26,7 +26,9 @@ fn wet_at(studio: Studio, point: Point) -> Int {
 }
 
 // A press is too large for a failed `expect` to print.
-fn have_same_paint(a: Press, b: Press) -> Bool { a.separations == b.separations }
+fn have_same_paint(a: Press, b: Press) -> Bool {
+  a.separations == b.separations and a.mask == b.mask
+}
 
 test "a steered straight run prints a circumference apart, however the pointer's moves arrive" {
   guide = each(Guide.freehand, Guide.straight)
@@ -128,6 +130,55 @@ test "a clean roller that's pulled over bare paper doesn't lose the redo" {
   expect not studio.history.can_undo() and studio.history.can_redo()
 }
 
+test "taping or peeling that changes nothing isn't a step, and isn't saved" {
+  var studio = Studio()
+  studio.perform(:retape(:tape, :margin))
+  dab(edit studio, at(100.0, 300.0))
+  studio.perform(:undo)
+  draft = studio.draft
+  for area in [Area.margin, :paint] { studio.perform(:retape(:tape, area)) }
+  trace_path(edit studio, :tape(:tape), [at(100.0, 100.0)])
+  trace_path(edit studio, :tape(:tape), [at(0.0, 0.0), at(40.0, 500.0)])
+  trace_path(edit studio, :tape(:peel), [at(40.0, 40.0), at(500.0, 500.0)])
+  expect studio.history.can_redo() and studio.draft == draft and undo_all(edit studio) == 1
+}
+
+test "a rectangle waits to be lifted, and anything else that ends its drag drops it" {
+  var studio = Studio()
+  for command in [
+    Command.begin(:tape(:tape), at(98.0, 52.0)),
+    :drag(at(12.0, 9.0)),
+    :air(9),
+    :pause,
+  ] {
+    studio.perform(command)
+  }
+
+  rectangle = Rectangle { left: 10, top: 10, right: 100, bottom: 50 }
+  expect studio.outline() == Outline { tool: :tape, rectangle } and studio.press.mask.is_empty()
+  ending = each(Command.finish, :break_off, :undo, :start_example)
+  for command in [ending, :finish] { studio.perform(command) }
+  expect studio.outline() is none
+  expect studio.press.mask.layer.total() == if ending is :finish { 90 * 40 } else { 0 }
+}
+
+test "a gesture is a step once it has painted tape, and is saved once it has reached the paper" {
+  tool = each(Tool.brush(Brush { color: :soot, radius: 4.0 }), bottle(:straight))
+  var studio = Studio()
+  dab(edit studio, at(100.0, 300.0))
+  trace_path(edit studio, bottle(:straight), [at(50.0, 300.0), at(200.0, 300.0)])
+  trace_path(edit studio, :tape(:tape), [at(0.0, 500.0), at(400.0, 700.0)])
+  draft = studio.draft
+  for command in [Command.begin(tool, at(100.0, 600.0)), :drag(at(380.0, 600.0)), :pause] {
+    studio.perform(command)
+  }
+
+  var stopped = copy studio
+  expect studio.press.ledger().on_tape > 0 and studio.draft == draft and undo_all(edit stopped) == 4
+  for command in [Command.drag(at(700.0, 600.0)), :finish] { studio.perform(command) }
+  expect studio.draft > draft and undo_all(edit studio) == 4
+}
+
 test "undo in the middle of a stroke ends it" {
   var studio = Studio()
   studio.perform(:begin(:brush(Brush { color: :soot, radius: 4.0 }), at(100.0, 100.0)))
@@ -192,6 +243,17 @@ test "light work keeps all 20 steps, even on a covered sheet or with one waiting
   expect undo_all(edit studio) == 20
 }
 
+test "tape, and the paint on it, count toward the size of a step" {
+  var press = Press()
+  meter = Meter(press)
+  for index in 0..sheet.tile_count {
+    press.cover(sheet.place_in_tile(index, 0))
+    for pigment in Pigment.all { press.lay(sheet.place_in_tile(index, 0), pigment, 1) }
+  }
+
+  expect meter.bytes(press) == 5 * 4 * 1200 * 800
+}
+
 const speck = Tool.stamp(Stamp { size: 1, stencils: [Stencil { color: :teal, coverage: [255] }] })
 
 test "each kind of change is one step to undo, which brings back every cell and drum" {
@@ -202,11 +264,18 @@ test "each kind of change is one step to undo, which brings back every cell and 
     [:begin(bottle(:freehand), start), :drag(end), :air(200), :drag(start), :finish],
     [:wipe(:bottle)],
     [:dry_all],
+    [:begin(:tape(:tape), start), :drag(end), :finish],
+    [:begin(:tape(:peel), at(200.0, 200.0)), :drag(end), :finish],
+    [:retape(:tape, :margin)],
+    [:retape(:tape, :paint)],
+    [:retape(:peel, :everywhere)],
+    [:begin(speck, at(270.0, 300.0)), :finish],
     [:new_sheet],
     [:start_example, :begin(speck, start), :dry_all, :begin(speck, end), :end_example],
   ]
   var studio = Studio()
   dab(edit studio, at(100.0, 300.0))
+  trace_path(edit studio, :tape(:tape), [at(250.0, 250.0), at(300.0, 350.0)])
   trace_path(edit studio, bottle(:straight), [start, end])
   studio.perform(:air(100))
   before = copy studio.press

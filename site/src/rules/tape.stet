@@ -49,6 +49,9 @@ fn nearest_edge(position: F64, limit: Int) -> Int {
   (from_corner + snap / 2) / snap * snap
 }
 
+// A rectangle that's being dragged out, and what will be done to it.
+pub data Outline { tool: TapeTool, rectangle: Rectangle }
+
 pub type Area = within(Rectangle) | margin | paint | everywhere
 
 // `units` is all the paint that the paper has there.
