@@ -24,8 +24,9 @@ main {
   grid-template:
     "header header header" auto
     "paints table  rack" min-content
-    "drying table  rack" auto
-    "drying ledger rack" 1fr
+    "drying table  rack" min-content
+    "tape   table  rack" auto
+    "tape   ledger rack" 1fr
     / 14rem minmax(0, var(--mat-width)) 16.5rem;
   justify-content: center;
   align-items: start;
@@ -50,6 +51,7 @@ main > header p { margin: 0.3rem 0 0; color: var(--faded) }
 .controls { display: contents }
 .paints { grid-area: paints }
 .drying { grid-area: drying }
+.masking { grid-area: tape }
 .rack { grid-area: rack }
 .table { grid-area: table }
 
@@ -71,14 +73,14 @@ main > header p { margin: 0.3rem 0 0; color: var(--faded) }
 #mat canvas { position: absolute; max-width: none }
 #overlay { inset: 0; width: 100%; height: 100% }
 
-#sheet {
+#sheet, #tape {
   left: calc(100% * 40 / 1280);
   top: calc(100% * 40 / 880);
   width: calc(100% * 1200 / 1280);
   height: calc(100% * 800 / 880);
-  background: #faf6ec;
-  box-shadow: 0 2px 8px rgb(0 0 0 / 0.45);
 }
+
+#sheet { background: #faf6ec; box-shadow: 0 2px 8px rgb(0 0 0 / 0.45) }
 
 /* The panels. */
 
@@ -149,6 +151,9 @@ main > header p { margin: 0.3rem 0 0; color: var(--faded) }
 .mark .gouges { fill: none; stroke: var(--raised); stroke-linecap: round }
 .roller small { color: var(--faded); font-size: 0.75rem }
 
+.areas { display: flex; flex-wrap: wrap; gap: 0.4rem }
+.areas button { flex: 1 1 auto; padding-inline: 0.4rem }
+
 /* A larger drum is drawn larger, but not to scale, or the smallest would be too small to read. */
 .shelf { display: grid; place-items: center; width: 100%; margin-bottom: 0.3rem }
 .rack canvas { background: #e8e3d6 }
@@ -179,6 +184,7 @@ main > header p { margin: 0.3rem 0 0; color: var(--faded) }
 .wet { --part: #5db2f0 }
 .dry { --part: #cbbfa8 }
 .carried { --part: #f0a832 }
+.taped { --part: #6fd0b4 }
 .wiped { --part: #d9714e }
 
 .bar { display: flex; height: 0.5rem; overflow: hidden; border-radius: 1rem; background: var(--raised) }
@@ -211,6 +217,7 @@ main > header p { margin: 0.3rem 0 0; color: var(--faded) }
       "table  table"
       "paints rack"
       "drying rack"
+      "tape   rack"
       "ledger ledger"
       / 1fr 1fr;
   }
@@ -238,7 +245,7 @@ main > header p { margin: 0.3rem 0 0; color: var(--faded) }
 }
 
 @media (width < 40rem) {
-  main { grid-template: "header" "table" "paints" "rack" "drying" "ledger" / minmax(0, 1fr); padding-inline: 0.5rem }
+  main { grid-template: "header" "table" "paints" "rack" "drying" "tape" "ledger" / minmax(0, 1fr); padding-inline: 0.5rem }
   main > header p { display: none }
   h1 { font-size: 1.35rem }
   .toolbar { gap: 0.1rem }

@@ -14,6 +14,7 @@ import ./views/mat { Mat }
 import ./views/notices { Notices }
 import ./views/paints { Paints }
 import ./views/rack { Rack }
+import ./views/tape_panel { TapePanel }
 import ./views/toolbar { Toolbar }
 
 const config = site.Config { base: "./", wasm: ["site/src/engine"] }
@@ -33,7 +34,7 @@ claim never uses session.send except [
 // An example plays for anyone who has no sheet of their own, and hasn't already begun one.
 task welcome {
   await until session.is_ready
-  if session.report.ledger.supplied == 0 and not session.report.can_undo {
+  if session.report.is_blank and not session.report.can_undo {
     demonstration.start(:procession)
   }
 }
@@ -55,6 +56,7 @@ view Page() {
       <Paints/>
       <Rack/>
       <DryingPanel/>
+      <TapePanel/>
     </div>
     <LedgerBar ledger={session.report.ledger}/>
     <toasts.ToastList/>

@@ -9,11 +9,11 @@ test "paint stays wet for as long as the button says" {
   tab = open_blank_sheet()
   tab.click(label)
   dab(tab, 100.0, 100.0)
-  total = ledger(tab)[4]
+  total = ledger(tab)[5]
   wait(time - 1s)
-  expect ledger(tab) == [total, 0, 0, 0, total]
+  expect ledger(tab) == [total, 0, 0, 0, 0, total]
   wait(2s)
-  expect ledger(tab) == [0, total, 0, 0, total]
+  expect ledger(tab) == [0, total, 0, 0, 0, total]
 }
 
 test "paint can be kept wet, and doesn't dry in a hidden tab" {

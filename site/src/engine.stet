@@ -2,6 +2,7 @@
 // commands go in and only pictures and figures come out.
 import ./picture/drum_picture
 import ./picture/sheet_picture { Look, Patch, SheetPicture }
+import ./picture/tape_picture { TapePicture }
 import ./rules/keepsake
 import ./rules/point { Point }
 import ./rules/press { Ledger, Press }
@@ -10,7 +11,7 @@ import ./rules/run { Setup }
 import ./rules/steering { Stance, position_of }
 import ./rules/studio { Command, Studio }
 
-pub unique type Engine { studio: Studio, picture: SheetPicture }
+pub unique type Engine { studio: Studio, picture: SheetPicture, tape: TapePicture = TapePicture() }
 
 // A roller that's on the paper.
 pub data Rolling { setup: Setup, stance: Stance, hand: Point, steps: Int }
@@ -24,6 +25,8 @@ pub data Report {
   rolling: Rolling? = none,
   ledger: Ledger = Ledger {},
   drums: List<Drum> = List.filled(Roller.all.size, Drum {}),
+  has_tape: Bool = false,
+  is_blank: Bool = true,
   can_undo: Bool = false,
   can_redo: Bool = false,
   is_own_waiting: Bool = false,
@@ -51,6 +54,8 @@ export fn perform(edit engine: Engine, commands: [Command]) -> Report {
     rolling: rolling_in(engine.studio),
     ledger: press.ledger(),
     drums: Roller.all.map(roller => drum_of(press, roller)),
+    has_tape: not press.mask.is_empty(),
+    is_blank: press.is_blank(),
     can_undo: engine.studio.history.can_undo(),
     can_redo: engine.studio.history.can_redo(),
     is_own_waiting: engine.studio.is_own_waiting(),
@@ -63,6 +68,10 @@ export fn sheet_changes(edit engine: Engine, fades_dry_paint: Bool) -> List<Patc
     edition: engine.studio.edition,
     fades_dry_paint,
   })
+}
+
+export fn tape_changes(edit engine: Engine, fades_dry_paint: Bool) -> List<Patch> {
+  engine.tape.changes(engine.studio.press, Look { edition: engine.studio.edition, fades_dry_paint })
 }
 
 export fn unwrapped(engine: Engine, roller: Roller) -> Patch {

@@ -63,7 +63,7 @@ pub fn color_at(tab: BrowserTab, x: F64, y: F64) -> TestColor {
   tab.color_at(css("#sheet"), (x + 0.5) * scale, (y + 0.5) * scale)
 }
 
-// The figures under the sheet: wet, dry, on rollers, on the rag, and in all.
+// The figures under the sheet: wet, dry, on rollers, on tape, on the rag, and in all.
 pub fn ledger(tab: BrowserTab) -> List<Int> {
   tab.texts(css(".ledger dd"))
     .map(text => text.replace(",", "").to_int() else panic("not a number"))
@@ -75,3 +75,17 @@ pub fn notices(tab: BrowserTab) -> List<Text> { tab.texts(css(".notices p")) }
 
 // This is true of any clear mark in a color that isn't yellow.
 pub fn is_inked(tab: BrowserTab, x: F64, y: F64) -> Bool { color_at(tab, x, y).g < 215 }
+
+// Tape has a clear canvas of its own, over the sheet's.
+pub fn tape_at(tab: BrowserTab, x: F64, y: F64) -> TestColor {
+  scale = zoom(tab)
+  tab.color_at(css("#tape"), (x + 0.5) * scale, (y + 0.5) * scale)
+}
+
+pub fn is_taped(tab: BrowserTab, x: F64, y: F64) -> Bool { tape_at(tab, x, y).a > 0 }
+
+pub fn press_and_read(tab: BrowserTab, button: Str) -> List<Int> {
+  tab.click(button)
+  next_frame()
+  ledger(tab)
+}

@@ -33,7 +33,7 @@ test "the sheet is there after a reload, dry, and no example plays over it" {
   on_sheet = ledger(tab)[0]
   come_back(tab)
   expect is_inked(tab, 100.0, 300.0) and is_inked(tab, 250.0, 300.0)
-  expect ledger(tab) == [0, on_sheet, 0, 0, on_sheet]
+  expect ledger(tab) == [0, on_sheet, 0, 0, 0, on_sheet]
 }
 
 test "what was undone stays undone, and watching an example doesn't replace the kept sheet" {
@@ -82,7 +82,7 @@ test "painting on an example, or a new sheet over it, doesn't replace the kept s
   )
 
   come_back(tab)
-  expect is_inked(tab, 30.0, 30.0) and ledger(tab) == [0, one_dab, 0, 0, one_dab]
+  expect is_inked(tab, 30.0, 30.0) and ledger(tab) == [0, one_dab, 0, 0, 0, one_dab]
   expect notices(tab) == []
 }
 

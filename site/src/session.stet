@@ -31,15 +31,12 @@ pub fn fade_dry_paint(is_on: Bool) {
   @is_drawn = false
 }
 
-pub fn run(canvas: HTMLCanvasElement) {
-  pen = canvas.get_context("2d") else return
+pub fn run(sheet: HTMLCanvasElement, tape: HTMLCanvasElement) {
   var running = await keeping.load()
   loop {
     latest = engine.perform(edit running, replace(edit @commands, []))
-    for patch in engine.sheet_changes(edit running, @fades_dry_paint) {
-      pen.put_image_data(image_of(patch), patch.x, patch.y)
-    }
-
+    patch_up(sheet, engine.sheet_changes(edit running, @fades_dry_paint))
+    patch_up(tape, engine.tape_changes(edit running, @fades_dry_paint))
     for roller in Roller.all {
       if not @is_ready or latest.drum(roller) != @report.drum(roller) { unwrap(running, roller) }
     }
@@ -53,6 +50,11 @@ pub fn run(canvas: HTMLCanvasElement) {
     _ = await Window.next_frame()
     await until not @is_drawn
   }
+}
+
+fn patch_up(canvas: HTMLCanvasElement, patches: [Patch]) {
+  pen = canvas.get_context("2d") else return
+  for patch in patches { pen.put_image_data(image_of(patch), patch.x, patch.y) }
 }
 
 fn unwrap(running: Engine, roller: Roller) {

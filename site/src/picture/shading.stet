@@ -50,7 +50,9 @@ pub fn tint(background: Rgb, mix: Mix, strength: F64) -> Rgb {
 pub fn Rgb.toward(self, other: Rgb, amount: F64) -> Rgb { self + (other - self) * amount }
 
 // Red, green, blue and opacity, as a canvas takes them.
-pub fn Rgb.bytes(self) -> [u8; 4] { [byte(@r), byte(@g), byte(@b), 255] }
+pub fn Rgb.bytes(self, opacity: F64 = 1.0) -> [u8; 4] {
+  [byte(@r), byte(@g), byte(@b), byte(opacity)]
+}
 
 fn byte(level: F64) -> u8 { u8((level * 255.0 + 0.5).to_int_clamped(0, 255)) }
 

@@ -1,4 +1,4 @@
-// The cutting mat, with the sheet on it and the tool in hand above that.
+// The cutting mat, with the sheet on it, then its tape, and the tool in hand above that.
 import browser
 import ../choices
 import ../drawing/overlay { Scene }
@@ -40,8 +40,9 @@ pub view Mat() {
       height={sheet.height}
       role="img"
       aria-label="The sheet"
-      on.mount={await session.run(element)}
+      on.mount={await session.run(element, document.element("canvas#tape"))}
     ></canvas>
+    <canvas id="tape" width={sheet.width} height={sheet.height} aria-hidden="true"></canvas>
     <canvas
       id="overlay"
       width={hand.mat_width}

@@ -18,7 +18,7 @@ test "Back to my sheet brings it back as it was left, and can be undone" {
   border = ledger(tab)
   tab.click("Back to my sheet")
   next_frame()
-  expect ledger(tab) == [one_dab, 0, 0, 0, one_dab] and notices(tab) == []
+  expect ledger(tab) == [one_dab, 0, 0, 0, 0, one_dab] and notices(tab) == []
   expect is_inked(tab, 30.0, 30.0) and not is_inked(tab, 200.0, 660.0)
   tab.click("Undo")
   next_frame()

@@ -14,7 +14,7 @@ fn color_on(tab: BrowserTab, id: Str, across: F64, down: F64) -> TestColor {
 // The percentage of the bar under the sheet that each of its parts takes up.
 fn bar_shares(tab: BrowserTab) -> List<Int> {
   whole = tab.bounding_box(css(".bar")).width
-  ["wet", "dry", "carried", "wiped"].map(part => {
+  ["wet", "dry", "carried", "taped", "wiped"].map(part => {
     (100.0 * tab.bounding_box(css(".bar .{part}")).width / whole).round().to_int_clamped()
   })
 }
@@ -51,24 +51,33 @@ test "the unwrapped views show a mark on the roller that took it, and on no othe
 
 test "the figures follow the paint from the sheet to the roller and the rag" {
   tab = open_blank_sheet()
-  expect ledger(tab) == [0, 0, 0, 0, 0]
+  expect ledger(tab) == [0, 0, 0, 0, 0, 0]
   pick_up_a_dot(tab)
-  [wet, dry, carried, wiped, total] = ledger(tab) else panic("there are five figures")
+  [wet, dry, carried, 0, wiped, total] = ledger(tab) else panic("there are six figures")
 
   // A dot of radius 6 is about 104 full coats, and the roller takes half, rounded up in each cell.
   expect 1_000_000 < total < 1_080_000
   expect wet + carried == total and 0 <= carried - wet < 140 and dry == 0 and wiped == 0
   expect tab.texts(css(".unwrapped small")) == ["{carried.with_commas()} units"]
 
-  expect bar_shares(tab) == [50, 0, 50, 0]
+  expect bar_shares(tab) == [50, 0, 50, 0, 0]
 
   tab.click("Wipe")
   next_frame()
-  expect ledger(tab) == [wet, 0, 0, carried, total]
+  expect ledger(tab) == [wet, 0, 0, 0, carried, total]
   expect color_on(tab, "unwrapped", 0.5, 0.25).g > 215 and tab.is_disabled("Wipe")
   tab.click("Dry it now")
   next_frame()
-  expect bar_shares(tab) == [0, 50, 0, 50]
+  expect bar_shares(tab) == [0, 50, 0, 0, 50]
+}
+
+test "paint on tape has a figure of its own, and its part of the bar" {
+  tab = open_blank_sheet()
+  tab.click("Tape the margin")
+  for x in [20.0, 100.0, 200.0, 300.0] { dab(tab, x, 300.0) }
+  expect tab.texts(css(".ledger dt"))
+    == ["Wet", "Dry", "On rollers", "On tape", "On the rag", "Units in all"]
+  expect bar_shares(tab) == [75, 0, 0, 25, 0]
 }
 
 test "a roller keeps its paint when it's lifted, and prints it elsewhere" {

@@ -10,7 +10,7 @@ import ./help { Help }
 
 pub view Toolbar() {
   var shows_help = false
-  live is_blank = session.report.ledger.supplied == 0
+  live is_blank = session.report.is_blank
 
   <div class="toolbar">
     <button

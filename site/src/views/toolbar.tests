@@ -1,6 +1,6 @@
 import test_tabs { BrowserTab, wait }
 import ../helpers {
-  color_at, dab, drag_through, is_inked, ledger, next_frame, open_blank_sheet, play_to_end,
+  color_at, dab, drag_through, is_inked, ledger, next_frame, open_blank_sheet, play_to_end, press_and_read,
 }
 
 with test_tabs
@@ -19,12 +19,6 @@ test "undo and redo take a run off the sheet and put it back" {
   tab.click("Redo")
   next_frame()
   expect is_inked(tab, 250.0, 300.0) and not tab.is_visible("Clean")
-}
-
-fn press_and_read(tab: BrowserTab, button: Str) -> List<Int> {
-  tab.click(button)
-  next_frame()
-  ledger(tab)
 }
 
 // To and fro across the whole sheet, at this many levels.
@@ -116,7 +110,7 @@ test "20 light steps can all be undone" {
   tab.click("Straight")
   for _ in 0..19 { drag_through(tab, [(30.0, 400.0), (1200.0, 400.0)]) }
   for _ in 0..19 { tab.click("Undo") }
-  expect press_and_read(tab, "Undo") == [0, 0, 0, 0, 0]
+  expect press_and_read(tab, "Undo") == [0, 0, 0, 0, 0, 0]
 }
 
 test "a new sheet is blank, and can be undone from the keyboard" {
@@ -125,7 +119,7 @@ test "a new sheet is blank, and can be undone from the keyboard" {
   dab(tab, 100.0, 300.0)
   tab.click("New sheet")
   next_frame()
-  expect not is_inked(tab, 100.0, 300.0) and ledger(tab) == [0, 0, 0, 0, 0]
+  expect not is_inked(tab, 100.0, 300.0) and ledger(tab) == [0, 0, 0, 0, 0, 0]
   tab.press("ctrl+z")
   next_frame()
   expect is_inked(tab, 100.0, 300.0)
