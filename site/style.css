@@ -145,12 +145,14 @@ main > header p { margin: 0.3rem 0 0; color: var(--faded) }
 :is(.mark, .roller)[aria-pressed="true"] { box-shadow: inset 0 0 0 2px var(--chosen) }
 
 .brush { grid-column: 1 / -1; display: flex; justify-content: center; gap: 0.5rem; min-height: 2.6rem }
-.mark svg:not(.brush *) { width: 2.5rem; height: 2.5rem }
+.marks svg:not(.brush *) { width: 2.5rem; height: 2.5rem }
 .mark .body { fill: var(--chalk) }
 .mark .trimmings { fill: var(--chosen) }
 .mark .gouges { fill: none; stroke: var(--raised); stroke-linecap: round }
 .roller small { color: var(--faded); font-size: 0.75rem }
 
+.tape-tools { display: grid; grid-template-columns: 1fr 1fr; gap: 0.4rem }
+.tape-tools .mark { display: flex; justify-content: center; gap: 0.5rem; min-height: 2.6rem }
 .areas { display: flex; flex-wrap: wrap; gap: 0.4rem }
 .areas button { flex: 1 1 auto; padding-inline: 0.4rem }
 

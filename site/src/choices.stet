@@ -6,11 +6,14 @@ import ./rules/roller { Pressure, Roller }
 import ./rules/run { Setup }
 import ./rules/steering { Guide }
 import ./rules/studio { Tool }
+import ./rules/tape { TapeTool }
 import ./shapes { Block, Shape }
 
-pub type Held = brush(Brush) | block(Block) | roller(Setup)
+pub type Held = brush(Brush) | block(Block) | roller(Setup) | tape(TapeTool)
 
-pub var is_rolling = false
+pub type Job = painting | rolling | taping(TapeTool)
+
+pub var job = Job.painting
 pub var color = Color.midnight
 
 // This is none for the brush.
@@ -20,10 +23,11 @@ pub var stamp_millimeters = 52
 pub var setup = Setup { roller: :bottle, guide: :freehand, pressure: :firm }
 
 // A cell is half a millimeter across.
-pub live held: Held = match @shape {
-  _ if @is_rolling => :roller(@setup)
-  some(chosen) => :block(Block { shape: chosen, color: @color, size: 2 * @stamp_millimeters })
-  none => :brush(Brush { color: @color, radius: F64(@brush_millimeters) })
+pub live held: Held = match (@job, @shape) {
+  (:rolling, _) => :roller(@setup)
+  (:taping(chosen), _) => :tape(chosen)
+  (:painting, some(chosen)) => :block(Block { shape: chosen, color: @color, size: 2 * @stamp_millimeters })
+  (:painting, none) => :brush(Brush { color: @color, radius: F64(@brush_millimeters) })
 }
 
 pub fn tool() -> Tool {
@@ -31,6 +35,7 @@ pub fn tool() -> Tool {
     :brush(brush) => :brush(brush)
     :block(chosen) => :stamp(block.cut(chosen))
     :roller(chosen) => :roller(chosen)
+    :tape(chosen) => :tape(chosen)
   }
 }
 
@@ -42,18 +47,18 @@ pub fn pick_block(chosen: Block) {
 
 pub fn pick_shape(chosen: Shape?) {
   @shape = chosen
-  @is_rolling = false
+  @job = :painting
 }
 
-// Someone who chooses a color or a size means to paint with it, so these put the roller down.
+// Someone who chooses a color or a size means to paint with it, so these put other tools down.
 pub fn pick_color(chosen: Color) {
   @color = chosen
-  @is_rolling = false
+  @job = :painting
 }
 
 pub fn pick_size(millimeters: Int) {
   if @shape is none { @brush_millimeters = millimeters } else { @stamp_millimeters = millimeters }
-  @is_rolling = false
+  @job = :painting
 }
 
 pub fn pick_roller(roller: Roller) { set_up(Setup { ..@setup, roller }) }
@@ -62,5 +67,7 @@ pub fn pick_pressure(pressure: Pressure) { set_up(Setup { ..@setup, pressure }) 
 
 pub fn set_up(chosen: Setup) {
   @setup = chosen
-  @is_rolling = true
+  @job = :rolling
 }
+
+pub fn pick_tape(chosen: TapeTool) { @job = :taping(chosen) }

@@ -13,9 +13,9 @@ pub var playing: Example? = none
 
 pub fn start(example: Example) {
   // A finger that was left down would steer the example's roller.
-  claim before session.send(command) { command is :finish or hand.lift() returned _ }
+  claim before session.send(command) { command is :break_off or hand.break_off() returned _ }
 
-  hand.lift()
+  hand.break_off()
   session.send(:start_example)
   @playing = example
   play(example)

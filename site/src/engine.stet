@@ -10,6 +10,7 @@ import ./rules/roller { Roller }
 import ./rules/run { Setup }
 import ./rules/steering { Stance, position_of }
 import ./rules/studio { Command, Studio }
+import ./rules/tape { Outline }
 
 pub unique type Engine { studio: Studio, picture: SheetPicture, tape: TapePicture = TapePicture() }
 
@@ -23,6 +24,7 @@ pub data Drum { units: Int = 0, nip_column: Int = 0, fingerprint: u32 = 0 }
 // All that the page shows of the studio, apart from its pictures.
 pub data Report {
   rolling: Rolling? = none,
+  outline: Outline? = none,
   ledger: Ledger = Ledger {},
   drums: List<Drum> = List.filled(Roller.all.size, Drum {}),
   has_tape: Bool = false,
@@ -52,6 +54,7 @@ export fn perform(edit engine: Engine, commands: [Command]) -> Report {
   press = engine.studio.press
   Report {
     rolling: rolling_in(engine.studio),
+    outline: engine.studio.outline(),
     ledger: press.ledger(),
     drums: Roller.all.map(roller => drum_of(press, roller)),
     has_tape: not press.mask.is_empty(),

@@ -3,6 +3,7 @@ import ./choices
 import ./demonstration
 import ./rules/point { Point }
 import ./rules/sheet
+import ./rules/studio { Command }
 import ./session
 
 // The mat shows this many cells all round the sheet, so that a run can begin off the paper.
@@ -31,7 +32,11 @@ pub fn move(event: PointerEvent) {
 }
 
 pub fn release(event: PointerEvent) {
-  if @holder == :pointer(event.id) { lift() }
+  if @holder == :pointer(event.id) { lift(:finish) }
+}
+
+pub fn cancel(event: PointerEvent) {
+  if @holder == :pointer(event.id) { break_off() }
 }
 
 pub fn leave() {
@@ -55,7 +60,7 @@ pub fn press_key(event: KeyEvent) {
 }
 
 pub fn lose_focus() {
-  if @holder == :keyboard { lift() }
+  if @holder == :keyboard { break_off() }
   leave()
 }
 
@@ -68,11 +73,11 @@ fn nudge(from: Point, across: F64, down: F64) {
 }
 
 fn toggle(here: Point) {
-  if @holder == :keyboard { return lift() }
+  if @holder == :keyboard { return lift(:finish) }
   put_down(:keyboard, here)
 
   // A stamp has done its work as soon as it lands.
-  if choices.held is :block(_) { lift() }
+  if choices.held is :block(_) { lift(:finish) }
 }
 
 fn put_down(by: Holder, point: Point) {
@@ -86,8 +91,13 @@ fn move_to(point: Point) {
   if @holder != :nobody { session.send(:drag(point)) }
 }
 
-pub fn lift() {
-  if replace(edit @holder, :nobody) != :nobody { session.send(:finish) }
+// Takes the tool out of a hand that hasn't lifted it, so a rectangle of tape has no effect.
+pub fn break_off() { lift(:break_off) }
+
+fn lift(ending: Command) {
+  proved require ending is (:finish | :break_off)
+
+  if replace(edit @holder, :nobody) != :nobody { session.send(ending) }
 }
 
 // A key can leave the tool down for good, so keeping the sheet can't wait until it's lifted.
@@ -103,7 +113,7 @@ task report_pause {
 task lift_on_blur {
   loop {
     await Window.wait_for(["blur"])
-    lift()
+    break_off()
   }
 }
 

@@ -105,6 +105,7 @@ test "the help lists the keys, and closes" {
   tab.click("How it works")
   expect tab.is_visible("Wipe the roller")
   expect tab.has_text(css(".help"), "A roller lifts about half of the wet paint")
+  expect tab.has_text(css(".help"), "Masking tape keeps paint off the paper")
   tab.press("escape")
   expect not tab.is_visible("Wipe the roller")
 }

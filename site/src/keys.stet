@@ -4,8 +4,9 @@ import ./choices
 import ./demonstration
 import ./hand
 import ./rules/roller { Roller }
+import ./rules/tape { TapeTool }
 
-pub type Action = brush | roller(Roller) | wipe | dry | undo | redo
+pub type Action = brush | roller(Roller) | tape(TapeTool) | wipe | dry | undo | redo
 
 pub const commands: List<Command<Action>> = [
   Command { id: :brush, label: "Brush", keys: "b" },
@@ -13,6 +14,8 @@ pub const commands: List<Command<Action>> = [
   Command { id: :roller(:spool), label: "Spool", keys: "2" },
   Command { id: :roller(:bottle), label: "Bottle", keys: "3" },
   Command { id: :roller(:barrel), label: "Barrel", keys: "4" },
+  Command { id: :tape(:tape), label: "Tape", keys: "t" },
+  Command { id: :tape(:peel), label: "Peel", keys: "p" },
   Command { id: :wipe, label: "Wipe the roller", keys: "w" },
   Command { id: :dry, label: "Dry the sheet", keys: "d" },
   Command { id: :undo, label: "Undo", keys: "mod+z" },
@@ -24,10 +27,11 @@ var listener = Listener()
 pub fn press(event: KeyEvent) {
   chosen = @listener.press(event, commands) else return
   demonstration.stop()
-  hand.lift()
+  hand.break_off()
   match chosen {
     :brush => choices.pick_shape(none)
     :roller(roller) => choices.pick_roller(roller)
+    :tape(tool) => choices.pick_tape(tool)
     :wipe => demonstration.interrupt_with(:wipe(choices.setup.roller))
     :dry => demonstration.interrupt_with(:dry_all)
     :undo => demonstration.interrupt_with(:undo)

@@ -7,10 +7,11 @@ import ../hand { margin, mat_height, mat_width }
 import ../rules/point { Point }
 import ../rules/run { Setup }
 import ../rules/steering { Stance, ring_center }
+import ../rules/tape { Outline, Rectangle, TapeTool }
 import ./block
 import ./brayer
 
-pub type Scene = nothing | hovering(Held, Point) | rolling(Rolling)
+pub type Scene = nothing | hovering(Held, Point) | rolling(Rolling) | outlining(Outline, hand: Point?)
 
 const guide_color = "rgb(120 110 95 / 0.75)"
 
@@ -31,6 +32,11 @@ pub fn draw(pen: CanvasRenderingContext2D, scene: Scene) {
       pen.global_alpha = 0.6
       brayer.draw(pen, setup.roller, stance, stance.middle)
     }
+    :hovering(:tape(tool), point) => draw_corner(pen, tool, point)
+    :outlining(outline, held_at) => {
+      draw_outline(pen, outline)
+      if held_at is some(point) { draw_corner(pen, outline.tool, point) }
+    }
     :rolling(rolling) => {
       draw_guide(pen, rolling.setup, rolling.stance)
       brayer.draw(pen, rolling.setup.roller, rolling.stance, rolling.hand)
@@ -38,6 +44,35 @@ pub fn draw(pen: CanvasRenderingContext2D, scene: Scene) {
   }
 
   pen.restore()
+}
+
+fn draw_outline(pen: CanvasRenderingContext2D, outline: Outline) {
+  Rectangle { left, top, right, bottom } = outline.rectangle
+  pen.begin_path()
+  pen.rect(F64(left) - 0.5, F64(top) - 0.5, right - left, bottom - top)
+  stroke_boldly(pen, outline.tool)
+}
+
+// A cross marks where a corner would snap to.
+fn draw_corner(pen: CanvasRenderingContext2D, tool: TapeTool, point: Point) {
+  corner = Rectangle.between(point, point)
+  (x, y) = (F64(corner.left) - 0.5, F64(corner.top) - 0.5)
+  pen.begin_path()
+  pen.move_to(x - 12.0, y)
+  pen.line_to(x + 12.0, y)
+  pen.move_to(x, y - 12.0)
+  pen.line_to(x, y + 12.0)
+  stroke_boldly(pen, tool)
+}
+
+// A pale rim makes the line show on dark paint, and on a small screen.
+fn stroke_boldly(pen: CanvasRenderingContext2D, tool: TapeTool) {
+  pen.stroke_style = "rgb(255 255 255 / 0.8)"
+  pen.line_width = 7
+  pen.stroke()
+  pen.stroke_style = if tool == :tape { "#14708c" } else { "#b5482b" }
+  pen.line_width = 3
+  pen.stroke()
 }
 
 // The lines show the two edges of the track that the roller will cover.

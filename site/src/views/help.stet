@@ -20,6 +20,20 @@ pub view Help(on.close) {
       " takes it round the middle of the sheet in a whole number of turns."
     </p>
     <p>
+      "Masking tape keeps paint off the paper, and no roller lifts paint from it or from under it. "
+      "Drag a rectangle with "
+      <b>"Tape"</b>
+      " to cover it, or with "
+      <b>"Peel"</b>
+      " to uncover it. Its edges snap to 5 mm. "
+      <b>"Tape the margin"</b>
+      " covers the outer 20 mm, "
+      <b>"Mask the paint"</b>
+      " covers what you've painted, and "
+      <b>"Peel it all"</b>
+      " takes everything off. Paint on peeled tape goes to the rag, and a saved picture has no tape."
+    </p>
+    <p>
       "On the sheet, the arrow keys move the tool, in fine steps if you hold Shift. Space puts it "
       "down or lifts it."
     </p>

@@ -38,3 +38,18 @@ test "the turns of a run are counted while it lasts" {
   next_frame()
   expect tab.count(css(".hint output")) == 0
 }
+
+test "the hint explains the tape tools, and that a roller lifts nothing through tape" {
+  tab = open_blank_sheet()
+  dab(tab, 100.0, 100.0)
+  tab.click("Peel")
+  expect hint(tab) == "There's no tape to peel yet. Lay some first."
+  tab.click("Tape")
+  expect hint(tab) == "Drag from corner to corner to cover part of the paper with tape."
+  drag_through(tab, [(50.0, 50.0), (150.0, 150.0)])
+  tab.click("Peel")
+  expect hint(tab) == "Drag from corner to corner to peel the tape there."
+  tab.click("Spool")
+  expect hint(tab)
+    == "Drag the Spool through a wet mark. It lifts nothing from tape, or from under it."
+}

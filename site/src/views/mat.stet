@@ -6,10 +6,11 @@ import ../hand
 import ../rules/sheet
 import ../session
 
-live scene: Scene = match (session.report.rolling, hand.position) {
-  (some(rolling), _) => :rolling(rolling)
-  (none, some(point)) => :hovering(choices.held, point)
-  (none, none) => :nothing
+live scene: Scene = match (session.report.rolling, session.report.outline, hand.position) {
+  (some(rolling), _, _) => :rolling(rolling)
+  (none, some(outline), point) => :outlining(outline, point)
+  (none, none, some(point)) => :hovering(choices.held, point)
+  (none, none, none) => :nothing
 }
 
 pub view Mat() {
@@ -31,7 +32,7 @@ pub view Mat() {
     on.pointerdown={hand.press(event)}
     on.pointermove={hand.move(event)}
     on.pointerup={hand.release(event)}
-    on.pointercancel={hand.release(event)}
+    on.pointercancel={hand.cancel(event)}
     on.pointerleave={hand.leave()}
   >
     <canvas

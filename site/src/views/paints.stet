@@ -42,7 +42,7 @@ live fit = match smallest_for(2 * choices.stamp_millimeters) {
   none => ""
 }
 
-fn is_held(shape: Shape?) -> Bool { not choices.is_rolling and choices.shape == shape }
+fn is_held(shape: Shape?) -> Bool { choices.job == :painting and choices.shape == shape }
 
 view StampButton(shape: Shape) {
   live outline = shape.outline()

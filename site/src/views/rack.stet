@@ -40,7 +40,7 @@ view RollerButton(roller: Roller) {
   <button
     class="plain roller"
     aria-label={roller.label}
-    aria-pressed={choices.is_rolling and choices.setup.roller == roller}
+    aria-pressed={choices.job == :rolling and choices.setup.roller == roller}
     on.click={choices.pick_roller(roller)}
   >
     <span class="shelf">

@@ -1,6 +1,7 @@
-import test_tabs
+import test_tabs { BrowserTab, css }
 import ../helpers {
-  dab, is_inked, is_taped, ledger, next_frame, one_dab, open_blank_sheet, press_and_read, tape_at,
+  dab, is_inked, is_taped, ledger, next_frame, one_dab, open_blank_sheet, point_at, press_and_read,
+  tape_at, zoom,
 }
 
 with test_tabs
@@ -34,4 +35,71 @@ test "masking the paint protects it, and peeling it all takes the tape's paint t
   expect added > 0 and ledger(tab) == [one_dab, 0, 0, added, 0, one_dab + added]
   expect press_and_read(tab, "Peel it all") == [one_dab, 0, 0, 0, added, one_dab + added]
   expect not is_taped(tab, 100.0, 300.0) and is_inked(tab, 100.0, 300.0)
+}
+
+// Whether the overlay has the left side of a rectangle that starts at column 100.
+fn shows_outline(tab: BrowserTab) -> Bool {
+  next_frame()
+  tab.color_at(css("#overlay"), 140.0 * zoom(tab), 460.0 * zoom(tab)).a > 0
+}
+
+test "a rectangle is outlined while a pointer, a finger or the keys drag it, and laid on lifting" {
+  set_time_limit(120s)
+  holder = each("pointer", "finger", "keys")
+  tab = open_blank_sheet()
+  (mat, scale) = (css("#mat"), zoom(tab))
+  tab.press("t")
+  expect tab.attribute("Tape", "aria-pressed") == "true"
+    and tab.attribute("Brush", "aria-pressed") == "false"
+  if holder == "pointer" {
+    point_at(tab, 97.0, 403.0)
+    tab.pointer_down()
+    point_at(tab, 132.0, 438.0)
+  } else if holder == "finger" {
+    tab.finger_down(mat, 137.0 * scale, 443.0 * scale)
+    tab.finger_move(mat, 172.0 * scale, 478.0 * scale)
+  } else {
+    tab.press_in(mat, "space")
+    for _ in 0..3 { tab.press("right") }
+    for _ in 0..4 { tab.press("down") }
+  }
+
+  expect shows_outline(tab) and not is_taped(tab, 110.0, 420.0)
+  match holder {
+    "pointer" => tab.pointer_up()
+    "finger" => tab.finger_up()
+    else => tab.press("space")
+  }
+
+  expect not shows_outline(tab)
+  expect [99.0, 100.0, 129.0, 130.0].map(x => is_taped(tab, x, 420.0)) == [false, true, true, false]
+  expect [399.0, 400.0, 439.0, 440.0].map(y => is_taped(tab, 110.0, y))
+    == [false, true, true, false]
+}
+
+test "a rectangle is dropped if the touch is canceled, or a key changes the tool" {
+  tab = open_blank_sheet()
+  tab.click("Tape")
+  tab.finger_down(css("#mat"), 140.0 * zoom(tab), 440.0 * zoom(tab))
+  tab.finger_move(css("#mat"), 340.0 * zoom(tab), 540.0 * zoom(tab))
+  expect shows_outline(tab)
+  if each(true, false) {
+    tab.cancel_touch()
+  } else {
+    tab.press("b")
+    tab.finger_up()
+  }
+
+  expect not shows_outline(tab) and not is_taped(tab, 110.0, 420.0) and tab.is_disabled("Undo")
+}
+
+test "the tape's controls and the six figures fit a phone" {
+  tab = open_blank_sheet()
+  tab.resize(each(320, 390), 740)
+  for label in ["Tape", "Peel", "Tape the margin", "Mask the paint", "Peel it all"] {
+    expect not tab.overflows_horizontally(label) and tab.bounding_box(label).height >= 24.0
+  }
+
+  // app.tests checks the page as a whole.
+  for part in [".masking", ".ledger"] { expect not tab.overflows_horizontally(css(part)) }
 }
