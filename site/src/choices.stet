@@ -34,7 +34,7 @@ pub fn tool() -> Tool {
   match @held {
     :brush(brush) => :brush(brush)
     :block(chosen) => :stamp(block.cut(chosen))
-    :roller(chosen) => :roller(chosen)
+    :roller(chosen) => :roller(Setup { ..chosen, catches_up: true })
     :tape(chosen) => :tape(chosen)
   }
 }

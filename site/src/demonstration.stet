@@ -60,8 +60,8 @@ fn pick_up_tool(step: Step) {
 fn take_step(step: Step, is_animated: Bool) {
   match step {
     :print(_, point) => session.send(:begin(choices.tool(), point))
-    :roll(_, path) => {
-      session.send(:begin(choices.tool(), path[0]))
+    :roll(setup, path) => {
+      session.send(:begin(:roller(setup), path[0]))
       if is_animated { await follow(path) } else { drag_along(path) }
     }
     :wipe(roller) => session.send(:wipe(roller))

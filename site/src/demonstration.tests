@@ -1,5 +1,7 @@
 import test_tabs { BrowserTab, css, open_blank_tab, wait }
-import ./helpers { dab, is_inked, ledger, next_frame, open_blank_sheet, open_page, zoom }
+import ./helpers {
+  dab, is_inked, ledger, next_frame, open_blank_sheet, open_page, play_to_end, zoom,
+}
 
 with test_tabs
 
@@ -78,4 +80,17 @@ test "with reduced motion, an example is printed at once" {
 
   // This is the head of the seventh flower, which is upside down below the first.
   expect is_inked(tab, 600.0, 192.0) and is_inked(tab, 600.0, 608.0)
+}
+
+// These are the figures from before a roller could catch up with a hand that's off the paper.
+test "the first three examples print as they always have" {
+  set_time_limit(120s)
+  tab = open_blank_sheet()
+  tab.click("Always")
+  play_to_end(tab, "A procession")
+  expect ledger(tab) == [34_569_795, 0, 4_329_697, 0, 0, 38_899_492]
+  play_to_end(tab, "A border")
+  expect ledger(tab) == [122_781_679, 32_026_378, 32_412_413, 0, 3_413_836, 190_634_306]
+  play_to_end(tab, "A wreath")
+  expect ledger(tab) == [76_374_095, 0, 7_130_039, 0, 0, 83_504_134]
 }

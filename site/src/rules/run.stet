@@ -6,10 +6,11 @@ import ./press { Press, heeds_tape, is_unchanged_at }
 import ./roller { Pressure, Roller }
 import ./separation { only_trades_wet_paint }
 import ./sheet { Place }
-import ./steering { Guide, spot_at }
+import ./steering { Guide, position_of, spot_at }
 
-// A roller, and how it's to be used.
-pub data Setup { roller: Roller, guide: Guide, pressure: Pressure }
+// A roller, and how it's to be used. A person's hand is confined to the mat, so their roller has to
+// catch up with it to reach the paper's edge. An example's hand can go as far as it needs to.
+pub data Setup { roller: Roller, guide: Guide, pressure: Pressure, catches_up: Bool = false }
 
 // `hand` is where the handle is held, and `steps` is how far the roller has gone, either way.
 pub type Run {
@@ -55,6 +56,12 @@ spec fn Run.has_crossed(self, place: Place, skipped: Int) -> Bool {
   }
 }
 
+// The point that the handle is drawn toward.
+fn Run.target(self, standing: Carriage, hand: Point) -> Point {
+  if not @setup.catches_up { return hand }
+  @setup.guide.lead(@setup.roller, if @steps == 0 { @start } else { position_of(standing) }, hand)
+}
+
 pub fn Run.pull(edit self, edit on: Press, hand: Point) {
   proved require @is_on(on)
   claim @is_on(on) and @continues(old self)
@@ -64,9 +71,11 @@ pub fn Run.pull(edit self, edit on: Press, hand: Point) {
   claim before Press.roll(_, _, _, used) { used == old @setup.pressure }
 
   // The roller follows the hand until its handle goes slack.
-  claim @setup.guide.next_move(@setup.roller, on.carriage(@setup.roller), hand) is none
+  spec followed = (old self).target((old on).carriage(old @setup.roller), hand)
+  claim @setup.guide.next_move(@setup.roller, on.carriage(@setup.roller), followed) is none
 
-  Setup { roller, guide, pressure } = @setup
+  Setup { roller, guide, pressure, .. } = @setup
+  target = @target(on.carriage(roller), hand)
   @hand = hand
 
   // Until its first step, the roller swivels freely to face the hand.
@@ -76,7 +85,7 @@ pub fn Run.pull(edit self, edit on: Press, hand: Point) {
     @track = proof_only([on.carriage(roller)])
   }
 
-  while guide.next_move(roller, on.carriage(roller), hand) is some(move) {
+  while guide.next_move(roller, on.carriage(roller), target) is some(move) {
     invariant @track.size == @steps + 1 and @steps >= 0 and @track[@steps] == on.carriage(roller)
     invariant @accounts_for(old on, on, old @steps)
 

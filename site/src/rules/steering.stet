@@ -65,6 +65,29 @@ fn upright(angle: F64) -> F64 {
 
 fn on_ring(radius: F64, bearing: F64) -> Point { ring_center + Point.at_angle(bearing) * radius }
 
+// A hand that has to stay on the mat can't get a whole handle beyond the paper. So a roller catches
+// up with one that leaves the paper, and has done so once the hand is this many cells out.
+const catch_up_distance = 20.0
+
+// The point that a roller at `from` has to follow, to catch up with the hand. The ring needs no
+// help, since the hand only says how far round it to go.
+pub fn Guide.lead(self, roller: Roller, from: Point, hand: Point) -> Point {
+  if self == :ring { return hand }
+  ahead = Point {
+    x: how_far_out(hand.x, from.x, sheet.width),
+    y: how_far_out(hand.y, from.y, sheet.height),
+  }
+
+  hand + ahead * handle_length(roller)
+}
+
+// From -1 to 1, along one axis. A hand only counts as out if it's beyond the roller too, so a run
+// can still begin off the paper, or go along beside it.
+fn how_far_out(hand: F64, roller: F64, size: Int) -> F64 {
+  inside = hand.clamp(min(-0.5, roller), max(F64(size) - 0.5, roller))
+  ((hand - inside) / catch_up_distance).clamp(-1.0, 1.0)
+}
+
 // Gives none once the handle has gone slack.
 pub fn Guide.next_move(self, roller: Roller, carriage: Carriage, target: Point) -> Move? {
   claim if self == :straight and result is some(move) { move.heading == carriage.heading }

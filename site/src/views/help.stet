@@ -17,7 +17,8 @@ pub view Help(on.close) {
       <b>"Straight"</b>
       " holds it to a ruler, and "
       <b>"Ring"</b>
-      " takes it round the middle of the sheet in a whole number of turns."
+      " takes it round the middle of the sheet in a whole number of turns. To roll right to "
+      "the paper's edge, take the handle out onto the mat, and the roller catches up."
     </p>
     <p>
       "Masking tape keeps paint off the paper, and no roller lifts paint from it or from under it. "
