@@ -34,9 +34,7 @@ claim never uses session.send except [
 // An example plays for anyone who has no sheet of their own, and hasn't already begun one.
 task welcome {
   await until session.is_ready
-  if session.report.is_blank and not session.report.can_undo {
-    demonstration.start(:procession)
-  }
+  if session.report.is_blank and not session.report.can_undo { demonstration.start(:procession) }
 }
 
 view Page() {

@@ -26,7 +26,8 @@ pub var setup = Setup { roller: :bottle, guide: :freehand, pressure: :firm }
 pub live held: Held = match (@job, @shape) {
   (:rolling, _) => :roller(@setup)
   (:taping(chosen), _) => :tape(chosen)
-  (:painting, some(chosen)) => :block(Block { shape: chosen, color: @color, size: 2 * @stamp_millimeters })
+  (:painting, some(chosen)) =>
+    :block(Block { shape: chosen, color: @color, size: 2 * @stamp_millimeters })
   (:painting, none) => :brush(Brush { color: @color, radius: F64(@brush_millimeters) })
 }
 

@@ -3,7 +3,7 @@ import ./choices
 import ./examples { Example, Step, stride }
 import ./hand
 import ./rules/point { Point }
-import ./rules/studio { Command }
+import ./rules/studio { Command, Tool }
 import ./session
 
 // In cells a millisecond.
@@ -55,20 +55,25 @@ action play(example: Example) {
 fn pick_up_tool(step: Step) {
   if step is :print(block, _) { choices.pick_block(block) }
   if step is :roll(setup, _) { choices.set_up(setup) }
+  if step is :outline(tool, _) { choices.pick_tape(tool) }
 }
 
 fn take_step(step: Step, is_animated: Bool) {
   match step {
     :print(_, point) => session.send(:begin(choices.tool(), point))
-    :roll(setup, path) => {
-      session.send(:begin(:roller(setup), path[0]))
-      if is_animated { await follow(path) } else { drag_along(path) }
-    }
+    :roll(setup, path) => await pull(:roller(setup), path, is_animated)
+    :outline(tool, path) => await pull(:tape(tool), path, is_animated)
+    :retape(tool, area) => session.send(:retape(tool, area))
     :wipe(roller) => session.send(:wipe(roller))
     :dry => session.send(:dry_all)
   }
 
   session.send(:finish)
+}
+
+fn pull(tool: Tool, path: [Point], is_animated: Bool) {
+  session.send(:begin(tool, path[0]))
+  if is_animated { await follow(path) } else { drag_along(path) }
 }
 
 // Every point is sent, so the print is the same at any frame rate.

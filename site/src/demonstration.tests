@@ -1,6 +1,7 @@
 import test_tabs { BrowserTab, css, open_blank_tab, wait }
 import ./helpers {
-  dab, is_inked, ledger, next_frame, open_blank_sheet, open_page, play_to_end, zoom,
+  color_at, dab, is_inked, is_taped, ledger, next_frame, open_blank_sheet, open_page, play_to_end,
+  zoom,
 }
 
 with test_tabs
@@ -93,4 +94,23 @@ test "the first three examples print as they always have" {
   expect ledger(tab) == [122_781_679, 32_026_378, 32_412_413, 0, 3_413_836, 190_634_306]
   play_to_end(tab, "A wreath")
   expect ledger(tab) == [76_374_095, 0, 7_130_039, 0, 0, 83_504_134]
+}
+
+test "the window is printed through tape, which is peeled at the end, all in one step" {
+  set_time_limit(120s)
+  tab = open_blank_sheet()
+  tab.click("Always")
+  show(tab, "A window")
+  wait(10s)
+  expect is_taped(tab, 100.0, 400.0) and not is_taped(tab, 300.0, 300.0) and ledger(tab)[3] > 0
+  wait(12s)
+  expect tab.is_disabled("Peel it all") and ledger(tab)[3] == 0 and ledger(tab)[4] > 0
+
+  // The last goose is cut off by the window's side, and the boat's red sail has no goose on it.
+  expect is_inked(tab, 1015.0, 408.0) and not is_inked(tab, 1025.0, 408.0)
+  expect color_at(tab, 600.0, 415.0).r > 200
+  expect tab.texts(css(".roller[aria-pressed=true] strong")) == ["Bottle"]
+  tab.click("Undo")
+  next_frame()
+  expect tab.is_disabled("Undo") and tab.is_disabled("New sheet")
 }

@@ -6,22 +6,31 @@ import ./rules/point { Point }
 import ./rules/roller { Pressure, Roller }
 import ./rules/run { Setup }
 import ./rules/steering { Guide, ring_center }
+import ./rules/tape { Area, TapeTool }
 import ./shapes { Block, Shape }
 
 pub table Example | label: Str {
   procession      | "A procession"
   border          | "A border"
   wreath          | "A wreath"
+  window          | "A window"
 }
 
 // A path is where the hand goes.
-pub type Step = print(Block, Point) | roll(Setup, path: List<Point>) | wipe(Roller) | dry
+pub type Step =
+  | print(Block, Point)
+  | roll(Setup, path: List<Point>)
+  | outline(TapeTool, path: List<Point>)
+  | retape(TapeTool, Area)
+  | wipe(Roller)
+  | dry
 
 pub fn Example.steps(self) -> List<Step> {
   match self {
     :procession => procession()
     :border => border()
     :wreath => wreath()
+    :window => window()
   }
 }
 
@@ -64,6 +73,27 @@ fn wreath() -> List<Step> {
     print(:star, :marigold, 46, 600.0, 305.0),
     roll(:thimble, :ring, :firm, lap(95.0, 0.3)),
     print(:star, :plum, 100, 600.0, 398.0),
+  ]
+}
+
+// The rows are cut off by the window's sides, and the geese pass behind the boat while it's wet.
+fn window() -> List<Step> {
+  [
+    :outline(:tape, line(0.0, 0.0, 1200.0, 800.0)),
+    :outline(:peel, line(180.0, 120.0, 1020.0, 680.0)),
+    print(:boat, :vermilion, 200, 640.0, 400.0),
+    :retape(:tape, :paint),
+    print(:goose, :midnight, 104, 275.0, 400.0),
+    roll(:bottle, :straight, :firm, line(215.0, 400.0, 1160.0, 400.0)),
+    print(:star, :marigold, 56, 990.0, 150.0),
+    roll(:thimble, :straight, :light, line(1020.0, 150.0, 110.0, 150.0)),
+    roll(:thimble, :straight, :light, line(150.0, 220.0, 1090.0, 220.0)),
+    print(:fish, :cobalt, 90, 230.0, 555.0),
+    roll(:spool, :freehand, :firm, wave(175.0, 1120.0, 555.0, 14.0, 380.0)),
+    :wipe(:spool),
+    print(:sprig, :teal, 90, 975.0, 645.0),
+    roll(:spool, :straight, :firm, line(1025.0, 645.0, 90.0, 645.0)),
+    :retape(:peel, :everywhere),
   ]
 }
 

@@ -11,7 +11,11 @@ import ../rules/tape { Outline, Rectangle, TapeTool }
 import ./block
 import ./brayer
 
-pub type Scene = nothing | hovering(Held, Point) | rolling(Rolling) | outlining(Outline, hand: Point?)
+pub type Scene =
+  | nothing
+  | hovering(Held, Point)
+  | rolling(Rolling)
+  | outlining(Outline, hand: Point?)
 
 const guide_color = "rgb(120 110 95 / 0.75)"
 

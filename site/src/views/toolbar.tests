@@ -1,6 +1,7 @@
 import test_tabs { BrowserTab, wait }
 import ../helpers {
-  color_at, dab, drag_through, is_inked, ledger, next_frame, open_blank_sheet, play_to_end, press_and_read,
+  color_at, dab, drag_through, is_inked, ledger, next_frame, open_blank_sheet, play_to_end,
+  press_and_read,
 }
 
 with test_tabs
