@@ -248,7 +248,7 @@ main > header p { margin: 0.3rem 0 0; color: var(--faded) }
 
 @media (width < 40rem) {
   main { grid-template: "header" "table" "paints" "rack" "drying" "tape" "ledger" / minmax(0, 1fr); padding-inline: 0.5rem }
-  main > header p { display: none }
+  main > header > p { display: none }
   h1 { font-size: 1.35rem }
   .toolbar { gap: 0.1rem }
   .toolbar .words { position: absolute; width: 1px; overflow: hidden; clip-path: inset(50%); white-space: nowrap }

@@ -109,3 +109,12 @@ test "the help lists the keys, and closes" {
   tab.press("escape")
   expect not tab.is_visible("Wipe the roller")
 }
+
+test "on a phone, the help has its words, and opens at the first of them" {
+  tab = open_blank_sheet()
+  tab.resize(360, 640)
+  tab.click("How it works")
+  next_frame()
+  title = tab.bounding_box(css("#help-title"))
+  expect tab.bounding_box(css(".help p:first-of-type")).y >= title.y + title.height
+}

@@ -5,7 +5,8 @@ import ../keys
 
 pub view Help(on.close) {
   <dialog.Dialog class="help" aria-labelledby="help-title" on.close={on.close()}>
-    <h2 id="help-title">"How it works"</h2>
+    // With the focus on Close, a small screen would open with the words scrolled out of sight.
+    <h2 id="help-title" tabindex="-1" autofocus>"How it works"</h2>
     <p>
       "A roller lifts about half of the wet paint that it crosses, and gives a little back each "
       "time it comes round. On a straight run the copies fall one circumference apart, and on a "
