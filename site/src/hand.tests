@@ -1,11 +1,9 @@
-import test_tabs { BrowserTab, css }
-import ./helpers { dab, is_inked, ledger, next_frame, open_blank_sheet, point_at }
+import test_tabs { css }
+import ./helpers {
+  dab, is_inked, ledger, next_frame, open_blank_sheet, point_at, press_times, walk,
+}
 
 with test_tabs
-
-fn press_times(tab: BrowserTab, key: Str, times: Int) {
-  for _ in 0..times { tab.press(key) }
-}
 
 test "a print can be made with the keyboard alone" {
   tab = open_blank_sheet()
@@ -39,12 +37,6 @@ test "the keys can draw a slanting line with the finest brush" {
 
   next_frame()
   expect is_inked(tab, 105.0, 405.0) and not is_inked(tab, 108.0, 400.0)
-}
-
-fn walk(tab: BrowserTab, cells: Int, back: Str, on: Str) {
-  arrow = if cells < 0 { back } else { on }
-  press_times(tab, arrow, cells.abs() / 10)
-  press_times(tab, "shift+{arrow}", cells.abs() % 10)
 }
 
 test "the keys can put a mark on any cell, in every direction" {

@@ -1,5 +1,5 @@
 // Steps that the page tests share. Their positions are cells of the sheet.
-import test_tabs { BrowserTab, TestColor, becomes_true, css, open_tab, wait }
+import test_tabs { BrowserTab, TestColor, TestFile, becomes_true, css, open_tab, wait }
 
 pub fn open_page() -> BrowserTab {
   tab = open_tab("/")
@@ -53,6 +53,26 @@ pub fn drag_through(tab: BrowserTab, points: [(F64, F64)]) {
   next_frame()
 }
 
+pub fn press_times(tab: BrowserTab, key: Str, times: Int) {
+  for _ in 0..times { tab.press(key) }
+}
+
+pub fn walk(tab: BrowserTab, cells: Int, back: Str, on: Str) {
+  arrow = if cells < 0 { back } else { on }
+  press_times(tab, arrow, cells.abs() / 10)
+  press_times(tab, "shift+{arrow}", cells.abs() % 10)
+}
+
+// To and fro across the whole sheet, at this many levels.
+pub fn zigzag(passes: Int) -> List<(F64, F64)> {
+  List.filled_by(2 * passes, corner => {
+    (
+      if corner % 4 is (0 | 3) { -35.0 } else { 1235.0 },
+      (F64(corner / 2) + 0.5) * 800.0 / F64(passes),
+    )
+  })
+}
+
 // The units in a dab of the page's first brush and color, on bare paper.
 pub const one_dab = 1_029_303
 
@@ -88,4 +108,19 @@ pub fn press_and_read(tab: BrowserTab, button: Str) -> List<Int> {
   tab.click(button)
   next_frame()
   ledger(tab)
+}
+
+pub fn save_picture(tab: BrowserTab) -> TestFile {
+  earlier = tab.downloads().size
+  tab.click("Save picture")
+
+  // Chromium encodes the picture in real time, which a wait skips. Reading a pixel takes some.
+  for _ in 0..5000 {
+    if tab.downloads().size > earlier { break }
+    _ = color_at(tab, 0.0, 0.0)
+    next_frame()
+  }
+
+  expect tab.downloads().size == earlier + 1
+  tab.downloads()[earlier]
 }

@@ -1,7 +1,7 @@
 import test_tabs { BrowserTab, wait }
 import ../helpers {
   color_at, dab, drag_through, is_inked, ledger, next_frame, open_blank_sheet, play_to_end,
-  press_and_read,
+  press_and_read, save_picture, zigzag,
 }
 
 with test_tabs
@@ -20,16 +20,6 @@ test "undo and redo take a run off the sheet and put it back" {
   tab.click("Redo")
   next_frame()
   expect is_inked(tab, 250.0, 300.0) and not tab.is_visible("Clean")
-}
-
-// To and fro across the whole sheet, at this many levels.
-fn zigzag(passes: Int) -> List<(F64, F64)> {
-  List.filled_by(2 * passes, corner => {
-    (
-      if corner % 4 is (0 | 3) { -35.0 } else { 1235.0 },
-      (F64(corner / 2) + 0.5) * 800.0 / F64(passes),
-    )
-  })
 }
 
 test "20 runs over a sheet that's covered in every pigment fit in 500 MB, and three can be undone" {
@@ -134,17 +124,7 @@ test "the saved picture is the whole sheet, in its true colors" {
   dab(tab, 100.0, 300.0)
   tab.click("Dry it now")
   tab.click("Show what's wet")
-  tab.click("Save picture")
-
-  // Chromium encodes the picture in real time, which a wait skips. Reading a pixel takes some.
-  for _ in 0..5000 {
-    if not tab.downloads().is_empty() { break }
-    _ = color_at(tab, 0.0, 0.0)
-    next_frame()
-  }
-
-  expect tab.downloads().size == 1
-  file = tab.downloads()[0]
+  file = save_picture(tab)
   expect file.name == "wet-paint-roller.png"
 
   // A PNG has its name at the start, and then its width and height.
