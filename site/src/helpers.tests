@@ -73,6 +73,15 @@ pub fn zigzag(passes: Int) -> List<(F64, F64)> {
   })
 }
 
+// These two colors have every pigment between them.
+pub fn cover_sheet(tab: BrowserTab) {
+  tab.type("Brush size", "24")
+  for color in ["Midnight", "Sunflower"] {
+    tab.click(color)
+    drag_through(tab, zigzag(18))
+  }
+}
+
 // The units in a dab of the page's first brush and color, on bare paper.
 pub const one_dab = 1_029_303
 

@@ -2,9 +2,9 @@
 // in all.
 import test_tabs { BrowserTab, css, wait }
 import ./helpers {
-  color_at, come_back, drag_through, example_note, is_inked, is_taped, ledger, next_frame, notices,
-  open_blank_sheet, open_page, play_to_end, press_and_read, press_times, save_picture, tape_at,
-  walk, zoom,
+  color_at, come_back, cover_sheet, zigzag, drag_through, example_note, is_inked, is_taped, ledger,
+  next_frame, notices, open_blank_sheet, open_page, play_to_end, press_and_read, press_times,
+  save_picture, tape_at, walk, zoom,
 }
 import ./rules/keepsake
 import ./rules/press { Press }
@@ -245,4 +245,38 @@ test "the Barrel gets right across a taped margin, by keys and on a phone" {
   for y in 0..800 {
     for x in 1160..1200 { expect printed.units_at(Place { x, y }) == 0 }
   }
+}
+
+test "20 runs on every path keep to a window in the tape, and fit in 500 MB" {
+  set_time_limit(10m)
+  tab = open_wet_sheet()
+  drag(tab, "Tape", (-20.0, -20.0), (1220.0, 820.0))
+  drag(tab, "Peel", (400.0, 200.0), (800.0, 600.0))
+  cover_sheet(tab)
+  expect ledger(tab)[3] >= (1200 * 800 - 400 * 400) * 19_990
+  lap: List<(F64, F64)> = [(600.0, 190.0), (810.0, 400.0), (600.0, 610.0), (390.0, 400.0)]
+  runs: List<(Str, List<(F64, F64)>)> = [
+    ("Straight", [(-30.0, 230.0), (1235.0, 569.0)]),
+    ("Straight", [(170.0, -30.0), (1035.0, 835.0)]),
+    ("Freehand", zigzag(4)),
+    ("Ring", lap + lap),
+  ]
+  tab.click("Barrel")
+  for run in 0..20 {
+    (guide, path) = runs[run % 4]
+    before = ledger(tab)[3]
+    tab.click(guide)
+    drag_through(tab, path)
+    expect ledger(tab)[3] > before
+  }
+
+  expect tab.memory() < 500_000_000
+  expect press_and_read(tab, "Peel it all")[3] == 0
+  printed = kept(tab)
+  in_window = List.filled_by(400 * 400, at => printed.units_at(Place {
+    x: 400 + at % 400,
+    y: 200 + at / 400,
+  }))
+
+  expect in_window.sum() == printed.ledger().dry == ledger(tab)[0] and ledger(tab)[0] > 0
 }

@@ -20,7 +20,8 @@ fn Film.clean(roller: Roller) -> Film {
 
 pub type Separation {
   pub readonly sheet: Sheet,
-  pub readonly films: List<Film>,
+  // The versions that Undo keeps share each drum that a gesture didn't use.
+  pub readonly films: List<Frozen<Film>>,
   pub readonly on_tape: Layer,
   pub readonly on_rag: Int,
   pub readonly supplied: Int,
@@ -33,11 +34,11 @@ pub type Separation {
 pub fn Separation.new() -> Separation {
   claim result.supplied == 0
 
-  films = Roller.all.map(roller => Film.clean(roller))
+  films = Roller.all.map(roller => Frozen.of(Film.clean(roller)))
   Separation { sheet: Sheet.blank(), films, on_tape: Layer.blank(), on_rag: 0, supplied: 0 }
 }
 
-pub fn Separation.film(self, roller: Roller) -> read Film { @films[Int(roller)] }
+pub fn Separation.film(self, roller: Roller) -> read Film { @films[Int(roller)].value }
 
 // Tops up the wet paint at a place to `coat` units. Paint only comes in by this and paint_tape.
 pub fn Separation.paint(edit self, place: Place, coat: u32) {
@@ -134,9 +135,10 @@ pub fn Separation.roll(
     }
   }
 
-  edit film = @films[Int(roller)]
-  gained = exchange(edit @sheet, edit @on_tape, edit film.rows[row], mask, contacts, gives)
-  film.units += gained
+  @films[Int(roller)].edit_value((edit film) => {
+    gained = exchange(edit @sheet, edit @on_tape, edit film.rows[row], mask, contacts, gives)
+    film.units += gained
+  })
 }
 
 // Rolling only moves paint about, and only between the contacts and that one row.
@@ -331,7 +333,7 @@ pub fn Separation.wipe(edit self, roller: Roller) {
   claim is_wipe(old self, self, roller)
 
   @on_rag += @film(roller).units
-  @films[Int(roller)] = Film.clean(roller)
+  @films[Int(roller)] = Frozen.of(Film.clean(roller))
 }
 
 // All that one roller carried goes to the rag, and nothing else moves.

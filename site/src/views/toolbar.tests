@@ -1,7 +1,7 @@
 import test_tabs { BrowserTab, wait }
 import ../helpers {
   color_at, dab, drag_through, is_inked, ledger, next_frame, open_blank_sheet, play_to_end,
-  press_and_read, save_picture, zigzag,
+  press_and_read, cover_sheet, save_picture, zigzag,
 }
 
 with test_tabs
@@ -26,12 +26,7 @@ test "20 runs over a sheet that's covered in every pigment fit in 500 MB, and th
   set_time_limit(10m)
   tab = open_blank_sheet()
   tab.click("Always")
-  tab.type("Brush size", "24")
-  for color in ["Midnight", "Sunflower"] {
-    tab.click(color)
-    drag_through(tab, zigzag(18))
-  }
-
+  cover_sheet(tab)
   expect ledger(tab)[0] >= 1200 * 800 * 19_990
   tab.click("Barrel")
   var after: List<List<Int>> = [ledger(tab)]
@@ -90,6 +85,42 @@ test "the page stays under 500 MB, whatever it is that makes the steps large" {
 
   // A sheet that's waiting isn't forgotten with the step that set it aside.
   if work == :painting_on_an_example { expect press_and_read(tab, "Back to my sheet") == mine }
+}
+
+// Each tile then has all four pigments on its paper and on its tape, which is as large as it gets.
+fn cover_over_tape(tab: BrowserTab) {
+  tab.click("Brush")
+  tab.type("Brush size", "6")
+  hatch(tab)
+  tab.click("Mask the paint")
+  cover_sheet(tab)
+}
+
+test "the page stays under 500 MB with tape in every tile, and another such sheet waiting" {
+  set_time_limit(10m)
+  tab = open_blank_sheet()
+  tab.click("Always")
+  cover_over_tape(tab)
+  play_to_end(tab, "A wreath")
+  cover_over_tape(tab)
+
+  // The small steps let the history hold as many steps, and as many bytes, as it ever can.
+  for count in 0..15 {
+    tab.click(if count % 2 == 0 { "Soot" } else { "Cobalt" })
+    dab(tab, 40.0 + 60.0 * F64(count), 400.0)
+  }
+
+  tab.click("Barrel")
+  tab.click("Freehand")
+  for path in [zigzag(4), zigzag(4), zigzag(4), zigzag(1)[..1] + [(1000.0, 400.0)], zigzag(4)] {
+    drag_through(tab, path)
+  }
+
+  for button in ["Peel it all", "Keep this one", "Undo", "Undo", "Undo", "Redo"] {
+    _ = press_and_read(tab, button)
+  }
+
+  expect tab.memory() < 500_000_000
 }
 
 test "20 light steps can all be undone" {
