@@ -90,7 +90,7 @@ test "a brush tops up the tape and the paper beside it, and peeling part moves j
   tab = open_wet_sheet()
   drag(tab, "Tape", (198.0, 354.0), (103.0, 246.0))
   mask = kept(tab).mask
-  expect mask.layer.total() == 100 * 100
+  expect mask.layer.total == 100 * 100
   expect mask.covers(Place { x: 100, y: 250 }) and mask.covers(Place { x: 199, y: 349 })
   for _ in 0..2 {
     dab(tab, 100, 300)

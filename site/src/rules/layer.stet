@@ -18,29 +18,30 @@ fn LayerTile.set(edit self, slot: Slot, number: u32) {
   @revision += 1
 }
 
-pub type Layer { pub readonly tiles: List<Frozen<LayerTile>> }
+pub type Layer { pub readonly tiles: List<Frozen<LayerTile>>, pub readonly total: Int }
   claim @tiles.size == tile_count
+  claim @total == @tiles.sum(part => part.total)
 
 pub fn Layer.blank() -> Layer {
-  claim result.total() == 0 and every place: Place { result.at(place) == 0 }
+  claim result.total == 0 and every place: Place { result.at(place) == 0 }
 
   zeros = LayerTile { cells: List.filled(tile.area, u32(0)), total: 0, revision: 0 }
-  Layer { tiles: List.filled(tile_count, Frozen.of(zeros)) }
+  Layer { tiles: List.filled(tile_count, Frozen.of(zeros)), total: 0 }
 }
 
 pub fn Layer.at(self, place: Place) -> u32 { @tiles[place.tile_index()].cells[place.slot()] }
-
-pub fn Layer.total(self) -> Int { @tiles.sum(part => part.total) }
 
 pub fn Layer.revisions(self) -> List<Int> { @tiles.map(part => part.revision) }
 
 pub fn Layer.set(edit self, place: Place, number: u32) {
   claim @at(place) == number
   claim every other: Place { other == place or @at(other) == (old self).at(other) }
-  claim @total() == old @total() - old @at(place) + number
+  claim @total == old @total - old @at(place) + number
 
   // A tile that isn't written to stays shared.
-  if @at(place) == number { return }
+  there = @at(place)
+  if there == number { return }
+  @total += Int(number) - Int(there)
   @tiles[place.tile_index()].edit_value((edit part) => part.set(place.slot(), number))
 }
 
@@ -48,6 +49,10 @@ pub fn Layer.has_same_numbers(self, other: Layer) -> Bool {
   claim result == every place: Place { @at(place) == other.at(place) }
 
   for index, part in @tiles {
+    invariant every done in 0..index {
+      every slot in 0..tile.area { @tiles[done].cells[slot] == other.tiles[done].cells[slot] }
+    }
+
     // Most tiles are blank.
     if part.total == 0 and other.tiles[index].total == 0 { continue }
     for slot in 0..tile.area {

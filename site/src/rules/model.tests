@@ -239,7 +239,7 @@ fn compare(deeds: [Deed]) -> Ledger {
     for (x, y) in model.covered { expect bench.press.mask.covers(Place { x, y }) }
 
     // The totals show that there's no tape or paint anywhere else.
-    expect bench.press.mask.layer.total() == model.covered.size
+    expect bench.press.mask.layer.total == model.covered.size
     expect bench.press.ledger() == Ledger {
       wet: model.paper.values().sum(blot => blot.wet),
       dry: model.paper.values().sum(blot => blot.dry),

@@ -3,7 +3,9 @@ import ./carriage { Carriage, Heading, Move, Spot, is_along_grid, is_straight_st
 import ./color { Color, Pigment }
 import ./nip
 import ./roller { Pressure, Roller }
-import ./separation { Separation, heeds, is_airing, is_pressed, is_roll, is_wipe, only_adds_paint }
+import ./separation {
+  Separation, heeds, is_airing, is_peeling, is_pressed, is_roll, is_wipe, only_adds_paint,
+}
 import ./share { Share, percent, portion }
 import ./sheet { Place, open_ticks }
 import ./tape { Area, Mask, TapeTool }
@@ -166,8 +168,26 @@ fn in_order(a: Carriage, b: Carriage) -> (Carriage, Carriage) {
 
 // Lays tape on an area, or peels it off.
 pub fn Press.retape(edit self, tool: TapeTool, area: Area) {
+  claim is_retaping(old self, self, tool, area)
+
   for y in 0..sheet.height {
+    invariant only_peels(old self, self)
+    invariant every at: Place {
+      @mask.covers(at)
+        == if at.y < y { ends_covered(old self, tool, area, at) } else { (old @mask).covers(at) }
+    }
+
     for x in 0..sheet.width {
+      invariant only_peels(old self, self)
+      invariant every at: Place {
+        @mask.covers(at)
+          == if at.y < y or at.y == y and at.x < x {
+            ends_covered(old self, tool, area, at)
+          } else {
+            (old @mask).covers(at)
+          }
+      }
+
       place = Place { x, y }
       if not area.has(place, @units_at(place)) { continue }
       if tool == :tape { @cover(place) } else { @uncover(place) }
@@ -175,9 +195,38 @@ pub fn Press.retape(edit self, tool: TapeTool, area: Area) {
   }
 }
 
-pub fn Press.cover(edit self, place: Place) { @mask.set(place, true) }
+// Just the cells of the area are covered or uncovered.
+pub spec fn is_retaping(before: Press, after: Press, tool: TapeTool, area: Area) -> Bool {
+  only_peels(before, after) and every place: Place {
+    after.mask.covers(place) == ends_covered(before, tool, area, place)
+  }
+}
+
+spec fn ends_covered(before: Press, tool: TapeTool, area: Area, place: Place) -> Bool {
+  if area.has(place, before.units_at(place)) { tool == :tape } else { before.mask.covers(place) }
+}
+
+// The paint on any tape that has come off is on the rag, and no other paint has moved.
+spec fn only_peels(before: Press, after: Press) -> Bool {
+  after.carriages == before.carriages and every index, was in before.separations {
+    now = after.separations[index]
+    is_peeling(was, now) and every place: Place {
+      now.on_tape.at(place) == if after.mask.covers(place) { was.on_tape.at(place) } else { 0 }
+    }
+  }
+}
+
+pub fn Press.cover(edit self, place: Place) {
+  claim every at: Place { @mask.covers(at) == (at == place or (old @mask).covers(at)) }
+  claim identical(@separations, old @separations) and identical(@carriages, old @carriages)
+
+  @mask.set(place, true)
+}
 
 fn Press.uncover(edit self, place: Place) {
+  claim every at: Place { @mask.covers(at) == (at != place and (old @mask).covers(at)) }
+  claim only_peels(old self, self)
+
   if not @mask.covers(place) { return }
   for edit pigment in @separations { pigment.peel(place) }
   @mask.set(place, false)
@@ -253,7 +302,7 @@ pub fn Press.ledger(self) -> Ledger {
   }
 
   claim result.dry == @separations.sum(pigment => pigment.sheet.dry())
-  claim result.on_tape == @separations.sum(pigment => pigment.on_tape.total())
+  claim result.on_tape == @separations.sum(pigment => pigment.on_tape.total)
   claim result.on_rag == @separations.sum(pigment => pigment.on_rag)
   claim result.supplied == @separations.sum(pigment => pigment.supplied)
 
@@ -263,7 +312,7 @@ pub fn Press.ledger(self) -> Ledger {
       wet: ledger.wet + pigment.sheet.wet(),
       dry: ledger.dry + pigment.sheet.dry(),
       on_rollers: ledger.on_rollers + pigment.films.sum(film => film.units),
-      on_tape: ledger.on_tape + pigment.on_tape.total(),
+      on_tape: ledger.on_tape + pigment.on_tape.total,
       on_rag: ledger.on_rag + pigment.on_rag,
       supplied: ledger.supplied + pigment.supplied,
     }

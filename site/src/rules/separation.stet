@@ -28,7 +28,7 @@ pub type Separation {
 }
   // Every unit that has left the tube is on the sheet, on a roller, on tape or on the rag.
   claim @supplied
-    == @sheet.wet() + @sheet.dry() + @films.sum(film => film.units) + @on_tape.total() + @on_rag
+    == @sheet.wet() + @sheet.dry() + @films.sum(film => film.units) + @on_tape.total + @on_rag
   claim @films.size == Roller.all.size
 
 pub fn Separation.new() -> Separation {
@@ -87,7 +87,7 @@ pub fn Separation.peel(edit self, place: Place) {
 
 // What the tape has lost, the rag has gained, and nothing else moves.
 pub spec fn is_peeling(before: Separation, after: Separation) -> Bool {
-  after.on_tape.total() + after.on_rag == before.on_tape.total() + before.on_rag
+  after.on_tape.total + after.on_rag == before.on_tape.total + before.on_rag
     and after.supplied == before.supplied
     and identical(after.sheet, before.sheet)
     and identical(after.films, before.films)
@@ -162,8 +162,8 @@ pub spec fn only_trades_wet_paint(before: Separation, after: Separation, roller:
   after.supplied == before.supplied
     and after.on_rag == before.on_rag
     and after.sheet.now == before.sheet.now
-    and after.sheet.wet() + after.film(roller).units + after.on_tape.total()
-      == before.sheet.wet() + before.film(roller).units + before.on_tape.total()
+    and after.sheet.wet() + after.film(roller).units + after.on_tape.total
+      == before.sheet.wet() + before.film(roller).units + before.on_tape.total
     and every other in Roller.all { other == roller or after.film(other) == before.film(other) }
     and every place: Place { after.sheet.cell(place).dry == before.sheet.cell(place).dry }
 }
@@ -213,7 +213,7 @@ fn exchange(
   gives: Share,
 ) -> Int {
   claim units_in(row) == old units_in(row) + result
-  claim sheet.wet() + on_tape.total() == old (sheet.wet() + on_tape.total()) - result
+  claim sheet.wet() + on_tape.total == old (sheet.wet() + on_tape.total) - result
   claim only_wet_paint_moved(old sheet, sheet, contacts)
   claim only_differ_at(contacts, old on_tape, on_tape)
   claim row.size == old row.size
@@ -242,6 +242,7 @@ fn exchange(
   )
   var gained = 0
   for index, contact in contacts {
+    invariant sheet.wet() + on_tape.total == old (sheet.wet() + on_tape.total) - gained
     invariant every at, other in contacts {
       if is_whole_and_alone(contacts, at) {
         if at >= index {

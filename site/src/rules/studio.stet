@@ -3,11 +3,11 @@ import ./brush { Brush, Stamp }
 import ./history { History, Step }
 import ./meter { Meter }
 import ./point { Point }
-import ./press { Press, is_painting, is_same_picture }
+import ./press { Press, is_painting, is_retaping, is_same_picture }
 import ./roller { Roller }
 import ./run { Run, Setup }
 import ./separation { is_airing, is_wipe }
-import ./sheet { open_ticks }
+import ./sheet { Place, open_ticks }
 import ./tape { Area, Outline, Rectangle, TapeTool }
 
 pub type Tool = brush(Brush) | stamp(Stamp) | roller(Setup) | tape(TapeTool)
@@ -111,7 +111,27 @@ pub fn Studio.perform(edit self, command: Command) {
     identical(@press, old @press)
   }
 
-  claim if command is :finish and dragged is none { identical(@press, old @press) }
+  claim if command is :finish {
+    match dragged {
+      some(done) => is_retaping(old @press, @press, done.tool, :within(done.rectangle))
+      none => identical(@press, old @press)
+    }
+  }
+
+  claim if command is :retape(tool, area) { is_retaping(old @press, @press, tool, area) }
+
+  // Until the sheet is swapped for another, nothing that's done to it gets through tape. The paper
+  // there neither gains nor loses a unit, and its drying time isn't restarted.
+  claim if command is not (:new_sheet | :undo | :redo | :start_example | :back_to_own) {
+    every index, before in old @press.separations {
+      every place: Place {
+        (was, now) = (before.sheet.cell(place), @press.separations[index].sheet.cell(place))
+        if (old @press).mask.covers(place) {
+          now.wet + now.dry == was.wet + was.dry and now.dries_at == was.dries_at
+        }
+      }
+    }
+  }
 
   // Drying and wiping reach every pigment.
   claim every index, before in old @press.separations {

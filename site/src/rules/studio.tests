@@ -159,7 +159,7 @@ test "a rectangle waits to be lifted, and anything else that ends its drag drops
   ending = each(Command.finish, :break_off, :undo, :start_example)
   for command in [ending, :finish] { studio.perform(command) }
   expect studio.outline() is none
-  expect studio.press.mask.layer.total() == if ending is :finish { 90 * 40 } else { 0 }
+  expect studio.press.mask.layer.total == if ending is :finish { 90 * 40 } else { 0 }
 }
 
 test "a gesture is a step once it has painted tape, and is saved once it has reached the paper" {

@@ -17,7 +17,13 @@ pub fn Mask.new() -> Mask { Mask { layer: Layer.blank() } }
 
 pub fn Mask.covers(self, place: Place) -> Bool { @layer.at(place) > 0 }
 
-pub fn Mask.is_empty(self) -> Bool { @layer.total() == 0 }
+pub fn Mask.is_empty(self) -> Bool {
+  claim if result {
+    every place: Place { not @covers(place) }
+  }
+
+  @layer.total == 0
+}
 
 pub fn Mask.set(edit self, place: Place, is_covered: Bool) {
   @layer.set(place, if is_covered { 1 } else { 0 })

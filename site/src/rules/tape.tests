@@ -29,13 +29,13 @@ test "tape covers just its rectangle, and peeling cuts a window in it" {
   on.retape(:tape, :within(box(100, 250, 200, 350)))
   expect [99, 100, 199, 200].map(x => covers(on, x, 250)) == [false, true, true, false]
   expect [249, 250, 349, 350].map(y => covers(on, 199, y)) == [false, true, true, false]
-  expect on.mask.layer.total() == 100 * 100
+  expect on.mask.layer.total == 100 * 100
 
   // A cell that's taped twice is uncovered by one peel.
   on.retape(:tape, :within(box(150, 250, 200, 350)))
   on.retape(:peel, :within(box(160, 260, 180, 300)))
   expect [159, 160, 179, 180].map(x => covers(on, x, 260)) == [true, false, false, true]
-  expect on.mask.layer.total() == 100 * 100 - 20 * 40
+  expect on.mask.layer.total == 100 * 100 - 20 * 40
   on.retape(:peel, :everywhere)
   expect on.mask.is_empty()
 }
@@ -45,7 +45,7 @@ test "the margin is the outer 20 mm all round" {
   on.retape(:tape, :margin)
   expect [39, 40, 1159, 1160].map(x => covers(on, x, 400)) == [true, false, false, true]
   expect [39, 40, 759, 760].map(y => covers(on, 600, y)) == [true, false, false, true]
-  expect on.mask.layer.total() == 1200 * 800 - 1120 * 720
+  expect on.mask.layer.total == 1200 * 800 - 1120 * 720
 }
 
 test "masking the paint covers 50 units of any pigments, wet or dry, and leaves other tape on" {
@@ -58,5 +58,5 @@ test "masking the paint covers 50 units of any pigments, wet or dry, and leaves 
   on.cover(Place { x: 3, y: 0 })
   on.retape(:tape, :paint)
   expect [0, 1, 2, 3].map(x => covers(on, x, 0)) == [false, false, true, true]
-  expect on.mask.layer.total() == 2
+  expect on.mask.layer.total == 2
 }
