@@ -1,6 +1,7 @@
 // The sheet, its tape and the rollers, in all four pigments.
 import ./carriage { Carriage, Heading, Move, Spot, is_along_grid, is_straight_step }
 import ./color { Color, Pigment }
+import ./fold { Fold }
 import ./nip
 import ./roller { Pressure, Roller }
 import ./separation {
@@ -235,6 +236,10 @@ fn Press.uncover(edit self, place: Place) {
 // All that the paper holds at a place, in every pigment, wet or dry.
 pub fn Press.units_at(self, place: Place) -> Int {
   @separations.sum(pigment => pigment.sheet.cell(place).units())
+}
+
+pub fn Press.fold(edit self, way: Fold) {
+  for edit pigment in @separations { pigment.fold(@mask, way) }
 }
 
 pub fn Press.wipe(edit self, roller: Roller) {

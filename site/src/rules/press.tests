@@ -215,3 +215,61 @@ test "a run along the grid matches a plain model, cell for cell" (
   expect List.filled_by(300, x => wet_at(press, x, y)) == paper
   expect press.ledger().wet == paper.sum()
 }
+
+test "a fold mirrors each corner, and each cell beside a crease" {
+  (x, y) = (each(0, 599, 600, 1199), each(0, 399, 400, 799))
+  (way, met_x, met_y) = each((Fold.left_to_right, 1199 - x, y), (Fold.top_to_bottom, x, 799 - y))
+  var press = Press()
+  press.lay(Place { x, y }, :black, 1000)
+  press.fold(way)
+  expect (wet_at(press, x, y), wet_at(press, met_x, met_y)) == (500, 500)
+  expect press.ledger() == Ledger { wet: 1000, supplied: 1000 }
+}
+
+const near = Place { x: 100, y: 300 }
+const far = Place { x: 1099, y: 300 }
+
+fn wet_in_both(press: Press) -> (Int, Int) { (wet_at(press, 100, 300), wet_at(press, 1099, 300)) }
+
+test "a fold leaves an odd unit where it was, and restarts the drying only of a cell that gains" {
+  (laid, shared, still_wet) = each(
+    ((7, 0), (4, 3), (0, 3)),
+    ((2, 9), (5, 6), (5, 0)),
+    ((1, 0), (1, 0), (0, 0)),
+    ((4, 5), (4, 5), (0, 0)),
+    ((6, 6), (6, 6), (0, 0)),
+  )
+  var press = Press()
+  press.lay(near, :black, u32(laid.0))
+  press.lay(far, :black, u32(laid.1))
+  press.air(100)
+  for _ in 0..2 {
+    press.fold(:left_to_right)
+    expect wet_in_both(press) == shared
+  }
+
+  press.air(140)
+  expect wet_in_both(press) == still_wet
+  press.air(100)
+  expect press.ledger().wet == 0
+}
+
+test "in a fold, tape takes what bare paper would, and gives nothing from on it or under it" {
+  var press = Press()
+  press.lay(near, :black, 1001)
+  press.lay(far, :black, 4000)
+  press.cover(far)
+  press.lay(far, :black, 9000)
+  press.air(100)
+  press.fold(:left_to_right)
+  expect wet_in_both(press) == (501, 4000) and press.ledger().on_tape == 9500
+  press.fold(:left_to_right)
+  expect wet_in_both(press) == (251, 4000) and press.ledger().on_tape == 9750
+
+  // Nothing passes between two pieces of tape.
+  press.cover(near)
+  press.fold(:left_to_right)
+  press.air(140)
+  expect press.ledger() == Ledger { dry: 4251, on_tape: 9750, supplied: 14_001 }
+  expect press.units_at(near) == 251 and press.separations[Int(Pigment.black)].on_tape.at(near) == 0
+}

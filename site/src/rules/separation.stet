@@ -1,5 +1,6 @@
 // Printers call the part of a picture that's in one pigment a separation. This is all of one
 // pigment that has left its tube, wherever it has got to.
+import ./fold { Fold }
 import ./layer { Layer }
 import ./nip { Contact }
 import ./roller { Roller, pickup }
@@ -328,6 +329,30 @@ fn offer(on_sheet: u32, on_roller: u32, covered: Share, gives: Share) -> Offer {
     up: portion(on_sheet, share_of_share(pickup, covered)),
     down: portion(on_roller, share_of_share(gives, covered)),
   }
+}
+
+// Folds the sheet, presses it and opens it again.
+pub fn Separation.fold(edit self, mask: Mask, way: Fold) {
+  for y in 0..way.rows {
+    for x in 0..way.columns {
+      place = Place { x, y }
+      @press_together(mask, place, way.opposite(place))
+    }
+  }
+}
+
+// The cell that shows more wet paint gives half of the difference, so an odd unit stays where it is.
+fn Separation.press_together(edit self, mask: Mask, a: Place, b: Place) {
+  (at_a, at_b) = (@wet_showing(mask, a), @wet_showing(mask, b))
+  if at_a == at_b { return }
+  (from, to, units) = if at_a > at_b { (a, b, (at_a - at_b) / 2) } else { (b, a, (at_b - at_a) / 2) }
+  @sheet.trade(from, units, 0)
+  if mask.covers(to) { @on_tape.set(to, @on_tape.at(to) + units) } else { @sheet.trade(to, 0, units) }
+}
+
+// Tape meets a fold as bare paper would, whatever is on it or under it.
+fn Separation.wet_showing(self, mask: Mask, place: Place) -> u32 {
+  if mask.covers(place) { 0 } else { @sheet.cell(place).wet }
 }
 
 pub fn Separation.wipe(edit self, roller: Roller) {
