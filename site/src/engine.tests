@@ -52,6 +52,7 @@ type Deed =
   | roll
   | tape
   | peel
+  | fold
   | watch
   | wipe
   | dry
@@ -80,6 +81,7 @@ fn Deed.commands(self, x: F64) -> List<Command> {
       :finish,
     ]
     :peel => [:retape(:peel, :everywhere)]
+    :fold => [:fold(:left_to_right)]
     :watch => [Command.start_example, dab(x, 2.0)] + run + [Command.end_example]
     :wipe => [:wipe(:thimble)]
     :dry => [:dry_all]
@@ -104,7 +106,7 @@ const blank = keepsake.pack(Press())
 fn Model.follow(edit self, deed: Deed, before: Report, shown: [u8], has_changed: Bool) {
   worked_on = if @own.is_waiting { copy @own } else { Owned { picture: shown } }
   match deed {
-    :paint | :roll | :tape | :peel => if has_changed { @step(worked_on) }
+    :paint | :roll | :tape | :peel | :fold => if has_changed { @step(worked_on) }
     :new_sheet => if before.ledger.supplied > 0 or has_changed { @step(worked_on) }
     :watch => @step(Owned { picture: @own.picture, is_waiting: @own.picture != blank })
     :wipe => if before.drum(:thimble).units > 0 { @step(@own) }

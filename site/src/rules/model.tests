@@ -2,6 +2,7 @@
 // model's rollers keep to the grid. separation.tests has a model for shared cells.
 import ./brush { Stamp, Stencil }
 import ./color { Color, Pigment }
+import ./fold { Fold }
 import ./point { Point }
 import ./press { Ledger }
 import ./roller { Pressure, Roller }
@@ -43,6 +44,7 @@ type Deed =
   | tape_margin
   | mask_paint
   | peel_all
+  | fold(Fold)
 
 table size_of(roller: Roller) -> (Int, Int) {
   :thimble => (60, 50)
@@ -100,6 +102,26 @@ fn Model.carry_out(edit self, deed: Deed) {
       }
     }
     :peel_all => for (x, y) in copy @covered { @peel(x, y) }
+    :fold(way) => @fold(way)
+  }
+}
+
+// Each cell works out its own share from the paper as it was.
+fn Model.fold(edit self, way: Fold) {
+  before = copy @paper
+  for (pigment, x, y), blot in before {
+    if blot.wet == 0 or @covered.has((x, y)) { continue }
+    (met_x, met_y) = if way == :left_to_right { (1199 - x, y) } else { (x, 799 - y) }
+    is_tape = @covered.has((met_x, met_y))
+    met = before.get((pigment, met_x, met_y)) else Blot {}
+    kept = (blot.wet + if is_tape { 0 } else { met.wet }).ceil_div(2)
+    if kept >= blot.wet { continue }
+    @paper[(pigment, x, y)] = Blot { ..blot, wet: kept }
+    if is_tape {
+      @on_tape.get_or_insert((pigment, met_x, met_y), 0) += blot.wet - kept
+    } else {
+      @paper[(pigment, met_x, met_y)] = Blot { wet: met.wet + blot.wet - kept, dry: met.dry }
+    }
   }
 }
 
@@ -210,6 +232,7 @@ fn Deed.commands(self) -> List<Command> {
     :tape_margin => [:retape(:tape, :margin)]
     :mask_paint => [:retape(:tape, :paint)]
     :peel_all => [:retape(:peel, :everywhere)]
+    :fold(way) => [:fold(way)]
   }
 }
 
@@ -281,6 +304,42 @@ test "every roller matches the model over tape, and over what's left once it's p
   ledger =
     compare(marks + taped + [:drag(:peel, (0, 0), (14, 5)), :roll(trip), :air(240), :peel_all])
   expect ledger.dry > 0 and ledger.on_rag > 0
+}
+
+test "folds match the model, with tape on either half or both, as the paint dries" {
+  set_time_limit(120s)
+  (first, second) =
+    each((Fold.left_to_right, Fold.top_to_bottom), (Fold.top_to_bottom, Fold.left_to_right))
+  trip = Trip {
+    roller: :thimble,
+    pressure: :firm,
+    x: 0,
+    y: 3,
+    toward: :east,
+    out: 270,
+    ticks: 50,
+    back: 300,
+  }
+
+  taping = each(Deed.drag(:tape, (70, -5), (5, 15)), Deed.tape_margin, Deed.mask_paint)
+  untaped: List<Deed> = [:roll(trip), :fold(first), :air(100), :stamp(:plum, 9, 4), :roll(trip)]
+  taped: List<Deed> = [
+    taping,
+    :stamp(:soot, 3, 3),
+    :stamp(:leaf, 50, 50),
+    :fold(second),
+    :fold(first),
+  ]
+  peeled: List<Deed> = [
+    :drag(:peel, (0, 0), (70, 70)),
+    :fold(first),
+    :air(100),
+    :peel_all,
+    :fold(second),
+    :air(140),
+  ]
+  ledger = compare(marks + untaped + taped + peeled)
+  expect ledger.wet > 0 and ledger.dry > 0 and ledger.on_rag > 0
 }
 
 type Deeds = List<Deed> where it.size <= 6

@@ -1,5 +1,6 @@
 // Turns what a person does into work for the press, and remembers it so that it can be undone.
 import ./brush { Brush, Stamp }
+import ./fold { Fold }
 import ./history { History, Step }
 import ./meter { Meter }
 import ./point { Point }
@@ -20,6 +21,7 @@ pub type Command =
   // This ends a gesture too, but drops a rectangle that was being dragged out.
   | break_off
   | retape(TapeTool, Area)
+  | fold(Fold)
   | air(ticks: u8)
   | dry_all
   | wipe(Roller)
@@ -148,7 +150,13 @@ pub fn Studio.perform(edit self, command: Command) {
   // Only these change the picture that's kept for the person.
   spec is_taping = command is :retape(_, _) or command is :finish and dragged is not none
   claim if not is_taping
-      and command is not (:begin(_, _) | :drag(_) | :new_sheet | :undo | :redo | :keep_shown) {
+      and command is not (:begin(_, _)
+        | :drag(_)
+        | :fold(_)
+        | :new_sheet
+        | :undo
+        | :redo
+        | :keep_shown) {
     is_same_picture((old self).own_work(), @own_work())
   }
 
@@ -176,6 +184,7 @@ pub fn Studio.perform(edit self, command: Command) {
     :pause | :break_off => {}
     :finish => if outlined is some(done) { @retape(done.tool, :within(done.rectangle)) }
     :retape(tool, area) => @retape(tool, area)
+    :fold(way) => @fold(way)
     :air(ticks) => @press.air(ticks)
     :dry_all => @dry_all()
     :wipe(roller) => @wipe(roller)
@@ -229,6 +238,15 @@ fn Studio.retape(edit self, tool: TapeTool, area: Area) {
 
   @untouched = copy @press
   @press.retape(tool, area)
+  @note_work()
+  @lift()
+}
+
+fn Studio.fold(edit self, way: Fold) {
+  proved require @gesture is :idle
+
+  @untouched = copy @press
+  @press.fold(way)
   @note_work()
   @lift()
 }

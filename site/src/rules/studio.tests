@@ -143,6 +143,31 @@ test "taping or peeling that changes nothing isn't a step, and isn't saved" {
   expect studio.history.can_redo() and studio.draft == draft and undo_all(edit studio) == 1
 }
 
+test "a fold that changes nothing isn't a step, isn't saved, and doesn't lose the redo" {
+  var studio = Studio()
+  dab(edit studio, at(100.0, 300.0))
+  match each("dry", "folded", "masked") {
+    "dry" => studio.perform(:dry_all)
+    "folded" => studio.perform(:fold(:left_to_right))
+    else => trace_path(edit studio, :tape(:tape), [at(50.0, 250.0), at(150.0, 350.0)])
+  }
+
+  dab(edit studio, at(200.0, 300.0))
+  studio.perform(:undo)
+  draft = studio.draft
+  studio.perform(:fold(:left_to_right))
+  expect studio.history.can_redo() and studio.draft == draft and undo_all(edit studio) == 2
+}
+
+test "a fold in the middle of a stroke ends it, and is a step of its own" {
+  var studio = Studio()
+  studio.perform(:begin(:brush(Brush { color: :soot, radius: 4.0 }), at(100.0, 100.0)))
+  for command in [Command.fold(:top_to_bottom), :drag(at(200.0, 100.0))] { studio.perform(command) }
+  expect [at(100.0, 100.0), at(100.0, 699.0), at(200.0, 100.0)].map(it => wet_at(studio, it))
+    == [5000, 5000, 0]
+  expect undo_all(edit studio) == 2
+}
+
 test "a rectangle waits to be lifted, and anything else that ends its drag drops it" {
   var studio = Studio()
   for command in [
@@ -270,6 +295,8 @@ test "each kind of change is one step to undo, which brings back every cell and 
     [:retape(:tape, :paint)],
     [:retape(:peel, :everywhere)],
     [:begin(speck, at(270.0, 300.0)), :finish],
+    [:fold(:left_to_right)],
+    [:fold(:top_to_bottom)],
     [:new_sheet],
     [:start_example, :begin(speck, start), :dry_all, :begin(speck, end), :end_example],
   ]
