@@ -52,7 +52,7 @@ main > header p { margin: 0.3rem 0 0; color: var(--faded) }
 .paints { grid-area: paints }
 .drying { grid-area: drying }
 .masking { grid-area: tape }
-.rack { grid-area: rack }
+.printing { grid-area: rack; display: grid; grid-template-columns: minmax(0, 1fr); gap: 0.75rem }
 .table { grid-area: table }
 
 /* The mat's padding is the 40 cells of margin in hand.stet, out of 1,280 by 880. */
@@ -153,8 +153,8 @@ main > header p { margin: 0.3rem 0 0; color: var(--faded) }
 
 .tape-tools { display: grid; grid-template-columns: 1fr 1fr; gap: 0.4rem }
 .tape-tools .mark { display: flex; justify-content: center; gap: 0.5rem; min-height: 2.6rem }
-.areas { display: flex; flex-wrap: wrap; gap: 0.4rem }
-.areas button { flex: 1 1 auto; padding-inline: 0.4rem }
+.areas, .folds { display: flex; flex-wrap: wrap; gap: 0.4rem }
+:is(.areas, .folds) button { flex: 1 1 auto; padding-inline: 0.4rem }
 
 /* A larger drum is drawn larger, but not to scale, or the smallest would be too small to read. */
 .shelf { display: grid; place-items: center; width: 100%; margin-bottom: 0.3rem }

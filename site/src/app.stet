@@ -8,6 +8,7 @@ import ./keeping { BrowserDrawer, Drawer }
 import ./keys
 import ./session
 import ./views/drying_panel { DryingPanel }
+import ./views/fold_panel { FoldPanel }
 import ./views/hint { Hint }
 import ./views/ledger { LedgerBar }
 import ./views/mat { Mat }
@@ -52,7 +53,7 @@ view Page() {
       on.input={demonstration.stop()}
     >
       <Paints/>
-      <Rack/>
+      <div class="printing"><Rack/><FoldPanel/></div>
       <DryingPanel/>
       <TapePanel/>
     </div>

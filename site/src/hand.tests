@@ -98,6 +98,7 @@ test "the help lists the keys, and closes" {
   expect tab.is_visible("Wipe the roller")
   expect tab.has_text(css(".help"), "A roller lifts about half of the wet paint")
   expect tab.has_text(css(".help"), "Masking tape keeps paint off the paper")
+  expect tab.has_text(css(".help"), "a mark gets a mirror image")
   tab.press("escape")
   expect not tab.is_visible("Wipe the roller")
 }

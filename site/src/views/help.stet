@@ -36,6 +36,14 @@ pub view Help(on.close) {
       " takes everything off. Paint on peeled tape goes to the rag, and a saved picture has no tape."
     </p>
     <p>
+      <b>"Fold left to right"</b>
+      " and "
+      <b>"Fold top to bottom"</b>
+      " press the two halves of the sheet together, and open it again. Where they meet, they share "
+      "their wet paint evenly, so a mark gets a mirror image and both are half as thick. Dry paint "
+      "stays put. Tape takes a share as bare paper would, and gives nothing back."
+    </p>
+    <p>
       "On the sheet, the arrow keys move the tool, in fine steps if you hold Shift. Space puts it "
       "down or lifts it."
     </p>

@@ -1,0 +1,66 @@
+import test_tabs { css, wait }
+import ../helpers {
+  dab, is_inked, ledger, next_frame, open_blank_sheet, open_page, press_and_read, come_back,
+  example_note, notices, play_to_end,
+}
+
+with test_tabs
+
+const buttons: List<Text> = ["Fold left to right", "Fold top to bottom"]
+
+test "each fold works by its button, by Enter on that and by its shortcut" {
+  set_time_limit(120s)
+  (label, shortcut, mirrored) = each(
+    ("Fold left to right", "f", [true, false]),
+    ("Fold top to bottom", "shift+f", [false, true]),
+  )
+  tab = open_blank_sheet()
+  expect tab.is_disabled(label)
+  dab(tab, 100.0, 300.0)
+  match each("click", "enter", "shortcut") {
+    "click" => tab.click(label)
+    "enter" => tab.press_in(label, "enter")
+    else => tab.press(shortcut)
+  }
+
+  next_frame()
+  expect [is_inked(tab, 1099.0, 300.0), is_inked(tab, 100.0, 499.0)] == mirrored
+  expect is_inked(tab, 100.0, 300.0) and not is_inked(tab, 1099.0, 499.0)
+}
+
+test "a fold stops an example, and makes it the work of someone who has none" {
+  set_time_limit(120s)
+  tab = open_page()
+  wait(1s)
+  expect tab.has_text(css(".hint"), "Watch the roller")
+  folded = press_and_read(tab, buttons[each(0, 1)])
+  wait(3s)
+  expect ledger(tab) == folded and not tab.has_text(css(".hint"), "Watch the roller")
+  come_back(tab)
+  expect ledger(tab) == [0, folded[0], 0, 0, 0, folded[0]]
+}
+
+test "folding an example leaves a sheet that's waiting as it was, and still the kept one" {
+  set_time_limit(120s)
+  tab = open_blank_sheet()
+  dab(tab, 100.0, 300.0)
+  units = ledger(tab)[0]
+  play_to_end(tab, "A wreath")
+  _ = press_and_read(tab, "Fold left to right")
+  expect notices(tab) == [example_note]
+  come_back(tab)
+  expect ledger(tab) == [0, units, 0, 0, 0, units] and not is_inked(tab, 1099.0, 300.0)
+}
+
+test "the buttons fit a phone, and are in view on a laptop" {
+  set_time_limit(120s)
+  (width, height) = each((320, 740), (390, 740), (1280, 720))
+  tab = open_blank_sheet()
+  tab.resize(width, height)
+  expect not tab.overflows_horizontally(css(".folding"))
+  for label in buttons {
+    box = tab.bounding_box(label)
+    expect not tab.overflows_horizontally(label) and box.height >= 24.0
+    expect box.x + box.width <= F64(width) and (width < 1280 or box.y + box.height <= F64(height))
+  }
+}
