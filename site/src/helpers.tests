@@ -1,5 +1,7 @@
 // Steps that the page tests share. Their positions are cells of the sheet.
 import test_tabs { BrowserTab, TestColor, TestFile, becomes_true, css, open_tab, wait }
+import ./rules/keepsake
+import ./rules/press { Press }
 
 pub fn open_page() -> BrowserTab {
   tab = open_tab("/")
@@ -11,6 +13,12 @@ pub fn open_page() -> BrowserTab {
 pub fn open_blank_sheet() -> BrowserTab {
   tab = open_page()
   undo_opening_example(tab)
+  tab
+}
+
+pub fn open_wet_sheet() -> BrowserTab {
+  tab = open_blank_sheet()
+  tab.click("Always")
   tab
 }
 
@@ -27,6 +35,12 @@ pub fn come_back(tab: BrowserTab) {
   wait(500ms)
   tab.reload()
   wait(1s)
+}
+
+pub fn kept(tab: BrowserTab) -> Press {
+  wait(500ms)
+  file = tab.stored_file("sheet") else panic("nothing was kept")
+  keepsake.unpack(file.body) else panic("it couldn't be read")
 }
 
 // With reduced motion, an example is printed at once.
@@ -61,6 +75,13 @@ pub fn walk(tab: BrowserTab, cells: Int, back: Str, on: Str) {
   arrow = if cells < 0 { back } else { on }
   press_times(tab, arrow, cells.abs() / 10)
   press_times(tab, "shift+{arrow}", cells.abs() % 10)
+}
+
+// After a button has been pressed, the keys start from (100, 400).
+pub fn walk_to(tab: BrowserTab, x: Int, y: Int) {
+  tab.focus(css("#mat"))
+  walk(tab, x - 100, "left", "right")
+  walk(tab, y - 400, "up", "down")
 }
 
 // To and fro across the whole sheet, at this many levels.

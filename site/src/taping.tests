@@ -4,28 +4,14 @@ import test_tabs { BrowserTab, css, wait }
 import ./helpers {
   color_at, come_back, cover_sheet, zigzag, drag_through, example_note, is_inked, is_taped, ledger,
   next_frame, notices, open_blank_sheet, open_page, play_to_end, press_and_read, press_times,
-  save_picture, tape_at, walk, zoom,
+  save_picture, tape_at, walk_to, zoom, kept, open_wet_sheet,
 }
-import ./rules/keepsake
 import ./rules/press { Press }
 import ./rules/sheet { Place }
 
 with test_tabs
 
 const midnight_dab = 1_029_304
-
-fn open_wet_sheet() -> BrowserTab {
-  tab = open_blank_sheet()
-  tab.click("Always")
-  tab
-}
-
-// After a button has been pressed, the keys start from (100, 400).
-fn walk_to(tab: BrowserTab, x: Int, y: Int) {
-  tab.focus(css("#mat"))
-  walk(tab, x - 100, "left", "right")
-  walk(tab, y - 400, "up", "down")
-}
 
 // The keys put the brush exactly on its cell.
 fn dab(tab: BrowserTab, x: Int, y: Int) {
@@ -41,12 +27,6 @@ fn drag(tab: BrowserTab, tool: Str, from: (F64, F64), to: (F64, F64)) {
 }
 
 fn make_the_run(tab: BrowserTab) { drag(tab, "Straight", (50.0, 300.0), (700.0, 300.0)) }
-
-fn kept(tab: BrowserTab) -> Press {
-  wait(500ms)
-  file = tab.stored_file("sheet") else panic("nothing was kept")
-  keepsake.unpack(file.body) else panic("it couldn't be read")
-}
 
 // What the paper holds in each pigment, in each cell of a square about a point of row 300.
 fn cells_around(on: Press, middle: Int) -> List<Int> {
