@@ -238,8 +238,8 @@ pub fn Press.units_at(self, place: Place) -> Int {
   @separations.sum(pigment => pigment.sheet.cell(place).units())
 }
 
-pub fn Press.fold(edit self, way: Fold) {
-  for edit pigment in @separations { pigment.fold(@mask, way) }
+pub fn Press.fold(edit self, pigment: Pigment, way: Fold) {
+  @separations[Int(pigment)].fold(@mask, way)
 }
 
 pub fn Press.wipe(edit self, roller: Roller) {

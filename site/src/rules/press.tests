@@ -221,7 +221,7 @@ test "a fold mirrors each corner, and each cell beside a crease" {
   (way, met_x, met_y) = each((Fold.left_to_right, 1199 - x, y), (Fold.top_to_bottom, x, 799 - y))
   var press = Press()
   press.lay(Place { x, y }, :black, 1000)
-  press.fold(way)
+  press.fold(:black, way)
   expect (wet_at(press, x, y), wet_at(press, met_x, met_y)) == (500, 500)
   expect press.ledger() == Ledger { wet: 1000, supplied: 1000 }
 }
@@ -244,7 +244,7 @@ test "a fold leaves an odd unit where it was, and restarts the drying only of a 
   press.lay(far, :black, u32(laid.1))
   press.air(100)
   for _ in 0..2 {
-    press.fold(:left_to_right)
+    press.fold(:black, :left_to_right)
     expect wet_in_both(press) == shared
   }
 
@@ -261,14 +261,14 @@ test "in a fold, tape takes what bare paper would, and gives nothing from on it 
   press.cover(far)
   press.lay(far, :black, 9000)
   press.air(100)
-  press.fold(:left_to_right)
+  press.fold(:black, :left_to_right)
   expect wet_in_both(press) == (501, 4000) and press.ledger().on_tape == 9500
-  press.fold(:left_to_right)
+  press.fold(:black, :left_to_right)
   expect wet_in_both(press) == (251, 4000) and press.ledger().on_tape == 9750
 
   // Nothing passes between two pieces of tape.
   press.cover(near)
-  press.fold(:left_to_right)
+  press.fold(:black, :left_to_right)
   press.air(140)
   expect press.ledger() == Ledger { dry: 4251, on_tape: 9750, supplied: 14_001 }
   expect press.units_at(near) == 251 and press.separations[Int(Pigment.black)].on_tape.at(near) == 0

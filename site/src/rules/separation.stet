@@ -341,13 +341,23 @@ pub fn Separation.fold(edit self, mask: Mask, way: Fold) {
   }
 }
 
-// The cell that shows more wet paint gives half of the difference, so an odd unit stays where it is.
+// The cell that shows more wet paint gives half of the difference, so an odd unit stays where it
+// is.
 fn Separation.press_together(edit self, mask: Mask, a: Place, b: Place) {
   (at_a, at_b) = (@wet_showing(mask, a), @wet_showing(mask, b))
   if at_a == at_b { return }
-  (from, to, units) = if at_a > at_b { (a, b, (at_a - at_b) / 2) } else { (b, a, (at_b - at_a) / 2) }
+  (from, to, units) = if at_a > at_b {
+    (a, b, (at_a - at_b) / 2)
+  } else {
+    (b, a, (at_b - at_a) / 2)
+  }
+
   @sheet.trade(from, units, 0)
-  if mask.covers(to) { @on_tape.set(to, @on_tape.at(to) + units) } else { @sheet.trade(to, 0, units) }
+  if mask.covers(to) {
+    @on_tape.set(to, @on_tape.at(to) + units)
+  } else {
+    @sheet.trade(to, 0, units)
+  }
 }
 
 // Tape meets a fold as bare paper would, whatever is on it or under it.

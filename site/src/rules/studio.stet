@@ -1,5 +1,6 @@
 // Turns what a person does into work for the press, and remembers it so that it can be undone.
 import ./brush { Brush, Stamp }
+import ./color { Pigment }
 import ./fold { Fold }
 import ./history { History, Step }
 import ./meter { Meter }
@@ -245,9 +246,14 @@ fn Studio.retape(edit self, tool: TapeTool, area: Area) {
 fn Studio.fold(edit self, way: Fold) {
   proved require @gesture is :idle
 
+  // A fold can copy every tile. Noting it early makes Undo forget its oldest steps in time to
+  // leave room for that.
   @untouched = copy @press
-  @press.fold(way)
-  @note_work()
+  for pigment in Pigment.all {
+    @press.fold(pigment, way)
+    @note_work()
+  }
+
   @lift()
 }
 

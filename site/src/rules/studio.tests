@@ -1,6 +1,6 @@
 import math { pi }
 import ./brush { Stencil }
-import ./color { Color, Pigment }
+import ./color { Color }
 import ./keepsake
 import ./press { Ledger }
 import ./sheet { Place }

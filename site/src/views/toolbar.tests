@@ -123,6 +123,36 @@ test "the page stays under 500 MB with tape in every tile, and another such shee
   expect tab.memory() < 500_000_000
 }
 
+test "the page stays under 500 MB when a full history meets a fold that changes every tile" {
+  set_time_limit(10m)
+  tab = open_blank_sheet()
+  tab.click("Always")
+  cover_over_tape(tab)
+  play_to_end(tab, "A wreath")
+  cover_over_tape(tab)
+  for count in 0..15 {
+    tab.click(if count % 2 == 0 { "Soot" } else { "Cobalt" })
+    dab(tab, 40.0 + 60.0 * F64(count), 400.0)
+  }
+
+  tab.click("Barrel")
+  tab.click("Freehand")
+  for path in [zigzag(1)[..1] + [(1000.0, 400.0)], zigzag(4), zigzag(4)] { drag_through(tab, path) }
+
+  // Each fold gives the tape more, so each is a step.
+  var after: List<List<Int>> = [ledger(tab)]
+  for count in 0..4 {
+    after.push(
+      press_and_read(tab, if count % 2 == 0 { "Fold top to bottom" } else { "Fold left to right" })
+    )
+    expect after[count + 1][3] > after[count][3]
+  }
+
+  tab.click("Keep this one")
+  for fold in [4, 3, 2] { expect press_and_read(tab, "Undo") == after[fold] }
+  expect tab.memory() < 500_000_000
+}
+
 test "20 light steps can all be undone" {
   set_time_limit(120s)
   tab = open_blank_sheet()
