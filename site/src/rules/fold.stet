@@ -9,11 +9,19 @@ pub table Fold  | label: Str           | columns: Int    | rows: Int {
 
 // The cell that this one meets.
 pub fn Fold.opposite(self, place: Place) -> Place {
+  claim match self {
+    :left_to_right => result.x + place.x == 1199 and result.y == place.y
+    :top_to_bottom => result.y + place.y == 799 and result.x == place.x
+  }
+
   match self {
     :left_to_right => Place { ..place, x: sheet.width - 1 - place.x }
     :top_to_bottom => Place { ..place, y: sheet.height - 1 - place.y }
   }
 }
 
-expect Fold.left_to_right.opposite(Place { x: 1, y: 5 }) == Place { x: 1198, y: 5 }
-expect Fold.top_to_bottom.opposite(Place { x: 5, y: 799 }) == Place { x: 5, y: 0 }
+// Whether a fold has dealt with a cell by the time that it gets to column x of row y.
+pub spec fn Fold.has_passed(self, place: Place, x: Int, y: Int) -> Bool {
+  near = if place.x < @columns and place.y < @rows { place } else { @opposite(place) }
+  near.y < y or near.y == y and near.x < x
+}

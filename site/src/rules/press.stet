@@ -5,7 +5,7 @@ import ./fold { Fold }
 import ./nip
 import ./roller { Pressure, Roller }
 import ./separation {
-  Separation, heeds, is_airing, is_peeling, is_pressed, is_roll, is_wipe, only_adds_paint,
+  Separation, heeds, is_airing, is_fold, is_peeling, is_pressed, is_roll, is_wipe, only_adds_paint,
 }
 import ./share { Share, percent, portion }
 import ./sheet { Place, open_ticks }
@@ -239,6 +239,16 @@ pub fn Press.units_at(self, place: Place) -> Int {
 }
 
 pub fn Press.fold(edit self, pigment: Pigment, way: Fold) {
+  claim identical(@carriages, old @carriages) and identical(@mask, old @mask)
+  claim every index, before in old @separations {
+    after = @separations[index]
+    if index == Int(pigment) {
+      is_fold(before, after, @mask, way)
+    } else {
+      identical(after, before)
+    }
+  }
+
   @separations[Int(pigment)].fold(@mask, way)
 }
 

@@ -8,7 +8,7 @@ import ./point { Point }
 import ./press { Press, is_painting, is_retaping, is_same_picture }
 import ./roller { Roller }
 import ./run { Run, Setup }
-import ./separation { is_airing, is_wipe }
+import ./separation { is_airing, is_fold, is_wipe }
 import ./sheet { Place, open_ticks }
 import ./tape { Area, Outline, Rectangle, TapeTool }
 
@@ -122,6 +122,27 @@ pub fn Studio.perform(edit self, command: Command) {
   }
 
   claim if command is :retape(tool, area) { is_retaping(old @press, @press, tool, area) }
+
+  // A fold shares the wet paint in every pigment, and leaves the tape where it is.
+  claim if command is :fold(way) {
+    identical(@press.mask, old @press.mask) and every index, before in old @press.separations {
+      is_fold(before, @press.separations[index], @press.mask, way)
+    }
+  }
+
+  // It moves no dry paint and nothing that's on a roller, and all that a cell gains, the one that
+  // it meets has lost.
+  claim if command is :fold(way) {
+    every index, before in old @press.separations {
+      after = @press.separations[index]
+      identical(after.films, before.films) and every place: Place {
+        met = way.opposite(place)
+        after.sheet.cell(place).dry == before.sheet.cell(place).dry
+          and after.held_at(place) - before.held_at(place)
+            == before.held_at(met) - after.held_at(met)
+      }
+    }
+  }
 
   // Until the sheet is swapped for another, nothing that's done to it gets through tape. The paper
   // there neither gains nor loses a unit, and its drying time isn't restarted.
@@ -249,7 +270,12 @@ fn Studio.fold(edit self, way: Fold) {
   // A fold can copy every tile. Noting it early makes Undo forget its oldest steps in time to
   // leave room for that.
   @untouched = copy @press
-  for pigment in Pigment.all {
+  for done, pigment in Pigment.all {
+    invariant every index, before in old @press.separations {
+      after = @press.separations[index]
+      if index < done { is_fold(before, after, @press.mask, way) } else { identical(after, before) }
+    }
+
     @press.fold(pigment, way)
     @note_work()
   }
