@@ -35,7 +35,7 @@ pub fn press(event: KeyEvent) {
     :brush => choices.pick_shape(none)
     :roller(roller) => choices.pick_roller(roller)
     :tape(tool) => choices.pick_tape(tool)
-    :fold(way) => demonstration.interrupt_with(:fold(way))
+    :fold(way) => if not event.repeat { demonstration.interrupt_with(:fold(way)) }
     :wipe => demonstration.interrupt_with(:wipe(choices.setup.roller))
     :dry => demonstration.interrupt_with(:dry_all)
     :undo => demonstration.interrupt_with(:undo)

@@ -28,6 +28,21 @@ test "each fold works by its button, by Enter on that and by its shortcut" {
   expect is_inked(tab, 100.0, 300.0) and not is_inked(tab, 1099.0, 499.0)
 }
 
+// Each fold would give the tape more, and take a step of Undo's.
+test "a shortcut that's held down folds once" {
+  tab = open_blank_sheet()
+  dab(tab, 100.0, 300.0)
+  tab.click("Mask the paint")
+  dab(tab, 1099.0, 300.0)
+  tab.key_down("f")
+  next_frame()
+  once = ledger(tab)
+  for _ in 0..3 { tab.key_repeat("f") }
+  wait(1s)
+  tab.key_up("f")
+  expect ledger(tab) == once and once[3] > 0
+}
+
 test "a fold stops an example, and makes it the work of someone who has none" {
   set_time_limit(120s)
   tab = open_page()
