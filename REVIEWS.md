@@ -81,3 +81,72 @@ on that copy. README.md now says where each of these proofs stops.
 - A finger that's down still steers an example's roller.
 - Undo drops a recent step, and not the oldest.
 - Each new step empties the history first.
+
+## 2027-01-09, second review, at 4c3c0ab
+
+I looked where the review above didn't: at the pixels, the keyboard's focus, the browser's settings, real
+storage and touch. I found three more bugs, all in what the page shows. None loses work or moves paint
+wrongly. All that follows was seen in the built site, in a Chromium that ran in real time. The code
+hasn't changed, so the three bugs above are still open.
+
+### Bugs, worst first
+
+**4. Solid paint has white specks that nothing can cover, and they're in the saved picture.**
+
+- Input: choose Always, and dab in Soot at (192, 86). Or cover the sheet in Soot with the 24 mm brush,
+  and press **Save picture**.
+- Right answer: those cells are dark, since each holds a full coat, as its neighbors do. The paper's
+  grain might show through thin paint, but black paint can't make a cell whiter than bare paper.
+- What it did: (192, 86) is pure white, (255, 255, 255). The next cell is (32, 32, 35), and bare paper is
+  about (250, 246, 236). The covered sheet has 54 pure white cells, and so has the file. They repeat every 256
+  cells, in rows that are plain to see. Two more coats, with **Dry it now** before each, left all 54. In
+  Cobalt, (192, 86) got whiter with each of its first three coats, and was still white after 24.
+
+**5. In a narrow window, the control that has the keyboard's focus is hidden behind the sheet.**
+
+- Input: open the page at 600 by 800, and undo the opening example. From the sheet, press Tab until
+  **Mask the paint** has the focus, and then Shift+Tab back to Midnight.
+- Right answer: each control is in view while it has the focus. The tickets ask that they work by keys,
+  and Shift+Tab is the way back from the panels to the sheet.
+- What it did: at 28 of the 35 stops on the way back, the control was wholly behind the sheet or its
+  hint, so nothing showed what Enter would press. That's every color, stamp, roller, path and pressure.
+  Going forward, the three pressures were hidden. At 390 by 750 it was 24 on the way back, and at 700 by
+  800 it was none. Unlike in bug 1, these windows have room for the controls.
+
+**6. With high contrast on, the colors can't be told apart.**
+
+- Input: open the page with forced colors, as a Windows contrast theme sets them. I turned on
+  `forced-colors: active` through DevTools.
+- Right answer: each swatch shows its paint, since that's all there is on it to choose by.
+- What it did: the nine that aren't chosen are identical empty circles, white in a light theme and black
+  in a dark one. You have to hover over each for its name, or pick it to see it. The bar that shows where
+  the paint is vanishes too, though its figures stay.
+
+### For the owner to decide
+
+- **What should the page say when the browser blocks its storage?** Block sites from saving data, and
+  open the page for the first time. It says "Your last sheet couldn't be opened. Reload to try again",
+  though there never was one. Dab and press Replace it, and it rightly says to save the picture before
+  you go. The next dab brings back the advice to reload, and doing that loses both dabs. A warning is
+  always up, as README.md says.
+- **Should two saves at the same moment go unreported?** README.md names this gap, and it's as it says.
+  With tools lifted in two windows up to 10 ms apart, one window's dab wasn't kept and neither had a
+  notice, in 8 of 8 tries. At 20 ms or more the later window was told, in 8 of 8. It's the same on a full
+  sheet, so one person is unlikely to meet it.
+
+### What else I tried
+
+- Bug 1 can also happen on a small phone that's upright. At 320 by 454, with the notices about an example
+  and about another tab both up, none of the 41 controls can be reached. With one notice, all can.
+- 10 random sessions, 2,000 steps in all, with up to three fingers, canceled touches, keys, buttons,
+  examples and resizing. Nothing panicked, the figures added up, and the canvases matched a fresh
+  drawing. At the end of each, the dried sheet came back from a reload pixel for pixel.
+- Storage: a real quota that fills and is freed, site data cleared under an open tab, a private window,
+  plain HTTP, the Back button, a restart of the browser, and opening a tab while another saves. 150 quick
+  dabs on a full sheet were all kept. So was a dab made 50 ms before a reload, or before the tab was closed.
+- A double click on Keep this one, which puts Replace it under the pointer if another tab has saved. The
+  second click is dropped. Shortcuts do nothing while the help is open or a menu is being typed in, and
+  Undo's works on a Russian layout.
+- The 10 s drying time took 10.1 s while the Barrel was rolling on a full sheet, and 12.6 s with the
+  processor slowed four times.
+- I didn't try a real phone, a pen, a screen reader or another browser.
