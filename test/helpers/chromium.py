@@ -19,10 +19,16 @@ FLAGS = ["--headless", "--no-sandbox", "--no-first-run", "--disable-background-n
 
 # This runs in each tab before the page does.
 PROBES = """
-// While `hasFrames` is false, the page's next frame doesn't come.
-window.hasFrames = true;
-const askForFrame = requestAnimationFrame;
-window.requestAnimationFrame = draw => askForFrame(time => hasFrames && draw(time));
+// Once the page is stalled it gets no frames, and no timers either, which a browser may hold back.
+window.isStalled = false;
+for (const name of ["requestAnimationFrame", "setTimeout"]) {
+  const ask = window[name];
+  window[name] = (work, ...rest) => ask((...given) => isStalled || work(...given), ...rest);
+}
+
+// A phone can hide a page without telling it that it has lost the focus.
+window.hearsBlur = true;
+addEventListener("blur", event => hearsBlur || event.stopImmediatePropagation(), true);
 
 window.button = label => [...document.querySelectorAll("button")]
   .find(it => (it.ariaLabel ?? it.textContent.trim()) == label);
@@ -179,6 +185,8 @@ class Tab:
         self.browser.call("Target.activateTarget", targetId=self.open_beside())
         wait_for(lambda: self.run("document.hidden"), True, "the tab is hidden")
 
-    def reopen(self):
+    def close(self):
         self.browser.call("Target.closeTarget", targetId=self.target)
+
+    def open_another(self):
         return Tab(self.browser, self.profile)
