@@ -109,10 +109,10 @@ task report_pause {
   session.send(:pause)
 }
 
-// A button that's let go in another window may never be reported.
-task lift_on_blur {
+// A button that's let go in another window or tab may never be reported.
+task lift_on_leaving {
   loop {
-    await Window.wait_for(["blur"])
+    await Window.wait_for(["blur", "visibilitychange"])
     break_off()
   }
 }

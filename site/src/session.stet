@@ -1,5 +1,6 @@
 // Runs the engine. Handlers leave commands here, and each frame carries them out and draws them.
 import browser
+import tab
 import ./engine { Engine, Report }
 import ./keeping
 import ./picture/sheet_picture { Patch }
@@ -47,9 +48,14 @@ pub fn run(sheet: HTMLCanvasElement, tape: HTMLCanvasElement) {
     @is_drawn = true
 
     // It draws at most once a frame, and rests while there's nothing to do.
-    _ = await Window.next_frame()
+    await next_turn()
     await until not @is_drawn
   }
+}
+
+// A hidden tab gets no frames, and may be closed without being shown again. So it doesn't wait.
+fn next_turn() {
+  await race(() => _ = await Window.next_frame(), () => await until not tab.visible)
 }
 
 fn patch_up(canvas: HTMLCanvasElement, patches: [Patch]) {
