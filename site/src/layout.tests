@@ -1,0 +1,142 @@
+// Every control can be seen and reached, in any window that's at least 320 wide and 288 high.
+import test_tabs { BoundingBox, BrowserTab, css, open_blank_tab, wait }
+import ./helpers {
+  color_at, dab, ledger, next_frame, notices, one_dab, open_page, open_wet_sheet, play_to_end,
+  undo_opening_example, zoom,
+}
+
+with test_tabs
+
+// A tab, and the size of its window.
+data Screen { tab: BrowserTab, width: F64, height: F64 }
+
+fn resized(tab: BrowserTab, width: Int, height: Int) -> Screen {
+  tab.resize(width, height)
+  next_frame()
+  Screen { tab, width: F64(width), height: F64(height) }
+}
+
+fn bottom_of(box: BoundingBox) -> F64 { box.y + box.height }
+
+// The page scrolls by whole pixels, so a box may be over the edge by a part of one.
+fn Screen.holds(self, box: BoundingBox) -> Bool {
+  box.x > -1.0
+    and box.y > -1.0
+    and box.x + box.width < @width + 1.0
+    and bottom_of(box) < @height + 1.0
+}
+
+// The sheet, its notices and its hint are all that can lie over a control.
+fn Screen.shows(self, box: BoundingBox, is_on_table: Bool) -> Bool {
+  @holds(box) and (is_on_table or not box.overlaps(@tab.bounding_box(css(".table"))))
+}
+
+fn Screen.scroll_by(self, down: F64) { @tab.scroll_by(css("html"), 0.0, down) }
+
+const panel_controls = "header button, .controls button, .controls input"
+
+// Scrolls from the top until each match is at the foot of the window, furthest from the sheet.
+fn Screen.expect_to_reach(self, selector: Str, is_on_table: Bool) {
+  @scroll_by(-10_000.0)
+  var boxes = @tab.bounding_boxes(css(selector))
+  order =
+    List.filled_by(boxes.size, at => at).sorted_by(at => bottom_of(boxes[at]).to_int_clamped())
+  for index in order {
+    if bottom_of(boxes[index]) > @height {
+      @scroll_by((bottom_of(boxes[index]) - @height).ceil())
+      boxes = @tab.bounding_boxes(css(selector))
+    }
+
+    if not @shows(boxes[index], is_on_table) {
+      panic("at {@width} by {@height}, number {index} of `{selector}` can't be scrolled into view")
+    }
+  }
+}
+
+fn Screen.expect_to_reach_everything(self) {
+  @expect_to_reach(panel_controls, is_on_table: false)
+  @expect_to_reach("#sheet, .notices button", is_on_table: true)
+}
+
+test "in a small window, every control and the whole paper can be scrolled into view" {
+  set_time_limit(120s)
+  tab = open_wet_sheet()
+  dab(tab, 100.0, 300.0)
+  for (width, height) in [(568, 320), (600, 400), (630, 360), (639, 480), (512, 288), (320, 288)] {
+    resized(tab, width, height).expect_to_reach_everything()
+  }
+}
+
+// Slides a finger up or down the window's left edge, until the target is in view.
+fn Screen.swipe_to(self, target: Str) {
+  for _ in 0..10 {
+    box = @tab.bounding_box(target)
+    if @holds(box) { return }
+    distance = ((@height - box.height) / 2.0 - box.y).clamp(-120.0, 120.0)
+    middle = @height / 2.0 - @tab.bounding_box(css("html")).y
+    @tab.finger_down(css("html"), 20.0, middle)
+    @tab.finger_move(css("html"), 20.0, middle + distance + 15.0 * distance / distance.abs())
+    @tab.finger_up()
+    next_frame()
+  }
+
+  panic("a finger couldn't scroll to it")
+}
+
+test "on a small phone on its side, a finger can fetch a color and come back without painting" {
+  set_time_limit(120s)
+  tab = open_blank_tab()
+  tab.add_touch_screen()
+  tab.visit("/")
+  undo_opening_example(tab)
+  screen = resized(tab, 568, 320)
+  screen.swipe_to(css("[aria-label=Raspberry]"))
+  tab.tap("Raspberry")
+  screen.swipe_to(css("#sheet"))
+  expect ledger(tab)[5] == 0
+
+  tab.finger_down(css("#mat"), 640.5 * zoom(tab), 440.5 * zoom(tab))
+  tab.finger_up()
+  next_frame()
+  ink = color_at(tab, 600.0, 400.0)
+  expect ink.r > 200 and ink.g < 90 and (ledger(tab)[5] - one_dab).abs() < 10_000
+}
+
+// This has the note about an example, and the warning about another tab.
+fn open_with_two_notices() -> BrowserTab {
+  tab = open_wet_sheet()
+  dab(tab, 100.0, 300.0)
+  other = open_page()
+  wait(500ms)
+  dab(other, 200.0, 300.0)
+  wait(500ms)
+  dab(tab, 300.0, 300.0)
+  play_to_end(tab, "A wreath")
+  expect notices(tab).size == 2
+  tab
+}
+
+test "on a small phone with two notices up, every control can be reached" {
+  set_time_limit(120s)
+  tab = open_with_two_notices()
+  resized(tab, 320, 454).expect_to_reach_everything()
+  for label in ["Barrel", "Replace it", "Keep this one", "Undo", "Back to my sheet"] {
+    tab.click(label)
+    wait(500ms)
+  }
+
+  expect notices(tab) == [] and tab.attribute("Barrel", "aria-pressed") == "true"
+}
+
+test "on a larger phone, the whole paper stays in view above the panels" {
+  set_time_limit(120s)
+  tab = if each(false, true) { open_with_two_notices() } else { open_wet_sheet() }
+  screen = resized(tab, 390, 750)
+  screen.scroll_by(bottom_of(tab.bounding_box("Barrel")) - 740.0)
+  tab.click("Barrel")
+  next_frame()
+  expect screen.holds(tab.bounding_box(css("#sheet")))
+  expect screen.shows(tab.bounding_box("Barrel"), is_on_table: false)
+  screen.scroll_by(10_000.0)
+  expect screen.holds(tab.bounding_box(css(".table")))
+}
