@@ -1,4 +1,5 @@
 // Every control can be seen and reached, in any window that's at least 320 wide and 288 high.
+import random
 import test_tabs { BoundingBox, BrowserTab, css, open_blank_tab, wait }
 import ./helpers {
   color_at, dab, ledger, next_frame, notices, one_dab, open_page, open_wet_sheet, play_to_end,
@@ -139,4 +140,51 @@ test "on a larger phone, the whole paper stays in view above the panels" {
   expect screen.shows(tab.bounding_box("Barrel"), is_on_table: false)
   screen.scroll_by(10_000.0)
   expect screen.holds(tab.bounding_box(css(".table")))
+}
+
+type Notices = no_notice | example | two | longest
+
+fn open_with(shown: Notices) -> BrowserTab {
+  if shown == :two { return open_with_two_notices() }
+  tab = open_wet_sheet()
+  if shown == :longest {
+    tab.store_file("sheet", "not a sheet".bytes)
+    tab.reload()
+    undo_opening_example(tab)
+    tab.click("Always")
+    tab.click("Brush")
+  }
+
+  dab(tab, 100.0, 300.0)
+  if shown != :no_notice { play_to_end(tab, "A wreath") }
+  expect notices(tab).size == min(Int(shown), 2)
+  tab
+}
+
+// The corners of the range, each side of the widths at which the layout changes, and some at
+// random.
+fn windows(seed: Int, others: Int = 0) -> List<(Int, Int)> {
+  var rng = random.new(u64(seed))
+  var sizes: List<(Int, Int)> = [(320, 288), (320, 900), (1920, 288)]
+  for width in [639, 640, 1055, 1056] { sizes.push((width, 288 + rng.below(500))) }
+  for _ in 0..others { sizes.push((320 + rng.below(400), 288 + rng.below(500))) }
+  sizes
+}
+
+const fingertip = 44.0
+
+test "in any window, with any notices, all can be reached and a finger has somewhere to scroll" {
+  set_time_limit(5m)
+  shown = Notices.all[each(0..Notices.all.size)]
+  tab = open_with(shown)
+  for (width, height) in windows(Int(shown), others: 5) {
+    screen = resized(tab, width, height)
+    screen.expect_to_reach_everything()
+    expect not tab.overflows_horizontally(css("html"))
+
+    // Wherever the mat has been scrolled to, there's then a fingertip's room on some side of it.
+    mat = tab.bounding_box(css("#mat"))
+    expect max(screen.width - mat.width, screen.height - mat.height) >= 2.0 * fingertip
+    expect mat.width >= 270.0
+  }
 }
