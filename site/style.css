@@ -58,6 +58,12 @@ main > header p { margin: 0.3rem 0 0; color: var(--faded) }
 /* The mat's padding is the 40 cells of margin in hand.stet, out of 1,280 by 880. */
 
 #mat {
+  /* It fits in the window, with room for a finger to scroll either above and below it or beside it. */
+  --room-above: (100svh - 6rem) * 1280 / 880;
+  --room-beside: min(100vw - 7rem, (100svh - 0.5rem) * 1280 / 880);
+  width: 100%;
+  max-width: max(var(--room-above), var(--room-beside));
+  margin-inline: auto;
   position: relative;
   aspect-ratio: 1280 / 880;
   border-radius: 0.6rem;
@@ -230,7 +236,9 @@ main > header p { margin: 0.3rem 0 0; color: var(--faded) }
   .mark { padding-inline: 0 }
   .rollers { grid-template-columns: repeat(4, 1fr) }
   .roller { padding-inline: 0.2rem }
-  .roller small { font-size: 0.68rem; white-space: nowrap }
+  .roller small { font-size: 0.68rem }
+  .rack { container-type: inline-size }
+  @container (width >= 19.5rem) { .roller small { white-space: nowrap } }
 }
 
 @media (width < 66rem), (height < 47rem) {
@@ -254,7 +262,8 @@ main > header p { margin: 0.3rem 0 0; color: var(--faded) }
   .toolbar .words { position: absolute; width: 1px; overflow: hidden; clip-path: inset(50%); white-space: nowrap }
   .toolbar button { padding-inline: 0.5rem }
   .hint { min-height: 2lh; font-size: 0.875rem }
+  .table { width: 100%; padding-block: 0.25rem }
 
-  /* The sheet stays in view while the panels scroll under it. */
-  .table { position: sticky; top: 0; z-index: 1; width: 100%; padding-block: 0.25rem; background: var(--bench) }
+  /* The sheet stays in view while the panels scroll under it, if views/table.stet finds room. */
+  .pinned { position: sticky; top: 0; z-index: 1; background: var(--bench) }
 }

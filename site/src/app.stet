@@ -9,12 +9,10 @@ import ./keys
 import ./session
 import ./views/drying_panel { DryingPanel }
 import ./views/fold_panel { FoldPanel }
-import ./views/hint { Hint }
 import ./views/ledger { LedgerBar }
-import ./views/mat { Mat }
-import ./views/notices { Notices }
 import ./views/paints { Paints }
 import ./views/rack { Rack }
+import ./views/table { Table }
 import ./views/tape_panel { TapePanel }
 import ./views/toolbar { Toolbar }
 
@@ -45,7 +43,7 @@ view Page() {
       <p>"Roll through a wet mark, and it prints again with every turn."</p>
       <Toolbar/>
     </header>
-    <div class="table"><Mat/><Notices/><Hint/></div>
+    <Table/>
     <div
       class="controls"
       role="presentation"

@@ -188,3 +188,16 @@ test "in any window, with any notices, all can be reached and a finger has somew
     expect mat.width >= 270.0
   }
 }
+
+test "a notice that leaves no room for the panels is in view, and doesn't move the paper" {
+  tab = open_wet_sheet()
+  screen = resized(tab, 320, 454)
+  screen.scroll_by(600.0)
+  paper = tab.bounding_box(css("#sheet"))
+  tab.set_storage_full(true)
+  dab(tab, 100.0, 300.0)
+  wait(500ms)
+  expect (tab.bounding_box(css("#sheet")).y - paper.y).abs() < 1.0
+  expect screen.holds(tab.bounding_box(css(".notices .alert")))
+  screen.expect_to_reach_everything()
+}
