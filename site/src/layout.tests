@@ -201,3 +201,29 @@ test "a notice that leaves no room for the panels is in view, and doesn't move t
   expect screen.holds(tab.bounding_box(css(".notices .alert")))
   screen.expect_to_reach_everything()
 }
+
+// Presses a key until the focus is on `last`, and expects all of each stop to be in view.
+fn Screen.expect_to_see_stops(self, key: Str, last: Str) {
+  for stop in 0..60 {
+    @tab.press(key)
+    is_on_table = @tab.count(css(".table :focus")) > 0
+    if not @shows(@tab.bounding_box(css(":focus")), is_on_table) {
+      panic("at {@width} by {@height}, {key} hides stop {stop}, {@tab.name_of(css(":focus"))}")
+    }
+
+    if @tab.is_focused(last) { return }
+  }
+
+  panic("the focus never got there")
+}
+
+test "the control that has the focus is in view, going through the panels either way" {
+  set_time_limit(120s)
+  tab = open_with(each(:no_notice, :example))
+  for (width, height) in [(600, 800), (390, 750), (568, 320)] {
+    screen = resized(tab, width, height)
+    tab.focus(css("#mat"))
+    screen.expect_to_see_stops("tab", "Mask the paint")
+    screen.expect_to_see_stops("shift+tab", "Midnight")
+  }
+}
