@@ -1,6 +1,6 @@
 // Every control can be seen and reached, in any window that's at least 320 wide and 288 high.
 import random
-import test_tabs { BoundingBox, BrowserTab, css, open_blank_tab, wait }
+import test_tabs { BoundingBox, BrowserTab, css, open_blank_tab, role, wait }
 import ./helpers {
   color_at, dab, ledger, next_frame, notices, one_dab, open_page, open_wet_sheet, play_to_end,
   undo_opening_example, zoom,
@@ -211,7 +211,7 @@ fn Screen.expect_to_see_stops(self, key: Str, last: Str) {
       panic("at {@width} by {@height}, {key} hides stop {stop}, {@tab.name_of(css(":focus"))}")
     }
 
-    if @tab.is_focused(last) { return }
+    if @tab.name_of(css(":focus")) == last { return }
   }
 
   panic("the focus never got there")
@@ -225,5 +225,25 @@ test "the control that has the focus is in view, going through the panels either
     tab.focus(css("#mat"))
     screen.expect_to_see_stops("tab", "Mask the paint")
     screen.expect_to_see_stops("shift+tab", "Midnight")
+  }
+}
+
+test "in any window, with any notices, the keys never give the focus to something out of view" {
+  set_time_limit(5m)
+  shown = Notices.all[each(0..Notices.all.size)]
+  tab = open_with(shown)
+  tab.click("Tape the margin")
+  var rng = random.new(7)
+
+  // Keys are slow to test, so each set of notices takes a share of the windows.
+  for (width, height) in windows(10, others: 5).chunks(3).list()[Int(shown)] {
+    screen = resized(tab, width, height)
+    tab.focus(role(:button, "How it works"))
+
+    // Each way begins wherever the person happens to have scrolled to.
+    for (key, last) in [("tab", "Peel it all"), ("shift+tab", "How it works")] {
+      screen.scroll_by(F64(rng.below(1600) - 800))
+      screen.expect_to_see_stops(key, last)
+    }
   }
 }
