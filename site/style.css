@@ -49,6 +49,7 @@ main > header p { margin: 0.3rem 0 0; color: var(--faded) }
 
 .toolbar { display: flex; flex-wrap: wrap; gap: 0.4rem; margin-inline-start: auto }
 .controls { display: contents }
+.controls :is(button, input) { scroll-margin-block: 8px }
 .paints { grid-area: paints }
 .drying { grid-area: drying }
 .masking { grid-area: tape }
@@ -266,4 +267,5 @@ main > header p { margin: 0.3rem 0 0; color: var(--faded) }
 
   /* The sheet stays in view while the panels scroll under it, if views/table.stet finds room. */
   .pinned { position: sticky; top: 0; z-index: 1; background: var(--bench) }
+  .pinned + .controls :is(button, input) { scroll-margin-top: calc(var(--table-height) + 8px) }
 }

@@ -47,6 +47,7 @@ view Page() {
     <div
       class="controls"
       role="presentation"
+      style.--table-height="{table.height}px"
       on.click={demonstration.stop()}
       on.input={demonstration.stop()}
     >

@@ -247,3 +247,15 @@ test "in any window, with any notices, the keys never give the focus to somethin
     }
   }
 }
+
+test "a notice that a key brings up doesn't cover the control that has the focus" {
+  tab = open_wet_sheet()
+  dab(tab, 100.0, 300.0)
+  screen = resized(tab, 390, 750)
+  screen.expect_to_see_stops("tab", "Barrel")
+  screen.scroll_by(tab.bounding_box("Barrel").y - bottom_of(tab.bounding_box(css(".table"))) - 10.0)
+  tab.set_storage_full(true)
+  tab.press("f")
+  wait(500ms)
+  expect notices(tab).size == 1 and screen.shows(tab.bounding_box("Barrel"), is_on_table: false)
+}
