@@ -44,6 +44,11 @@ window.pixelsOf = picture => {
 
 window.hashOf = picture => new Uint32Array(pixelsOf(picture).buffer)
   .reduce((hash, pixel) => (Math.imul(hash, 16777619) ^ pixel) >>> 0, 1);
+
+// A file that the page offers is kept here, since downloads are turned off.
+window.files = [];
+const addressOf = URL.createObjectURL;
+URL.createObjectURL = file => (files.push(file), addressOf(file));
 """
 
 
@@ -113,7 +118,9 @@ class Chromium:
 
     def open_wet_sheet(self):
         """Opens a blank sheet whose paint stays wet, as on a first visit."""
-        tab = Tab(self, self.call("Target.createBrowserContext")["browserContextId"])
+        profile = self.call("Target.createBrowserContext")["browserContextId"]
+        self.call("Browser.setDownloadBehavior", behavior="deny", browserContextId=profile)
+        tab = Tab(self, profile)
         wait_for(lambda: tab.run("button('Undo').disabled"), False, "the opening example starts")
         tab.click("Undo", "Always", "Midnight", "Brush", "Bottle", "Freehand", "Firm", "Brush")
         wait_for(tab.figures, [0] * 6, "the sheet is blank")
@@ -180,6 +187,13 @@ class Tab:
         """A hash of the pixels of each of the page's canvases."""
         return self.run("""Object.fromEntries(
           [...document.querySelectorAll("canvas")].map(it => [it.id, hashOf(it)]))""")
+
+    def save_picture(self):
+        """Gives a hash of the file's pixels, or else what the page says."""
+        self.click("Save picture")
+        toast = "document.querySelector('[data-kind=error]')?.textContent"
+        wait_for(lambda: self.run(f"files.length > 0 || !!{toast}"), True, "Save picture answers")
+        return self.run(f"files.length ? createImageBitmap(files.pop()).then(hashOf) : {toast}")
 
     def hide(self):
         self.browser.call("Target.activateTarget", targetId=self.open_beside())
