@@ -45,6 +45,12 @@ window.pixelsOf = picture => {
 window.hashOf = picture => new Uint32Array(pixelsOf(picture).buffer)
   .reduce((hash, pixel) => (Math.imul(hash, 16777619) ^ pixel) >>> 0, 1);
 
+// This lists the canvases that aren't in the document.
+window.offscreen = [];
+window.OffscreenCanvas = new Proxy(OffscreenCanvas, {
+  construct: (kind, size) => offscreen[offscreen.push(new kind(...size)) - 1],
+});
+
 // A file that the page offers is kept here, since downloads are turned off.
 window.files = [];
 const addressOf = URL.createObjectURL;
