@@ -19,6 +19,15 @@ window.reset = (index, event) => {
 canvases.length
 """
 
+# While the GPU is away, even a new canvas reads as blank, unless it's kept off the GPU.
+LOST_READS = """
+const { prototype } = OffscreenCanvasRenderingContext2D, read = prototype.getImageData;
+prototype.getImageData = function (x, y, width, height) {
+  const isThere = this.getContextAttributes().willReadFrequently;
+  return isThere ? read.call(this, x, y, width, height) : new ImageData(width, height);
+};
+"""
+
 # Every canvas is lost, even a new one, and stays so.
 NO_GRAPHICS = """
 for (const { prototype } of [CanvasRenderingContext2D, OffscreenCanvasRenderingContext2D]) {
@@ -59,10 +68,11 @@ def check_real_reset(browser):
     saved = tab.save_picture()
     expect(saved, pictures["sheet"], "the saved picture is the sheet")
 
-    tab.run("window.losses = 0; sheet.addEventListener('contextlost', () => losses++)")
-    for count in [1, 2]:
+    tab.run("sheet.addEventListener('contextlost', () => wasLost = true)")
+    for _ in range(2):
+        tab.run("window.wasLost = false")
         browser.call("Browser.crashGpuProcess")
-        wait_for(lambda: tab.run("losses"), count, "the browser loses its canvases")
+        wait_for(lambda: tab.run("wasLost"), True, "the browser loses its canvases")
         expect(tab.save_picture(), saved, "the saved picture doesn't wait for them")
         wait_for(tab.pictures, pictures, "the pictures come back by themselves")
         expect(tab.figures(), figures, "the figures are as they were")
@@ -89,6 +99,7 @@ def check_any_reset(browser, rng):
     untroubled.close()
 
     tab, _ = print_geese(browser)
+    tab.run(LOST_READS)
     for job, (pictures, figures) in zip(jobs, wanted):
         count = tab.run(RESETS)
         lost = rng.sample(range(count), rng.choice([1, count // 2, count]))

@@ -66,15 +66,20 @@ export fn perform(edit engine: Engine, commands: [Command]) -> Report {
   }
 }
 
-export fn sheet_changes(edit engine: Engine, fades_dry_paint: Bool) -> List<Patch> {
-  engine.picture.changes(engine.studio.press, Look {
-    edition: engine.studio.edition,
-    fades_dry_paint,
-  })
+export fn sheet_changes(edit engine: Engine, fades_dry_paint: Bool, resets: Int) -> List<Patch> {
+  look = Look { edition: engine.studio.edition, fades_dry_paint, resets }
+  engine.picture.changes(engine.studio.press, look)
 }
 
-export fn tape_changes(edit engine: Engine, fades_dry_paint: Bool) -> List<Patch> {
-  engine.tape.changes(engine.studio.press, Look { edition: engine.studio.edition, fades_dry_paint })
+export fn tape_changes(edit engine: Engine, fades_dry_paint: Bool, resets: Int) -> List<Patch> {
+  look = Look { edition: engine.studio.edition, fades_dry_paint, resets }
+  engine.tape.changes(engine.studio.press, look)
+}
+
+// Every tile of the paper, in its true colors.
+export fn whole_sheet(engine: Engine) -> List<Patch> {
+  var fresh = SheetPicture()
+  fresh.changes(engine.studio.press, Look {})
 }
 
 export fn unwrapped(engine: Engine, roller: Roller) -> Patch {

@@ -11,11 +11,20 @@ pub var report = Report {}
 
 // The first is true once anything has been drawn, and the second while the pictures are up to date.
 pub var is_ready = false
-pub var is_drawn = false
+var is_drawn = false
+
+// A browser that resets its graphics gives each canvas back blank, in its own time. This goes up
+// whenever the pictures have been drawn again for that, and whatever else draws has to follow it.
+pub var resets = 0
+var has_blank_canvas = false
 
 // While this is on, dry paint is drawn faintly, so that the wet paint stands out.
 pub var fades_dry_paint = false
 var commands: List<Command> = []
+
+// The loop leaves the whole sheet here when it's been asked for.
+var wants_sheet = false
+var whole: List<Patch> = []
 
 // Each drum, unwrapped. The rack shows these flat, and the overlay wraps them round its roller.
 var surfaces = Roller.all.map(roller => OffscreenCanvas(roller.circumference, roller.lanes))
@@ -32,17 +41,37 @@ pub fn fade_dry_paint(is_on: Bool) {
   @is_drawn = false
 }
 
+// Draws the paper afresh from its paint, whatever has become of the canvases.
+pub fn whole_sheet() -> List<Patch> {
+  @wants_sheet = true
+  @is_drawn = false
+  await until not @wants_sheet
+  replace(edit @whole, [])
+}
+
+fn note_reset() {
+  @has_blank_canvas = true
+  @is_drawn = false
+}
+
 pub fn run(sheet: HTMLCanvasElement, tape: HTMLCanvasElement) {
+  document.on_contextrestored(_ => note_reset(), capture: true)
+  for surface in @surfaces { surface.on_contextrestored(_ => note_reset()) }
   var running = await keeping.load()
   loop {
     latest = engine.perform(edit running, replace(edit @commands, []))
-    patch_up(sheet, engine.sheet_changes(edit running, @fades_dry_paint))
-    patch_up(tape, engine.tape_changes(edit running, @fades_dry_paint))
+    is_reset = replace(edit @has_blank_canvas, false)
+    if is_reset { @resets += 1 }
+    patch_up(sheet, engine.sheet_changes(edit running, @fades_dry_paint, @resets))
+    patch_up(tape, engine.tape_changes(edit running, @fades_dry_paint, @resets))
     for roller in Roller.all {
-      if not @is_ready or latest.drum(roller) != @report.drum(roller) { unwrap(running, roller) }
+      if not @is_ready or is_reset or latest.drum(roller) != @report.drum(roller) {
+        unwrap(running, roller)
+      }
     }
 
     if latest.draft != @report.draft { keeping.save(engine.pack(running)) }
+    if replace(edit @wants_sheet, false) { @whole = engine.whole_sheet(running) }
     @report = latest
     @is_ready = true
     @is_drawn = true
@@ -68,4 +97,6 @@ fn unwrap(running: Engine, roller: Roller) {
   pen.put_image_data(image_of(engine.unwrapped(running, roller)), 0, 0)
 }
 
-fn image_of(patch: Patch) -> ImageData { ImageData(Uint8ClampedArray(patch.pixels), patch.width) }
+pub fn image_of(patch: Patch) -> ImageData {
+  ImageData(Uint8ClampedArray(patch.pixels), patch.width)
+}

@@ -128,7 +128,12 @@ class Chromium:
         self.call("Browser.setDownloadBehavior", behavior="deny", browserContextId=profile)
         tab = Tab(self, profile)
         wait_for(lambda: tab.run("button('Undo').disabled"), False, "the opening example starts")
-        tab.click("Undo", "Always", "Midnight", "Brush", "Bottle", "Freehand", "Firm", "Brush")
+
+        # The example may have got far enough to change the first settings, so this puts them back.
+        tab.click("Undo", "Always", "Bottle", "Freehand", "Firm", "Midnight", "Goose")
+        tab.settle()
+        tab.set_size(52)
+        tab.click("Brush")
         wait_for(tab.figures, [0] * 6, "the sheet is blank")
         return tab
 
@@ -166,6 +171,10 @@ class Tab:
         for label in labels:
             self.run(f"button({json.dumps(label)}).click()")
 
+    def set_size(self, millimeters):
+        self.run(f"""Object.assign(document.querySelector(".slider input"), {{ value: {millimeters} }})
+          .dispatchEvent(new Event("input", {{ bubbles: true }}))""")
+
     def point(self, event, x, y, buttons):
         box = self.run("sheet.getBoundingClientRect().toJSON()")
         zoom = box["width"] / 1200
@@ -197,7 +206,7 @@ class Tab:
     def save_picture(self):
         """Gives a hash of the file's pixels, or else what the page says."""
         self.click("Save picture")
-        toast = "document.querySelector('[data-kind=error]')?.textContent"
+        toast = "document.querySelector('[data-kind=error]')?.textContent.replace('×', '')"
         wait_for(lambda: self.run(f"files.length > 0 || !!{toast}"), True, "Save picture answers")
         return self.run(f"files.length ? createImageBitmap(files.pop()).then(hashOf) : {toast}")
 

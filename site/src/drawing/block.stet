@@ -47,8 +47,9 @@ fn render(block: Block, body_color: Str, trimming_color: Str) -> OffscreenCanvas
   canvas
 }
 
+// The option keeps the canvas off the GPU, or a stamp that's cut during a reset would be blank.
 fn pen_of(canvas: OffscreenCanvas) -> OffscreenCanvasRenderingContext2D {
-  canvas.get_context("2d") else panic("a new canvas has a 2D context")
+  canvas.get_context("2d", will_read_frequently: true) else panic("a new canvas has a 2D context")
 }
 
 fn css_color(color: Color) -> Text {

@@ -10,8 +10,8 @@ pub data Patch { x: Int, y: Int, width: Int, pixels: List<u8> }
 
 const white = Rgb { r: 1.0, g: 1.0, b: 1.0 }
 
-// If either of these changes, every tile is drawn again.
-pub data Look { edition: Int = 0, fades_dry_paint: Bool = false }
+// If any of these changes, every tile is drawn again.
+pub data Look { edition: Int = 0, fades_dry_paint: Bool = false, resets: Int = 0 }
 
 // `drawn` has the revision at which each tile was last drawn.
 pub type SheetPicture { grain: Grain, drawn: List<Int?>, look: Look }

@@ -15,7 +15,7 @@ live scene: Scene = match (session.report.rolling, session.report.outline, hand.
 
 pub view Mat() {
   task draw_overlay {
-    restart on @scene, session.report.drums
+    restart on @scene, session.report.drums, session.resets
 
     await next_draw()
     canvas = document.element("canvas#overlay")

@@ -100,8 +100,8 @@ fn mirror(canvas: HTMLCanvasElement, roller: Roller) {
   pen = canvas.get_context("2d") else return
   await until session.is_ready
   loop {
-    shown = session.report.drum(roller)
+    shown = (session.report.drum(roller), session.resets)
     pen.draw_image(session.surface_of(roller), 0, 0)
-    await until session.report.drum(roller) != shown
+    await until (session.report.drum(roller), session.resets) != shown
   }
 }

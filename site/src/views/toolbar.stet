@@ -1,9 +1,8 @@
 // What can be done to the sheet as a whole.
-import browser
 import icons { Icon }
 import widgets/menus
-import widgets/toasts
 import ../demonstration
+import ../download
 import ../examples { Example }
 import ../session
 import ./help { Help }
@@ -52,22 +51,9 @@ pub view Toolbar() {
       <Icon name={icons.file}/>
       <span class="words">"New sheet"</span>
     </button>
-    <button class="primary" disabled={@is_blank} on.click={download()}>
+    <button class="primary" disabled={@is_blank} on.click={download.save_picture()}>
       <Icon name={icons.download}/>
       <span class="words">"Save picture"</span>
     </button>
   </div>
-}
-
-action download() {
-  skip if running
-
-  // The picture is of the print itself, so faded paint is brought back first.
-  session.fade_dry_paint(false)
-  await until session.is_drawn
-  if await document.element("canvas#sheet").blob("image/png") is some(picture) {
-    Files.download(File([picture], "wet-paint-roller.png", type: "image/png"))
-  } else {
-    toasts.show("This browser couldn't make the picture.", kind: :error)
-  }
 }
