@@ -1,7 +1,11 @@
 import ../rules/brush { Brush }
+import ../rules/color { Color }
 import ../rules/point { Point }
 import ../rules/run { Setup }
+import ../rules/share { percent }
+import ../rules/sheet { open_ticks }
 import ../rules/studio { Command, Studio }
+import ./shading { swatch }
 
 fn dab(x: F64, y: F64) -> Command {
   :begin(:brush(Brush { color: :marigold, radius: 3.0 }), Point { x, y })
@@ -41,4 +45,70 @@ test "drawing only the tiles that changed gives the same picture as drawing them
 
     expect picture.changes(bench.press, Look { edition: bench.edition }).is_empty()
   }
+}
+
+// The grain repeats every 256 cells. No glint reaches further than 4 cells into an even coat.
+const grain_side = 256
+const glint_reach = 4
+
+// The red, green and blue of every cell of the grain, one after another.
+fn levels(picture: SheetPicture, press: Press) -> List<u8> {
+  var found = List<u8>()
+  for y in glint_reach..glint_reach + grain_side {
+    for x in glint_reach..glint_reach + grain_side {
+      found.extend(picture.shade(press, Place { x, y }).bytes()[..3])
+    }
+  }
+
+  found
+}
+
+fn is_nowhere_lighter(now: [u8], before: [u8]) -> Bool {
+  for at, level in now {
+    if level > before[at] { return false }
+  }
+
+  true
+}
+
+// Each level has gone most of the way from the paper's to the color's.
+fn is_covered(now: [u8], color: Color) -> Bool {
+  (bare, solid) = (paper.bytes(), swatch(color).bytes())
+  for at, level in now {
+    if F64(level) > 0.7 * F64(solid[at % 3]) + 0.3 * F64(bare[at % 3]) + 4.0 { return false }
+  }
+
+  true
+}
+
+test "in every cell of the grain and every color, more paint is never lighter, and a coat covers" {
+  set_time_limit(120s)
+  color = Color.all[each(0..Color.all.size)]
+  var press = Press(), picture = SheetPicture()
+  var when_dry = levels(picture, press), when_wet = copy when_dry
+  for thickness in [1, 4, 20, 100, 100, 100, 100] {
+    for y in 0..glint_reach + grain_side {
+      for x in 0..glint_reach + grain_side {
+        press.paint(Place { x, y }, color, percent(thickness))
+      }
+    }
+
+    wet = levels(picture, press)
+    press.air(open_ticks)
+    dry = levels(picture, press)
+    expect is_nowhere_lighter(dry, when_dry)
+    expect is_nowhere_lighter(wet, when_dry) and is_nowhere_lighter(wet, when_wet)
+    if thickness == 100 { expect is_covered(wet, color) and is_covered(dry, color) }
+    (when_wet, when_dry) = (wet, dry)
+  }
+}
+
+test "the grain shows through thin paint, and one full coat covers its lowest cell" {
+  var press = Press(), picture = SheetPicture()
+  (pit, ridge) = (Place { x: 192, y: 86 }, Place { x: 194, y: 86 })
+  for place in [pit, ridge] { press.paint(place, :soot, percent(10)) }
+  expect picture.shade(press, pit).r > 0.8 and picture.shade(press, ridge).r < 0.3
+  press.paint(pit, :soot, percent(100))
+  press.air(open_ticks)
+  expect picture.shade(press, pit).r < 0.3
 }
