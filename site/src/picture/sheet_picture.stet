@@ -1,5 +1,5 @@
 // Draws the sheet a tile at a time, and only the tiles that have changed.
-import ../rules/press { Press }
+import ../rules/press { Press, full_coat }
 import ../rules/sheet { Place, tile_count, tiles_across }
 import ../rules/tile
 import ./grain { Grain }
@@ -51,7 +51,7 @@ fn SheetPicture.patch(self, press: Press, index: Int) -> Patch {
   Patch { x: left, y: top, width: tile.side, pixels }
 }
 
-// Thin paint catches only the tops of the grain. Wet paint is deep and glossy, and dry is chalky.
+// Wet paint is deep and glossy, and dry is chalky.
 fn SheetPicture.shade(self, press: Press, place: Place) -> Rgb {
   height = @grain.at(place.x, place.y)
   bare = paper + 0.014 * height
@@ -68,10 +68,17 @@ fn SheetPicture.shade(self, press: Press, place: Place) -> Rgb {
     return tint(bare - 0.12 * density(units - wet), wet_mix, density(wet))
   }
 
-  wetness = min(1.0, 3.0 * wet / units)
+  // A full wet coat looks wet however much has dried under it.
+  wetness = min(1.0, max(3.0 * wet / units, wet / F64(full_coat)))
   chalkiness = (1.0 - wetness) * (0.16 - 0.16 * height)
-  color = tint(bare, mix, density(units * (1.0 + 1.1 * height)) * (1.0 - chalkiness))
+  color = tint(bare, mix, density(caught(units, height)) * (1.0 - chalkiness))
   if wet == 0.0 { color } else { color.toward(white, glint(press, place, wet)) }
+}
+
+// The units that show at this height. Thin paint catches only the tops of the grain, and thicker
+// paint runs into its pits. A full coat leaves a fifth of itself in the lowest, which looks solid.
+fn caught(units: F64, height: F64) -> F64 {
+  units * max(1.0 + 1.1 * height, 0.2 * units / F64(full_coat))
 }
 
 // The light comes from the top left, and catches a wet mark just inside that edge.
