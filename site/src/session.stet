@@ -1,6 +1,5 @@
 // Runs the engine. Handlers leave commands here, and each frame carries them out and draws them.
 import browser
-import tab
 import ./engine { Engine, Report }
 import ./keeping
 import ./picture/sheet_picture { Patch }
@@ -84,7 +83,8 @@ pub fn run(sheet: HTMLCanvasElement, tape: HTMLCanvasElement) {
 
 // A hidden tab gets no frames, and may be closed without being shown again. So it doesn't wait.
 fn next_turn() {
-  await race(() => _ = await Window.next_frame(), () => await until not tab.visible)
+  if not Window.is_visible() { return }
+  await race(() => _ = await Window.next_frame(), () => await Window.wait_for(["visibilitychange"]))
 }
 
 fn patch_up(canvas: HTMLCanvasElement, patches: [Patch]) {
