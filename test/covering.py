@@ -11,7 +11,7 @@ with Chromium() as chromium:
     tab.set_size(24)
     tab.drag(*[(-35 if corner % 4 in (0, 3) else 1235, corner // 2 * 40) for corner in range(42)])
     tab.settle()
-    expect(tab.figures()[0], 9_600_000_000, "every cell has a full coat")
+    expect(tab.figures().wet, 9_600_000_000, "every cell has a full coat")
     for state in ["wet", "dry"]:
         expect(tab.run(PALE_LEVELS), 0, f"no red, green or blue is over 100 when it's {state}")
         expect(tab.save_picture(), tab.pictures()["sheet"], "the saved picture is the same")

@@ -15,7 +15,7 @@ BUTTONS = ["Fold left to right", "Mask the paint", "Tape the margin", "Undo"]
 def lasting_part(tab):
     """The paper's pixels and its dry paint, and which cells are under tape."""
     covered = "pixelsOf(tape).reduce((sum, level, at) => sum + (at % 4 == 3 && level ? at : 0), 0)"
-    return tab.run("hashOf(sheet)"), tab.figures()[1], tab.run(covered)
+    return tab.run("hashOf(sheet)"), tab.figures().dry, tab.run(covered)
 
 
 def once_dry(tab):

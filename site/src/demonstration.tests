@@ -3,6 +3,7 @@ import ./helpers {
   color_at, dab, is_inked, is_taped, ledger, next_frame, open_blank_sheet, open_page, play_to_end,
   zoom,
 }
+import ./rules/press { Ledger }
 
 with test_tabs
 
@@ -17,7 +18,7 @@ test "the page opens by printing a procession, and leaves its roller in hand" {
   wait(1s)
   expect is_inked(tab, 135.0, 485.0) and not is_inked(tab, 90.0, 132.0)
   wait(8s)
-  expect is_inked(tab, 90.0, 132.0) and ledger(tab)[2] > 0
+  expect is_inked(tab, 90.0, 132.0) and ledger(tab).on_rollers > 0
   expect tab.texts(css(".roller[aria-pressed=true] strong")) == ["Bottle"]
   expect tab.texts(css(".slider output")) == ["52 mm, fits the Bottle"]
 }
@@ -53,7 +54,7 @@ test "undo takes back Dry it now, and not the example that it stopped" {
   next_frame()
   tab.click("Undo")
   next_frame()
-  expect ledger(tab)[0] > 0 and ledger(tab)[1] == 0
+  expect ledger(tab).wet > 0 and ledger(tab).dry == 0
 }
 
 test "one undo brings back the picture that examples replaced" {
@@ -89,11 +90,18 @@ test "the first three examples print as they always have" {
   tab = open_blank_sheet()
   tab.click("Always")
   play_to_end(tab, "A procession")
-  expect ledger(tab) == [34_569_795, 0, 4_329_697, 0, 0, 38_899_492]
+  expect ledger(tab) == Ledger { wet: 34_569_795, on_rollers: 4_329_697, supplied: 38_899_492 }
   play_to_end(tab, "A border")
-  expect ledger(tab) == [122_781_679, 32_026_378, 32_412_413, 0, 3_413_836, 190_634_306]
+  expect ledger(tab) == Ledger {
+    wet: 122_781_679,
+    dry: 32_026_378,
+    on_rollers: 32_412_413,
+    on_rag: 3_413_836,
+    supplied: 190_634_306,
+  }
+
   play_to_end(tab, "A wreath")
-  expect ledger(tab) == [76_374_095, 0, 7_130_039, 0, 0, 83_504_134]
+  expect ledger(tab) == Ledger { wet: 76_374_095, on_rollers: 7_130_039, supplied: 83_504_134 }
 }
 
 test "the window is printed through tape, which is peeled at the end, all in one step" {
@@ -102,9 +110,9 @@ test "the window is printed through tape, which is peeled at the end, all in one
   tab.click("Always")
   show(tab, "A window")
   wait(10s)
-  expect is_taped(tab, 100.0, 400.0) and not is_taped(tab, 300.0, 300.0) and ledger(tab)[3] > 0
+  expect is_taped(tab, 100.0, 400.0) and not is_taped(tab, 300.0, 300.0) and ledger(tab).on_tape > 0
   wait(12s)
-  expect tab.is_disabled("Peel it all") and ledger(tab)[3] == 0 and ledger(tab)[4] > 0
+  expect tab.is_disabled("Peel it all") and ledger(tab).on_tape == 0 and ledger(tab).on_rag > 0
 
   // The last goose is cut off by the window's side, and the boat's red sail has no goose on it.
   expect is_inked(tab, 1015.0, 408.0) and not is_inked(tab, 1025.0, 408.0)

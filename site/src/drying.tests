@@ -1,5 +1,6 @@
 import test_tabs { wait }
 import ./helpers { color_at, dab, drag_through, is_inked, ledger, next_frame, open_blank_sheet }
+import ./rules/press { Ledger }
 
 with test_tabs
 
@@ -9,11 +10,11 @@ test "paint stays wet for as long as the button says" {
   tab = open_blank_sheet()
   tab.click(label)
   dab(tab, 100.0, 100.0)
-  total = ledger(tab)[5]
+  total = ledger(tab).supplied
   wait(time - 1s)
-  expect ledger(tab) == [total, 0, 0, 0, 0, total]
+  expect ledger(tab) == Ledger { wet: total, supplied: total }
   wait(2s)
-  expect ledger(tab) == [0, total, 0, 0, 0, total]
+  expect ledger(tab) == Ledger { dry: total, supplied: total }
 }
 
 test "paint can be kept wet, and doesn't dry in a hidden tab" {
@@ -26,7 +27,7 @@ test "paint can be kept wet, and doesn't dry in a hidden tab" {
   wait(20s)
   tab.show()
   wait(1s)
-  expect ledger(tab)[0] > 0 and ledger(tab)[1] == 0
+  expect ledger(tab).wet > 0 and ledger(tab).dry == 0
 }
 
 test "a roller passes over a dry mark, and copies the wet one beside it" {

@@ -1,10 +1,11 @@
-// Whole sessions with folds. The figures are wet, dry, on rollers, on tape, on the rag and in all.
+// Whole sessions with folds.
 import test_tabs { BrowserTab, wait }
 import ./helpers {
   color_at, come_back, drag_through, is_inked, kept, ledger, next_frame, open_wet_sheet,
   press_and_read, press_times, tape_at, walk_to,
 }
 import ./rules/color { Pigment }
+import ./rules/press { Ledger }
 import ./rules/sheet { Place }
 
 with test_tabs
@@ -31,7 +32,7 @@ test "a fold mirrors a mark at half its thickness, is one step however often it'
   tab = open_wet_sheet()
   dab(tab, 100, 300)
   for _ in 0..2 {
-    expect press_and_read(tab, "Fold left to right") == [fine_dab, 0, 0, 0, 0, fine_dab]
+    expect press_and_read(tab, "Fold left to right") == Ledger { wet: fine_dab, supplied: fine_dab }
     expect kept_in(tab, [100, 1099, 102, 1097]) == [5000, 5000, 625, 625]
   }
 
@@ -40,7 +41,7 @@ test "a fold mirrors a mark at half its thickness, is one step however often it'
   tab.click("Redo")
   come_back(tab)
   expect is_inked(tab, 100.0, 300.0) and is_inked(tab, 1099.0, 300.0)
-  expect ledger(tab) == [0, fine_dab, 0, 0, 0, fine_dab]
+  expect ledger(tab) == Ledger { dry: fine_dab, supplied: fine_dab }
 }
 
 test "a fold from top to bottom mirrors a mark down the sheet, and not across it" {
@@ -78,7 +79,8 @@ test "dry paint can't be folded, and stays put when wet paint is folded onto it"
   _ = press_and_read(tab, "Dry it now")
   expect tab.is_disabled("Fold left to right") and tab.is_disabled("Fold top to bottom")
   dab(tab, 1099, 300, color: "Soot")
-  expect press_and_read(tab, "Fold left to right") == [fine_dab, fine_dab, 0, 0, 0, 2 * fine_dab]
+  expect press_and_read(tab, "Fold left to right")
+    == Ledger { wet: fine_dab, dry: fine_dab, supplied: 2 * fine_dab }
   expect kept_in(tab, [100, 1099]) == [10_000, 0]
   expect kept_in(tab, [100, 1099], pigment: :black) == [5000, 5000]
 }
@@ -91,12 +93,12 @@ test "a mark keeps its drying time, and its mirror image starts afresh" {
   wait(6s)
   tab.click("Fold left to right")
   wait(5s)
-  expect ledger(tab) == [48_236, 48_236, 0, 0, 0, fine_dab]
+  expect ledger(tab) == Ledger { wet: 48_236, dry: 48_236, supplied: fine_dab }
   tab.click("Show what's wet")
   next_frame()
   expect color_at(tab, 1099.0, 300.0).g < 60 and color_at(tab, 100.0, 300.0).g > 190
   wait(6s)
-  expect ledger(tab) == [0, fine_dab, 0, 0, 0, fine_dab]
+  expect ledger(tab) == Ledger { dry: fine_dab, supplied: fine_dab }
 }
 
 test "a roller picks up a mirror image" {
@@ -107,7 +109,7 @@ test "a roller picks up a mirror image" {
   tab.click("Straight")
   drag_through(tab, [(1150.0, 300.0), (500.0, 300.0)])
   expect kept_in(tab, [1099, 949, 799, 649]) == [2500, 450, 369, 303]
-  expect ledger(tab) == [83_194, 0, 13_278, 0, 0, fine_dab]
+  expect ledger(tab) == Ledger { wet: 83_194, on_rollers: 13_278, supplied: fine_dab }
 }
 
 test "a mirror image lands on tape, and a mark under tape has none" {
@@ -118,7 +120,7 @@ test "a mirror image lands on tape, and a mark under tape has none" {
   clean = tape_at(tab, 100.0, 300.0)
   dab(tab, 1099, 300, color: "Soot")
   expect press_and_read(tab, "Fold left to right")
-    == [fine_dab + 48_236, 0, 0, 48_236, 0, 2 * fine_dab]
+    == Ledger { wet: fine_dab + 48_236, on_tape: 48_236, supplied: 2 * fine_dab }
   expect tape_at(tab, 100.0, 300.0).a > clean.a
   expect kept_in(tab, [100, 1099]) == [10_000, 0]
   expect kept_in(tab, [100, 1099], pigment: :black) == [0, 5000]

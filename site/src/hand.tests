@@ -2,6 +2,7 @@ import test_tabs { css }
 import ./helpers {
   dab, is_inked, ledger, next_frame, open_blank_sheet, point_at, press_times, walk,
 }
+import ./rules/press { Ledger }
 
 with test_tabs
 
@@ -19,11 +20,11 @@ test "a print can be made with the keyboard alone" {
   expect [100.0, 130.0, 160.0, 220.0].map(x => is_inked(tab, x, 400.0))
     == [true, false, true, false]
 
-  [wet, _, carried, _, _, total] = ledger(tab) else panic("there are six figures")
+  Ledger { wet, on_rollers: carried, supplied: total, .. } = ledger(tab)
   tab.press("w")
   tab.press("d")
   next_frame()
-  expect ledger(tab) == [0, wet, 0, 0, carried, total] and carried > 0
+  expect ledger(tab) == Ledger { dry: wet, on_rag: carried, supplied: total } and carried > 0
 }
 
 test "the keys can draw a slanting line with the finest brush" {
@@ -89,7 +90,7 @@ test "a right click doesn't paint" {
   tab = open_blank_sheet()
   tab.right_click(css("#mat"))
   next_frame()
-  expect ledger(tab)[5] == 0
+  expect ledger(tab).supplied == 0
 }
 
 test "the help lists the keys, and closes" {

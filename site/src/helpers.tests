@@ -1,7 +1,7 @@
 // Steps that the page tests share. Their positions are cells of the sheet.
 import test_tabs { BrowserTab, TestColor, TestFile, becomes_true, css, open_tab, wait }
 import ./rules/keepsake
-import ./rules/press { Press }
+import ./rules/press { Ledger, Press }
 
 pub fn open_page() -> BrowserTab {
   tab = open_tab("/")
@@ -113,10 +113,12 @@ pub fn color_at(tab: BrowserTab, x: F64, y: F64) -> TestColor {
   tab.color_at(css("#sheet"), (x + 0.5) * scale, (y + 0.5) * scale)
 }
 
-// The figures under the sheet: wet, dry, on rollers, on tape, on the rag, and in all.
-pub fn ledger(tab: BrowserTab) -> List<Int> {
-  tab.texts(css(".ledger dd"))
+// The figures under the sheet. views/rack.tests checks that their labels are in this order.
+pub fn ledger(tab: BrowserTab) -> Ledger {
+  figures = tab.texts(css(".ledger dd"))
     .map(text => text.replace(",", "").to_int() else panic("not a number"))
+  [wet, dry, on_rollers, on_tape, on_rag, supplied] = figures else panic("there are six figures")
+  Ledger { wet, dry, on_rollers, on_tape, on_rag, supplied }
 }
 
 pub const example_note = "The sheet on show isn't being kept."
@@ -134,7 +136,7 @@ pub fn tape_at(tab: BrowserTab, x: F64, y: F64) -> TestColor {
 
 pub fn is_taped(tab: BrowserTab, x: F64, y: F64) -> Bool { tape_at(tab, x, y).a > 0 }
 
-pub fn press_and_read(tab: BrowserTab, button: Str) -> List<Int> {
+pub fn press_and_read(tab: BrowserTab, button: Str) -> Ledger {
   tab.click(button)
   next_frame()
   ledger(tab)

@@ -32,7 +32,7 @@ test "a stroke is kept if the tab is hidden with the brush down, or just lifted"
   first.hide()
 
   tab = reopen(first)
-  expect is_inked(tab, 50.0, 50.0) and is_inked(tab, 1000.0, 300.0) and ledger(tab)[0] == 0
+  expect is_inked(tab, 50.0, 50.0) and is_inked(tab, 1000.0, 300.0) and ledger(tab).wet == 0
   black = kept(tab).separations[Int(Pigment.black)].sheet
   for x in 100..=1000 { expect black.cell(Place { x, y: 300 }).dry == 10_000 }
 }
@@ -67,7 +67,7 @@ test "hiding the tab keeps the work at once, whichever tool is down and whatever
   dab(first, 120.0, 400.0)
   first.click(tool)
   begin_a_drag(first, holder)
-  on_paper = ledger(first)[0]
+  on_paper = ledger(first).wet
   first.hide()
   wait(100ms)
   first.close()

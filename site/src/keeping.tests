@@ -5,7 +5,7 @@ import ./helpers {
   open_blank_sheet, open_page, play_to_end, point_at, undo_opening_example, zoom,
 }
 import ./rules/keepsake
-import ./rules/press { Press }
+import ./rules/press { Ledger, Press }
 import ./rules/sheet { Place }
 
 with test_tabs
@@ -19,7 +19,7 @@ fn dabs_kept() -> List<Int> {
   tab = open_page()
   wait(500ms)
   found = [100, 200, 300].filter(x => is_inked(tab, F64(x), 300.0))
-  expect ledger(tab)[1] == found.size * one_dab
+  expect ledger(tab).dry == found.size * one_dab
   tab.close()
   found
 }
@@ -30,10 +30,10 @@ test "the sheet is there after a reload, dry, and no example plays over it" {
   dab(tab, 100.0, 300.0)
   tab.click("Straight")
   drag_through(tab, [(50.0, 300.0), (400.0, 300.0)])
-  on_sheet = ledger(tab)[0]
+  on_sheet = ledger(tab).wet
   come_back(tab)
   expect is_inked(tab, 100.0, 300.0) and is_inked(tab, 250.0, 300.0)
-  expect ledger(tab) == [0, on_sheet, 0, 0, 0, on_sheet]
+  expect ledger(tab) == Ledger { dry: on_sheet, supplied: on_sheet }
 }
 
 test "what was undone stays undone, and watching an example doesn't replace the kept sheet" {
@@ -82,7 +82,7 @@ test "painting on an example, or a new sheet over it, doesn't replace the kept s
   )
 
   come_back(tab)
-  expect is_inked(tab, 30.0, 30.0) and ledger(tab) == [0, one_dab, 0, 0, 0, one_dab]
+  expect is_inked(tab, 30.0, 30.0) and ledger(tab) == Ledger { dry: one_dab, supplied: one_dab }
   expect notices(tab) == []
 }
 
@@ -128,7 +128,7 @@ test "all that's on the sheet is kept at each pause, whichever tool is down and 
   point_at(tab, 100.0, 300.0)
   if holder == "keys" { tab.press_in(css("#mat"), "space") } else { tab.pointer_down() }
   for x in [160.0, 220.0] {
-    before = ledger(tab)[0]
+    before = ledger(tab).wet
     if holder == "keys" {
       for _ in 0..6 { tab.press("right") }
     } else {
@@ -136,7 +136,7 @@ test "all that's on the sheet is kept at each pause, whichever tool is down and 
     }
 
     wait(1s)
-    expect ledger(tab)[0] != before and units_kept(tab) == ledger(tab)[0]
+    expect ledger(tab).wet != before and units_kept(tab) == ledger(tab).wet
   }
 }
 
@@ -145,7 +145,7 @@ test "a kept sheet that can't be read gives way to the opening example" {
   wait(500ms)
   tab.store_file("sheet", "not a sheet".bytes)
   come_back(tab)
-  expect ledger(tab)[0] > 0
+  expect ledger(tab).wet > 0
 }
 
 type FakeDrawer { answer: Drawer.open }

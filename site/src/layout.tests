@@ -94,13 +94,13 @@ test "on a small phone on its side, a finger can fetch a color and come back wit
   screen.swipe_to(css("[aria-label=Raspberry]"))
   tab.tap("Raspberry")
   screen.swipe_to(css("#sheet"))
-  expect ledger(tab)[5] == 0
+  expect ledger(tab).supplied == 0
 
   tab.finger_down(css("#mat"), 640.5 * zoom(tab), 440.5 * zoom(tab))
   tab.finger_up()
   next_frame()
   ink = color_at(tab, 600.0, 400.0)
-  expect ink.r > 200 and ink.g < 90 and (ledger(tab)[5] - one_dab).abs() < 10_000
+  expect ink.r > 200 and ink.g < 90 and (ledger(tab).supplied - one_dab).abs() < 10_000
 }
 
 // This has the note about an example, and the warning about another tab.

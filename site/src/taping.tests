@@ -1,12 +1,11 @@
-// Whole sessions with masking tape. The figures are wet, dry, on rollers, on tape, on the rag and
-// in all.
+// Whole sessions with masking tape.
 import test_tabs { BrowserTab, css, wait }
 import ./helpers {
   color_at, come_back, cover_sheet, zigzag, drag_through, example_note, is_inked, is_taped, ledger,
   next_frame, notices, open_blank_sheet, open_page, play_to_end, press_and_read, press_times,
   save_picture, tape_at, walk_to, zoom, kept, open_wet_sheet,
 }
-import ./rules/press { Press }
+import ./rules/press { Ledger, Press }
 import ./rules/sheet { Place }
 
 with test_tabs
@@ -48,9 +47,10 @@ test "a copy lands on tape, and the copies beyond are just as they'd have been" 
   set_time_limit(120s)
   tab = open_wet_sheet()
   run_over_tape(tab)
-  figures: List<Int> = [653_242, 0, 283_358, 92_704, 0, midnight_dab]
+  figures = Ledger { wet: 653_242, on_rollers: 283_358, on_tape: 92_704, supplied: midnight_dab }
   expect ledger(tab) == figures
-  expect press_and_read(tab, "Peel it all") == [653_242, 0, 283_358, 0, 92_704, midnight_dab]
+  expect press_and_read(tab, "Peel it all")
+    == Ledger { wet: 653_242, on_rollers: 283_358, on_rag: 92_704, supplied: midnight_dab }
   taped = kept(tab)
   expect cells_around(taped, 250).sum() == 0 and not is_inked(tab, 250.0, 300.0)
   expect press_and_read(tab, "Undo") == figures
@@ -74,12 +74,13 @@ test "a brush tops up the tape and the paper beside it, and peeling part moves j
   expect mask.covers(Place { x: 100, y: 250 }) and mask.covers(Place { x: 199, y: 349 })
   for _ in 0..2 {
     dab(tab, 100, 300)
-    expect ledger(tab) == [458_402, 0, 0, 570_902, 0, midnight_dab]
+    expect ledger(tab) == Ledger { wet: 458_402, on_tape: 570_902, supplied: midnight_dab }
   }
 
   drag(tab, "Peel", (100.0, 300.0), (200.0, 350.0))
   dab(tab, 100, 300)
-  expect ledger(tab) == [774_478, 0, 0, 254_826, 316_076, 1_345_380]
+  expect ledger(tab)
+    == Ledger { wet: 774_478, on_tape: 254_826, on_rag: 316_076, supplied: 1_345_380 }
 }
 
 test "a run passes behind a wet mark that has been masked" {
@@ -87,12 +88,13 @@ test "a run passes behind a wet mark that has been masked" {
   tab = open_wet_sheet()
   tab.click("Raspberry")
   dab(tab, 250, 300)
-  expect press_and_read(tab, "Mask the paint") == [1_029_264, 0, 0, 0, 0, 1_029_264]
+  expect press_and_read(tab, "Mask the paint") == Ledger { wet: 1_029_264, supplied: 1_029_264 }
   before = kept(tab)
   tab.click("Midnight")
   dab(tab, 100, 300)
   make_the_run(tab)
-  expect ledger(tab) == [1_682_506, 0, 283_382, 92_680, 0, 2_058_568]
+  expect ledger(tab)
+    == Ledger { wet: 1_682_506, on_rollers: 283_382, on_tape: 92_680, supplied: 2_058_568 }
 
   after = kept(tab)
   var rim = List<Int>()
@@ -117,10 +119,10 @@ test "a roller lifts nothing from under tape, until it's peeled" {
   dab(tab, 100, 300)
   drag(tab, "Tape", (50.0, 250.0), (150.0, 350.0))
   make_the_run(tab)
-  expect ledger(tab) == [midnight_dab, 0, 0, 0, 0, midnight_dab]
+  expect ledger(tab) == Ledger { wet: midnight_dab, supplied: midnight_dab }
   tab.click("Peel it all")
   make_the_run(tab)
-  expect ledger(tab) == [745_946, 0, 283_358, 0, 0, midnight_dab]
+  expect ledger(tab) == Ledger { wet: 745_946, on_rollers: 283_358, supplied: midnight_dab }
 }
 
 test "painting on tape doesn't restart the drying of the paint under it" {
@@ -131,9 +133,9 @@ test "painting on tape doesn't restart the drying of the paint under it" {
   drag(tab, "Tape", (50.0, 250.0), (150.0, 350.0))
   wait(5700ms)
   dab(tab, 100, 300)
-  expect ledger(tab) == [midnight_dab, 0, 0, midnight_dab, 0, 2_058_608]
+  expect ledger(tab) == Ledger { wet: midnight_dab, on_tape: midnight_dab, supplied: 2_058_608 }
   wait(5s)
-  expect ledger(tab) == [0, midnight_dab, 0, midnight_dab, 0, 2_058_608]
+  expect ledger(tab) == Ledger { dry: midnight_dab, on_tape: midnight_dab, supplied: 2_058_608 }
 }
 
 // The saved file is the sheet's canvas, so the pixels that are read from that are the file's too.
@@ -142,7 +144,7 @@ test "the saved picture is the paper as it looks peeled, and the tape comes back
   tab = open_wet_sheet()
   run_over_tape(tab)
   saved = save_picture(tab).body
-  expect ledger(tab)[3] == 92_704
+  expect ledger(tab).on_tape == 92_704
     and tape_at(tab, 250.0, 300.0).a > tape_at(tab, 210.0, 300.0).a > 0
   tab.click("Peel it all")
   is_as_peeled = save_picture(tab).body == saved
@@ -150,12 +152,13 @@ test "the saved picture is the paper as it looks peeled, and the tape comes back
   tab.click("Undo")
 
   come_back(tab)
-  expect ledger(tab) == [0, 653_242, 0, 0, 0, 653_242]
+  expect ledger(tab) == Ledger { dry: 653_242, supplied: 653_242 }
   expect [199.0, 200.0, 299.0, 300.0].map(x => is_taped(tab, x, 300.0))
     == [false, true, true, false]
   expect tape_at(tab, 250.0, 300.0) == tape_at(tab, 210.0, 300.0)
   dab(tab, 250, 300)
-  expect ledger(tab) == [0, 653_242, 0, midnight_dab, 0, 653_242 + midnight_dab]
+  expect ledger(tab)
+    == Ledger { dry: 653_242, on_tape: midnight_dab, supplied: 653_242 + midnight_dab }
 }
 
 test "a sheet with only tape on it is one step, waits behind an example, and can be replaced" {
@@ -170,15 +173,15 @@ test "a sheet with only tape on it is one step, waits behind an example, and can
   expect is_taped(tab, 20.0, 400.0) and tab.is_enabled("New sheet")
 
   play_to_end(tab, "A wreath")
-  expect notices(tab) == [example_note] and ledger(tab)[0] == 76_374_095
+  expect notices(tab) == [example_note] and ledger(tab).wet == 76_374_095
   expect not is_taped(tab, 20.0, 400.0) and tab.is_disabled("Peel it all")
   tab.click("Back to my sheet")
   tab.click("Midnight")
   dab(tab, 20, 400)
-  expect ledger(tab) == [0, 0, 0, midnight_dab, 0, midnight_dab]
+  expect ledger(tab) == Ledger { on_tape: midnight_dab, supplied: midnight_dab }
   tab.click("New sheet")
   dab(tab, 20, 400)
-  expect ledger(tab) == [midnight_dab, 0, 0, 0, 0, midnight_dab]
+  expect ledger(tab) == Ledger { wet: midnight_dab, supplied: midnight_dab }
 }
 
 test "a sheet with only tape on it is reopened with no example, and another tab leaves it alone" {
@@ -190,9 +193,7 @@ test "a sheet with only tape on it is reopened with no example, and another tab 
   expect kept(first).ledger().supplied == 0 and notices(second).size == 1
   third = open_page()
   wait(2s)
-  expect is_taped(third, 20.0, 400.0)
-    and ledger(third) == [0, 0, 0, 0, 0, 0]
-    and notices(third) == []
+  expect is_taped(third, 20.0, 400.0) and ledger(third) == Ledger {} and notices(third) == []
 }
 
 test "the Barrel gets right across a taped margin, by keys and on a phone" {
@@ -233,7 +234,7 @@ test "20 runs on every path keep to a window in the tape, and fit in 500 MB" {
   drag(tab, "Tape", (-20.0, -20.0), (1220.0, 820.0))
   drag(tab, "Peel", (400.0, 200.0), (800.0, 600.0))
   cover_sheet(tab)
-  expect ledger(tab)[3] >= (1200 * 800 - 400 * 400) * 19_990
+  expect ledger(tab).on_tape >= (1200 * 800 - 400 * 400) * 19_990
   lap: List<(F64, F64)> = [(600.0, 190.0), (810.0, 400.0), (600.0, 610.0), (390.0, 400.0)]
   runs: List<(Str, List<(F64, F64)>)> = [
     ("Straight", [(-30.0, 230.0), (1235.0, 569.0)]),
@@ -244,19 +245,19 @@ test "20 runs on every path keep to a window in the tape, and fit in 500 MB" {
   tab.click("Barrel")
   for run in 0..20 {
     (guide, path) = runs[run % 4]
-    before = ledger(tab)[3]
+    before = ledger(tab).on_tape
     tab.click(guide)
     drag_through(tab, path)
-    expect ledger(tab)[3] > before
+    expect ledger(tab).on_tape > before
   }
 
   expect tab.memory() < 500_000_000
-  expect press_and_read(tab, "Peel it all")[3] == 0
+  expect press_and_read(tab, "Peel it all").on_tape == 0
   printed = kept(tab)
   in_window = List.filled_by(400 * 400, at => printed.units_at(Place {
     x: 400 + at % 400,
     y: 200 + at / 400,
   }))
 
-  expect in_window.sum() == printed.ledger().dry == ledger(tab)[0] and ledger(tab)[0] > 0
+  expect in_window.sum() == printed.ledger().dry == ledger(tab).wet and ledger(tab).wet > 0
 }

@@ -2,6 +2,7 @@
 
 A page test gives the page a frame after every step, and can't take its graphics away.
 """
+import collections
 import functools
 import http.server
 import json
@@ -16,6 +17,10 @@ import time
 PATIENCE = 60  # Seconds to wait for anything that should happen.
 
 FLAGS = ["--headless", "--no-sandbox", "--no-first-run", "--disable-background-networking"]
+
+# The figures under the sheet, in the order that the page shows them.
+Figures = collections.namedtuple(
+    "Figures", "wet dry on_rollers on_tape on_rag supplied", defaults=[0] * 6)
 
 # This runs in each tab before the page does.
 PROBES = """
@@ -134,7 +139,7 @@ class Chromium:
         tab.settle()
         tab.set_size(52)
         tab.click("Brush")
-        wait_for(tab.figures, [0] * 6, "the sheet is blank")
+        wait_for(tab.figures, Figures(), "the sheet is blank")
         return tab
 
 
@@ -194,9 +199,8 @@ class Tab:
             self.run("new Promise(requestAnimationFrame)")
 
     def figures(self):
-        """Wet, dry, on rollers, on tape, on the rag and in all."""
         texts = self.run("[...document.querySelectorAll('.ledger dd')].map(it => it.textContent)")
-        return [int(text.replace(",", "")) for text in texts]
+        return Figures._make(int(text.replace(",", "")) for text in texts)
 
     def pictures(self):
         """A hash of the pixels of each of the page's canvases."""

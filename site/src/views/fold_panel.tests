@@ -3,6 +3,7 @@ import ../helpers {
   dab, is_inked, ledger, next_frame, open_blank_sheet, open_page, press_and_read, come_back,
   example_note, notices, play_to_end,
 }
+import ../rules/press { Ledger }
 
 with test_tabs
 
@@ -40,7 +41,7 @@ test "a shortcut that's held down folds once" {
   for _ in 0..3 { tab.key_repeat("f") }
   wait(1s)
   tab.key_up("f")
-  expect ledger(tab) == once and once[3] > 0
+  expect ledger(tab) == once and once.on_tape > 0
 }
 
 test "a fold stops an example, and makes it the work of someone who has none" {
@@ -52,19 +53,19 @@ test "a fold stops an example, and makes it the work of someone who has none" {
   wait(3s)
   expect ledger(tab) == folded and not tab.has_text(css(".hint"), "Watch the roller")
   come_back(tab)
-  expect ledger(tab) == [0, folded[0], 0, 0, 0, folded[0]]
+  expect ledger(tab) == Ledger { dry: folded.wet, supplied: folded.wet }
 }
 
 test "folding an example leaves a sheet that's waiting as it was, and still the kept one" {
   set_time_limit(120s)
   tab = open_blank_sheet()
   dab(tab, 100.0, 300.0)
-  units = ledger(tab)[0]
+  units = ledger(tab).wet
   play_to_end(tab, "A wreath")
   _ = press_and_read(tab, "Fold left to right")
   expect notices(tab) == [example_note]
   come_back(tab)
-  expect ledger(tab) == [0, units, 0, 0, 0, units] and not is_inked(tab, 1099.0, 300.0)
+  expect ledger(tab) == Ledger { dry: units, supplied: units } and not is_inked(tab, 1099.0, 300.0)
 }
 
 test "the buttons fit a phone, and are in view on a laptop" {

@@ -3,6 +3,7 @@ import ../helpers {
   come_back, dab, example_note, is_inked, ledger, next_frame, notices, one_dab, open_blank_sheet,
   play_to_end,
 }
+import ../rules/press { Ledger }
 
 with test_tabs
 
@@ -18,7 +19,7 @@ test "Back to my sheet brings it back as it was left, and can be undone" {
   border = ledger(tab)
   tab.click("Back to my sheet")
   next_frame()
-  expect ledger(tab) == [one_dab, 0, 0, 0, 0, one_dab] and notices(tab) == []
+  expect ledger(tab) == Ledger { wet: one_dab, supplied: one_dab } and notices(tab) == []
   expect is_inked(tab, 30.0, 30.0) and not is_inked(tab, 200.0, 660.0)
   tab.click("Undo")
   next_frame()
@@ -43,7 +44,7 @@ test "Keep this one keeps the sheet on show at once, unless it's undone" {
 
   come_back(tab)
   expect is_inked(tab, 30.0, 30.0) == is_undone
-  expect ledger(tab)[1] == if is_undone { one_dab } else { 76_374_095 }
+  expect ledger(tab).dry == if is_undone { one_dab } else { 76_374_095 }
 }
 
 test "either button stops an example that's playing" {
@@ -61,7 +62,7 @@ test "either button stops an example that's playing" {
   wait(3s)
   expect ledger(tab) == stopped_at and notices(tab) == []
   come_back(tab)
-  expect ledger(tab)[1] == stopped_at[0]
+  expect ledger(tab).dry == stopped_at.wet
 }
 
 test "the note is in view, and neither covers the paper nor moves it" {

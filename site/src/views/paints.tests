@@ -18,11 +18,11 @@ test "a goose has a body in the chosen color, an orange beak and a bare wing" {
 test "every stamp prints once, where it's pressed, even if the pointer then slides" {
   tab = open_blank_sheet()
   for index, name in ["Goose", "Fish", "Boat", "Flower", "Sprig", "Star"] {
-    before = ledger(tab)[0]
+    before = ledger(tab).wet
     tab.click(name)
     x = 100.0 + 150.0 * F64(index)
     drag_through(tab, [(x, 100.0), (x, 500.0)])
-    expect 15_000_000 < ledger(tab)[0] - before < 50_000_000
+    expect 15_000_000 < ledger(tab).wet - before < 50_000_000
     expect not is_inked(tab, x, 500.0) and not is_inked(tab, x, 520.0)
   }
 }

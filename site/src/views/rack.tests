@@ -2,6 +2,7 @@ import test_tabs { BrowserTab, TestColor, css }
 import ../helpers {
   dab, drag_through, is_inked, ledger, next_frame, open_blank_sheet, point_at, zoom,
 }
+import ../rules/press { Ledger }
 
 with test_tabs
 
@@ -51,20 +52,21 @@ test "the unwrapped views show a mark on the roller that took it, and on no othe
 
 test "the figures follow the paint from the sheet to the roller and the rag" {
   tab = open_blank_sheet()
-  expect ledger(tab) == [0, 0, 0, 0, 0, 0]
+  expect ledger(tab) == Ledger {}
   pick_up_a_dot(tab)
-  [wet, dry, carried, 0, wiped, total] = ledger(tab) else panic("there are six figures")
+  Ledger { wet, dry, on_rollers: carried, on_tape, on_rag, supplied: total } = ledger(tab)
 
   // A dot of radius 6 is about 104 full coats, and the roller takes half, rounded up in each cell.
   expect 1_000_000 < total < 1_080_000
-  expect wet + carried == total and 0 <= carried - wet < 140 and dry == 0 and wiped == 0
+  expect wet + carried == total and 0 <= carried - wet < 140
+  expect dry == 0 and on_tape == 0 and on_rag == 0
   expect tab.texts(css(".unwrapped small")) == ["{carried.with_commas()} units"]
 
   expect bar_shares(tab) == [50, 0, 50, 0, 0]
 
   tab.click("Wipe")
   next_frame()
-  expect ledger(tab) == [wet, 0, 0, 0, carried, total]
+  expect ledger(tab) == Ledger { wet, on_rag: carried, supplied: total }
   expect color_on(tab, "unwrapped", 0.5, 0.25).g > 215 and tab.is_disabled("Wipe")
   tab.click("Dry it now")
   next_frame()

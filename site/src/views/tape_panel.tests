@@ -3,6 +3,7 @@ import ../helpers {
   dab, is_inked, is_taped, ledger, next_frame, one_dab, open_blank_sheet, point_at, press_and_read,
   tape_at, zoom,
 }
+import ../rules/press { Ledger }
 
 with test_tabs
 
@@ -26,14 +27,16 @@ test "tape shows, with the paint that lands on it, and never hides the picture" 
 test "masking the paint protects it, and peeling it all takes the tape's paint to the rag" {
   tab = open_blank_sheet()
   dab(tab, 100.0, 300.0)
-  expect press_and_read(tab, "Mask the paint") == [one_dab, 0, 0, 0, 0, one_dab]
+  expect press_and_read(tab, "Mask the paint") == Ledger { wet: one_dab, supplied: one_dab }
   expect is_taped(tab, 100.0, 300.0) and not is_taped(tab, 110.0, 300.0)
   tab.type("Brush size", "2")
   tab.click("Sunflower")
   dab(tab, 100.0, 300.0)
-  added = ledger(tab)[5] - one_dab
-  expect added > 0 and ledger(tab) == [one_dab, 0, 0, added, 0, one_dab + added]
-  expect press_and_read(tab, "Peel it all") == [one_dab, 0, 0, 0, added, one_dab + added]
+  added = ledger(tab).supplied - one_dab
+  expect added > 0
+    and ledger(tab) == Ledger { wet: one_dab, on_tape: added, supplied: one_dab + added }
+  expect press_and_read(tab, "Peel it all")
+    == Ledger { wet: one_dab, on_rag: added, supplied: one_dab + added }
   expect not is_taped(tab, 100.0, 300.0) and is_inked(tab, 100.0, 300.0)
 }
 

@@ -3,6 +3,7 @@ import ../helpers {
   color_at, dab, drag_through, is_inked, ledger, next_frame, open_blank_sheet, play_to_end,
   press_and_read, cover_sheet, save_picture, zigzag,
 }
+import ../rules/press { Ledger }
 
 with test_tabs
 
@@ -27,9 +28,9 @@ test "20 runs over a sheet that's covered in every pigment fit in 500 MB, and th
   tab = open_blank_sheet()
   tab.click("Always")
   cover_sheet(tab)
-  expect ledger(tab)[0] >= 1200 * 800 * 19_990
+  expect ledger(tab).wet >= 1200 * 800 * 19_990
   tab.click("Barrel")
-  var after: List<List<Int>> = [ledger(tab)]
+  var after: List<Ledger> = [ledger(tab)]
   for _ in 0..20 {
     drag_through(tab, zigzag(4))
     after.push(ledger(tab))
@@ -140,12 +141,12 @@ test "the page stays under 500 MB when a full history meets a fold that changes 
   for path in [zigzag(1)[..1] + [(1000.0, 400.0)], zigzag(4), zigzag(4)] { drag_through(tab, path) }
 
   // Each fold gives the tape more, so each is a step.
-  var after: List<List<Int>> = [ledger(tab)]
+  var after: List<Ledger> = [ledger(tab)]
   for count in 0..4 {
     after.push(
       press_and_read(tab, if count % 2 == 0 { "Fold top to bottom" } else { "Fold left to right" })
     )
-    expect after[count + 1][3] > after[count][3]
+    expect after[count + 1].on_tape > after[count].on_tape
   }
 
   tab.click("Keep this one")
@@ -162,7 +163,7 @@ test "20 light steps can all be undone" {
   tab.click("Straight")
   for _ in 0..19 { drag_through(tab, [(30.0, 400.0), (1200.0, 400.0)]) }
   for _ in 0..19 { tab.click("Undo") }
-  expect press_and_read(tab, "Undo") == [0, 0, 0, 0, 0, 0]
+  expect press_and_read(tab, "Undo") == Ledger {}
 }
 
 test "a new sheet is blank, and can be undone from the keyboard" {
@@ -171,7 +172,7 @@ test "a new sheet is blank, and can be undone from the keyboard" {
   dab(tab, 100.0, 300.0)
   tab.click("New sheet")
   next_frame()
-  expect not is_inked(tab, 100.0, 300.0) and ledger(tab) == [0, 0, 0, 0, 0, 0]
+  expect not is_inked(tab, 100.0, 300.0) and ledger(tab) == Ledger {}
   tab.press("ctrl+z")
   next_frame()
   expect is_inked(tab, 100.0, 300.0)
