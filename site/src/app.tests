@@ -1,6 +1,7 @@
 import test_tabs { css }
 import ./helpers {
-  color_at, dab, drag_through, is_inked, next_frame, open_blank_sheet, point_at, zoom,
+  color_at, dab, drag_through, is_inked, next_frame, open_blank_sheet, overlay_at, point_at,
+  slide_to, touch_at,
 }
 
 with test_tabs
@@ -71,22 +72,20 @@ test "the roller is drawn where it is, and goes when the pointer leaves" {
   tab.pointer_down()
   point_at(tab, 477.0, 300.0)
   next_frame()
-  (x, y) = (440.0 * zoom(tab), 390.0 * zoom(tab))
-  expect tab.color_at(css("#overlay"), x, y).a == 255
+  expect overlay_at(tab, 400.0, 350.0).a == 255
   tab.pointer_up()
   tab.hover("Spool")
   next_frame()
-  expect tab.color_at(css("#overlay"), x, y).a == 0
+  expect overlay_at(tab, 400.0, 350.0).a == 0
 }
 
 test "a second finger doesn't disturb a stroke" {
   tab = open_blank_sheet()
-  (mat, scale) = (css("#mat"), zoom(tab))
-  tab.finger_down(mat, 140.0 * scale, 140.0 * scale)
-  tab.finger_down(mat, 140.0 * scale, 540.0 * scale, finger: 2)
-  tab.finger_move(mat, 340.0 * scale, 540.0 * scale, finger: 2)
+  touch_at(tab, 100.0, 100.0)
+  touch_at(tab, 100.0, 500.0, finger: 2)
+  slide_to(tab, 300.0, 500.0, finger: 2)
   tab.finger_up(finger: 2)
-  tab.finger_move(mat, 340.0 * scale, 140.0 * scale)
+  slide_to(tab, 300.0, 100.0)
   tab.finger_up()
   next_frame()
   expect is_inked(tab, 200.0, 100.0)
@@ -119,11 +118,8 @@ test "a ring's guide lines mark the two edges of the roller's track" {
 
   // The Bottle is 130 cells wide, on a radius of 191. The lines are dashed, so this tries a few
   // points.
-  scale = zoom(tab)
   has_line = [126.0, 191.0, 256.0, 275.0].map(radius => {
-    [-4.0, 0.0, 4.0].any(off => {
-      tab.color_at(css("#overlay"), (640.5 + off) * scale, (440.5 + radius) * scale).a > 0
-    })
+    [-4.0, 0.0, 4.0].any(off => overlay_at(tab, 600.0 + off, 400.0 + radius).a > 0)
   })
 
   expect has_line == [true, false, true, false]

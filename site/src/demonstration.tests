@@ -1,7 +1,7 @@
 import test_tabs { BrowserTab, css, open_blank_tab, wait }
 import ./helpers {
   color_at, dab, is_inked, is_taped, ledger, next_frame, open_blank_sheet, open_page, play_to_end,
-  zoom,
+  touch_at,
 }
 import ./rules/press { Ledger }
 
@@ -38,7 +38,7 @@ test "an example stops as soon as the person does something" {
 
 test "a finger that was down before an example doesn't lift the example's roller" {
   tab = open_blank_sheet()
-  tab.finger_down(css("#mat"), 240.0 * zoom(tab), 340.0 * zoom(tab))
+  touch_at(tab, 200.0, 300.0)
   show(tab, "A wreath")
   wait(1s)
   expect tab.count(css(".hint output")) == 1

@@ -52,11 +52,30 @@ pub fn play_to_end(tab: BrowserTab, example: Str) {
 }
 
 // The screen pixels that one cell takes up.
-pub fn zoom(tab: BrowserTab) -> F64 { tab.bounding_box(css("#sheet")).width / 1200.0 }
+fn zoom(tab: BrowserTab) -> F64 { tab.bounding_box(css("#sheet")).width / 1200.0 }
+
+// The cells of mat that show all round the sheet.
+const mat_border = 40.0
+
+// Where the middle of a cell is, in screen pixels from the corner of the mat.
+fn on_mat(tab: BrowserTab, x: F64, y: F64) -> (F64, F64) {
+  scale = zoom(tab)
+  ((mat_border + x + 0.5) * scale, (mat_border + y + 0.5) * scale)
+}
 
 pub fn point_at(tab: BrowserTab, x: F64, y: F64) {
-  scale = zoom(tab)
-  tab.point_at(css("#mat"), (x + 40.5) * scale, (y + 40.5) * scale)
+  (across, down) = on_mat(tab, x, y)
+  tab.point_at(css("#mat"), across, down)
+}
+
+pub fn touch_at(tab: BrowserTab, x: F64, y: F64, finger: Int = 1) {
+  (across, down) = on_mat(tab, x, y)
+  tab.finger_down(css("#mat"), across, down, finger: finger)
+}
+
+pub fn slide_to(tab: BrowserTab, x: F64, y: F64, finger: Int = 1) {
+  (across, down) = on_mat(tab, x, y)
+  tab.finger_move(css("#mat"), across, down, finger: finger)
 }
 
 pub fn drag_through(tab: BrowserTab, points: [(F64, F64)]) {
@@ -135,6 +154,12 @@ pub fn tape_at(tab: BrowserTab, x: F64, y: F64) -> TestColor {
 }
 
 pub fn is_taped(tab: BrowserTab, x: F64, y: F64) -> Bool { tape_at(tab, x, y).a > 0 }
+
+// The tool in hand and its guide lines are on a canvas that covers the whole mat.
+pub fn overlay_at(tab: BrowserTab, x: F64, y: F64) -> TestColor {
+  (across, down) = on_mat(tab, x, y)
+  tab.color_at(css("#overlay"), across, down)
+}
 
 pub fn press_and_read(tab: BrowserTab, button: Str) -> Ledger {
   tab.click(button)

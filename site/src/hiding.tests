@@ -3,7 +3,7 @@
 import test_tabs { BrowserTab, css, wait }
 import ./helpers {
   dab, is_inked, kept, ledger, one_dab, open_blank_sheet, open_page, open_wet_sheet, point_at,
-  press_times, zoom,
+  press_times, slide_to, touch_at,
 }
 import ./rules/color { Pigment }
 import ./rules/sheet { Place }
@@ -41,7 +41,6 @@ type Holder = mouse | finger | keys
 
 // Puts the tool down at (100, 400), and leaves it down at (200, 420).
 fn begin_a_drag(tab: BrowserTab, holder: Holder) {
-  (mat, scale) = (css("#mat"), zoom(tab))
   match holder {
     :mouse => {
       point_at(tab, 100.0, 400.0)
@@ -49,11 +48,11 @@ fn begin_a_drag(tab: BrowserTab, holder: Holder) {
       point_at(tab, 200.0, 420.0)
     }
     :finger => {
-      tab.finger_down(mat, 140.5 * scale, 440.5 * scale)
-      tab.finger_move(mat, 240.5 * scale, 460.5 * scale)
+      touch_at(tab, 100.0, 400.0)
+      slide_to(tab, 200.0, 420.0)
     }
     :keys => {
-      tab.press_in(mat, "space")
+      tab.press_in(css("#mat"), "space")
       press_times(tab, "right", 10)
       press_times(tab, "down", 2)
     }

@@ -1,8 +1,8 @@
 import random
 import test_tabs { BrowserTab, css, wait }
 import ./helpers {
-  come_back, dab, example_note, notices, drag_through, is_inked, ledger, next_frame, one_dab,
-  open_blank_sheet, open_page, play_to_end, point_at, undo_opening_example, zoom,
+  come_back, dab, drag_through, example_note, is_inked, ledger, next_frame, notices, one_dab,
+  open_blank_sheet, open_page, play_to_end, point_at, touch_at, undo_opening_example,
 }
 import ./rules/keepsake
 import ./rules/press { Ledger, Press }
@@ -102,7 +102,7 @@ test "a stroke that an example interrupts is kept, with the rest of the sheet" {
   set_time_limit(120s)
   tab = open_blank_sheet()
   dab(tab, 100.0, 300.0)
-  tab.finger_down(css("#mat"), 240.0 * zoom(tab), 340.0 * zoom(tab))
+  touch_at(tab, 200.0, 300.0)
   tab.click("Show me")
   tab.click("A wreath")
   come_back(tab)

@@ -3,7 +3,7 @@ import random
 import test_tabs { BoundingBox, BrowserTab, css, open_blank_tab, role, wait }
 import ./helpers {
   color_at, dab, ledger, next_frame, notices, one_dab, open_page, open_wet_sheet, play_to_end,
-  undo_opening_example, zoom,
+  touch_at, undo_opening_example,
 }
 
 with test_tabs
@@ -96,7 +96,7 @@ test "on a small phone on its side, a finger can fetch a color and come back wit
   screen.swipe_to(css("#sheet"))
   expect ledger(tab).supplied == 0
 
-  tab.finger_down(css("#mat"), 640.5 * zoom(tab), 440.5 * zoom(tab))
+  touch_at(tab, 600.0, 400.0)
   tab.finger_up()
   next_frame()
   ink = color_at(tab, 600.0, 400.0)

@@ -1,9 +1,9 @@
 // Whole sessions with masking tape.
 import test_tabs { BrowserTab, css, wait }
 import ./helpers {
-  color_at, come_back, cover_sheet, zigzag, drag_through, example_note, is_inked, is_taped, ledger,
-  next_frame, notices, open_blank_sheet, open_page, play_to_end, press_and_read, press_times,
-  save_picture, tape_at, walk_to, zoom, kept, open_wet_sheet,
+  color_at, come_back, cover_sheet, drag_through, example_note, is_inked, is_taped, kept, ledger,
+  next_frame, notices, open_blank_sheet, open_page, open_wet_sheet, play_to_end, press_and_read,
+  press_times, save_picture, slide_to, tape_at, touch_at, walk_to, zigzag,
 }
 import ./rules/press { Ledger, Press }
 import ./rules/sheet { Place }
@@ -208,9 +208,10 @@ test "the Barrel gets right across a taped margin, by keys and on a phone" {
   tab.click("Straight")
   if is_on_phone {
     tab.resize(390, 800)
-    (mat, scale) = (css("#mat"), zoom(tab))
-    tab.finger_down(mat, 590.5 * scale, 440.5 * scale)
-    tab.finger_move(mat, tab.bounding_box(mat).width - 4.0, 440.5 * scale)
+    touch_at(tab, 550.0, 400.0)
+
+    // This is about 4 pixels short of the mat's edge.
+    slide_to(tab, 1226.0, 400.0)
     tab.finger_up()
     tab.resize(1440, 900)
   } else {

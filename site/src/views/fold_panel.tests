@@ -1,7 +1,7 @@
 import test_tabs { css, wait }
 import ../helpers {
-  dab, is_inked, ledger, next_frame, open_blank_sheet, open_page, press_and_read, come_back,
-  example_note, notices, play_to_end,
+  come_back, dab, example_note, is_inked, ledger, next_frame, notices, open_blank_sheet, open_page,
+  play_to_end, press_and_read,
 }
 import ../rules/press { Ledger }
 

@@ -1,6 +1,6 @@
 import test_tabs { BrowserTab, TestColor, css }
 import ../helpers {
-  dab, drag_through, is_inked, ledger, next_frame, open_blank_sheet, point_at, zoom,
+  dab, drag_through, is_inked, ledger, next_frame, open_blank_sheet, overlay_at, point_at,
 }
 import ../rules/press { Ledger }
 
@@ -101,9 +101,8 @@ test "a mark shows on top of the roller half a turn after it's picked up" {
   // The Bottle trails the hand by 77 cells, and half a turn is 75.
   point_at(tab, 252.0, 300.0)
   next_frame()
-  scale = zoom(tab)
-  expect tab.color_at(css("#overlay"), 217.0 * scale, 300.0 * scale).g < 100
-  expect tab.color_at(css("#overlay"), 217.0 * scale, 380.0 * scale).g > 180
+  expect overlay_at(tab, 177.0, 260.0).g < 100
+  expect overlay_at(tab, 177.0, 340.0).g > 180
 }
 
 test "a drum is unwrapped the way round that it will print" {

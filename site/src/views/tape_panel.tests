@@ -1,7 +1,7 @@
 import test_tabs { BrowserTab, css }
 import ../helpers {
-  dab, is_inked, is_taped, ledger, next_frame, one_dab, open_blank_sheet, point_at, press_and_read,
-  tape_at, zoom,
+  dab, is_inked, is_taped, ledger, next_frame, one_dab, open_blank_sheet, overlay_at, point_at,
+  press_and_read, slide_to, tape_at, touch_at,
 }
 import ../rules/press { Ledger }
 
@@ -43,14 +43,13 @@ test "masking the paint protects it, and peeling it all takes the tape's paint t
 // Whether the overlay has the left side of a rectangle that starts at column 100.
 fn shows_outline(tab: BrowserTab) -> Bool {
   next_frame()
-  tab.color_at(css("#overlay"), 140.0 * zoom(tab), 460.0 * zoom(tab)).a > 0
+  overlay_at(tab, 100.0, 420.0).a > 0
 }
 
 test "a rectangle is outlined while a pointer, a finger or the keys drag it, and laid on lifting" {
   set_time_limit(120s)
   holder = each("pointer", "finger", "keys")
   tab = open_blank_sheet()
-  (mat, scale) = (css("#mat"), zoom(tab))
   tab.press("t")
   expect tab.attribute("Tape", "aria-pressed") == "true"
     and tab.attribute("Brush", "aria-pressed") == "false"
@@ -59,10 +58,10 @@ test "a rectangle is outlined while a pointer, a finger or the keys drag it, and
     tab.pointer_down()
     point_at(tab, 132.0, 438.0)
   } else if holder == "finger" {
-    tab.finger_down(mat, 137.0 * scale, 443.0 * scale)
-    tab.finger_move(mat, 172.0 * scale, 478.0 * scale)
+    touch_at(tab, 97.0, 403.0)
+    slide_to(tab, 132.0, 438.0)
   } else {
-    tab.press_in(mat, "space")
+    tab.press_in(css("#mat"), "space")
     for _ in 0..3 { tab.press("right") }
     for _ in 0..4 { tab.press("down") }
   }
@@ -83,8 +82,8 @@ test "a rectangle is outlined while a pointer, a finger or the keys drag it, and
 test "a rectangle is dropped if the touch is canceled, or a key changes the tool" {
   tab = open_blank_sheet()
   tab.click("Tape")
-  tab.finger_down(css("#mat"), 140.0 * zoom(tab), 440.0 * zoom(tab))
-  tab.finger_move(css("#mat"), 340.0 * zoom(tab), 540.0 * zoom(tab))
+  touch_at(tab, 100.0, 400.0)
+  slide_to(tab, 300.0, 500.0)
   expect shows_outline(tab)
   if each(true, false) {
     tab.cancel_touch()

@@ -1,7 +1,7 @@
 import test_tabs { BrowserTab, wait }
 import ../helpers {
-  color_at, dab, drag_through, is_inked, ledger, next_frame, open_blank_sheet, play_to_end,
-  press_and_read, cover_sheet, save_picture, zigzag,
+  color_at, cover_sheet, dab, drag_through, is_inked, ledger, next_frame, open_blank_sheet,
+  play_to_end, press_and_read, save_picture, zigzag,
 }
 import ../rules/press { Ledger }
 
