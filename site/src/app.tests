@@ -1,8 +1,5 @@
 import test_tabs { css }
-import ./helpers {
-  color_at, dab, drag_through, is_inked, next_frame, open_blank_sheet, overlay_at, point_at,
-  slide_to, touch_at,
-}
+import ./helpers { color_at, dab, drag_through, is_inked, next_frame, open_blank_sheet, overlay_at, point_at, slide_to, touch_at }
 
 with test_tabs
 

@@ -1,25 +1,14 @@
 // Whole sessions with folds.
 import test_tabs { BrowserTab, wait }
 import ./helpers {
-  color_at, come_back, drag_through, is_inked, kept, ledger, next_frame, open_wet_sheet,
-  press_and_read, press_times, tape_at, walk_to,
+  color_at, come_back, dab_by_keys, drag_through, fine_dab, is_inked, kept, ledger, next_frame,
+  open_with_fine_brush, press_and_read, tape_at,
 }
 import ./rules/color { Pigment }
 import ./rules/press { Ledger }
 import ./rules/sheet { Place }
 
 with test_tabs
-
-const fine_dab = 96_472
-
-// The keys put the brush exactly on its cell.
-fn dab(tab: BrowserTab, x: Int, y: Int, color: Str = "Raspberry") {
-  tab.type("Brush size", "2")
-  tab.click(color)
-  walk_to(tab, x, y)
-  press_times(tab, "space", 2)
-  next_frame()
-}
 
 // The units of a pigment that the kept sheet has in some cells of one row.
 fn kept_in(tab: BrowserTab, columns: [Int], row: Int = 300, pigment: Pigment = :rose) -> List<Int> {
@@ -29,8 +18,8 @@ fn kept_in(tab: BrowserTab, columns: [Int], row: Int = 300, pigment: Pigment = :
 
 test "a fold mirrors a mark at half its thickness, is one step however often it's made, and is kept" {
   set_time_limit(120s)
-  tab = open_wet_sheet()
-  dab(tab, 100, 300)
+  tab = open_with_fine_brush()
+  dab_by_keys(tab, "Raspberry", 100, 300)
   for _ in 0..2 {
     expect press_and_read(tab, "Fold left to right") == Ledger { wet: fine_dab, supplied: fine_dab }
     expect kept_in(tab, [100, 1099, 102, 1097]) == [5000, 5000, 625, 625]
@@ -46,17 +35,17 @@ test "a fold mirrors a mark at half its thickness, is one step however often it'
 
 test "a fold from top to bottom mirrors a mark down the sheet, and not across it" {
   set_time_limit(120s)
-  tab = open_wet_sheet()
-  dab(tab, 100, 300)
+  tab = open_with_fine_brush()
+  dab_by_keys(tab, "Raspberry", 100, 300)
   tab.click("Fold top to bottom")
   for row in [300, 499] { expect kept_in(tab, [100, 1099], row: row) == [5000, 0] }
 }
 
 test "marks that meet mix their colors" {
   set_time_limit(120s)
-  tab = open_wet_sheet()
-  dab(tab, 100, 300)
-  dab(tab, 1099, 300, color: "Soot")
+  tab = open_with_fine_brush()
+  dab_by_keys(tab, "Raspberry", 100, 300)
+  dab_by_keys(tab, "Soot", 1099, 300)
   tab.click("Fold left to right")
   for pigment in [Pigment.rose, :black] {
     expect kept_in(tab, [100, 1099], pigment: pigment) == [5000, 5000]
@@ -65,8 +54,8 @@ test "marks that meet mix their colors" {
 
 test "a mark on the crease meets itself" {
   set_time_limit(120s)
-  tab = open_wet_sheet()
-  dab(tab, 600, 300)
+  tab = open_with_fine_brush()
+  dab_by_keys(tab, "Raspberry", 600, 300)
   tab.click("Fold left to right")
   expect kept_in(tab, List.filled_by(8, at => 596 + at))
     == [0, 625, 5625, 10_000, 10_000, 5625, 625, 0]
@@ -74,11 +63,11 @@ test "a mark on the crease meets itself" {
 
 test "dry paint can't be folded, and stays put when wet paint is folded onto it" {
   set_time_limit(120s)
-  tab = open_wet_sheet()
-  dab(tab, 100, 300)
+  tab = open_with_fine_brush()
+  dab_by_keys(tab, "Raspberry", 100, 300)
   _ = press_and_read(tab, "Dry it now")
   expect tab.is_disabled("Fold left to right") and tab.is_disabled("Fold top to bottom")
-  dab(tab, 1099, 300, color: "Soot")
+  dab_by_keys(tab, "Soot", 1099, 300)
   expect press_and_read(tab, "Fold left to right")
     == Ledger { wet: fine_dab, dry: fine_dab, supplied: 2 * fine_dab }
   expect kept_in(tab, [100, 1099]) == [10_000, 0]
@@ -87,9 +76,9 @@ test "dry paint can't be folded, and stays put when wet paint is folded onto it"
 
 test "a mark keeps its drying time, and its mirror image starts afresh" {
   set_time_limit(120s)
-  tab = open_wet_sheet()
+  tab = open_with_fine_brush()
   tab.click("10 s")
-  dab(tab, 100, 300)
+  dab_by_keys(tab, "Raspberry", 100, 300)
   wait(6s)
   tab.click("Fold left to right")
   wait(5s)
@@ -103,8 +92,8 @@ test "a mark keeps its drying time, and its mirror image starts afresh" {
 
 test "a roller picks up a mirror image" {
   set_time_limit(120s)
-  tab = open_wet_sheet()
-  dab(tab, 100, 300)
+  tab = open_with_fine_brush()
+  dab_by_keys(tab, "Raspberry", 100, 300)
   tab.click("Fold left to right")
   tab.click("Straight")
   drag_through(tab, [(1150.0, 300.0), (500.0, 300.0)])
@@ -114,11 +103,11 @@ test "a roller picks up a mirror image" {
 
 test "a mirror image lands on tape, and a mark under tape has none" {
   set_time_limit(120s)
-  tab = open_wet_sheet()
-  dab(tab, 100, 300)
+  tab = open_with_fine_brush()
+  dab_by_keys(tab, "Raspberry", 100, 300)
   tab.click("Mask the paint")
   clean = tape_at(tab, 100.0, 300.0)
-  dab(tab, 1099, 300, color: "Soot")
+  dab_by_keys(tab, "Soot", 1099, 300)
   expect press_and_read(tab, "Fold left to right")
     == Ledger { wet: fine_dab + 48_236, on_tape: 48_236, supplied: 2 * fine_dab }
   expect tape_at(tab, 100.0, 300.0).a > clean.a

@@ -1,7 +1,5 @@
 import test_tabs { css }
-import ./helpers {
-  dab, is_inked, ledger, next_frame, open_blank_sheet, point_at, press_times, walk,
-}
+import ./helpers { dab, is_inked, ledger, next_frame, open_blank_sheet, point_at, press_times, walk }
 import ./rules/press { Ledger }
 
 with test_tabs

@@ -22,6 +22,12 @@ pub fn open_wet_sheet() -> BrowserTab {
   tab
 }
 
+pub fn open_with_fine_brush() -> BrowserTab {
+  tab = open_wet_sheet()
+  tab.type("Brush size", "2")
+  tab
+}
+
 // This is before it has begun.
 pub fn undo_opening_example(tab: BrowserTab) {
   expect becomes_true(200ms, () => not tab.is_disabled("Undo"))
@@ -122,10 +128,25 @@ pub fn cover_sheet(tab: BrowserTab) {
   }
 }
 
-// The units in a dab of the page's first brush and color, on bare paper.
-pub const one_dab = 1_029_303
-
+// Presses the pointer and lifts it, with whichever tool is in hand.
 pub fn dab(tab: BrowserTab, x: F64, y: F64) { drag_through(tab, [(x, y)]) }
+
+// The keys put the brush exactly on the middle of its cell.
+pub fn dab_by_keys(tab: BrowserTab, color: Str, x: Int, y: Int) {
+  tab.click("Brush")
+  tab.click(color)
+  walk_to(tab, x, y)
+  press_times(tab, "space", 2)
+  next_frame()
+}
+
+// The units in a dab of the page's first brush and color, on bare paper. The pointer's place comes
+// from screen pixels, so it lands a hair off the cell's middle, and the dab's rim rounds one lower.
+pub const one_dab = 1_029_303
+pub const keyed_dab = 1_029_304
+
+// The units in a dab of the 2 mm brush by the keys, in Soot or Raspberry.
+pub const fine_dab = 96_472
 
 pub fn color_at(tab: BrowserTab, x: F64, y: F64) -> TestColor {
   scale = zoom(tab)

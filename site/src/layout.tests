@@ -1,10 +1,7 @@
 // Every control can be seen and reached, in any window that's at least 320 wide and 288 high.
 import random
 import test_tabs { BoundingBox, BrowserTab, css, open_blank_tab, role, wait }
-import ./helpers {
-  color_at, dab, ledger, next_frame, notices, one_dab, open_page, open_wet_sheet, play_to_end,
-  touch_at, undo_opening_example,
-}
+import ./helpers { color_at, dab, ledger, next_frame, notices, one_dab, open_page, open_wet_sheet, play_to_end, touch_at, undo_opening_example }
 
 with test_tabs
 

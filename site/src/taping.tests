@@ -1,24 +1,14 @@
 // Whole sessions with masking tape.
 import test_tabs { BrowserTab, css, wait }
 import ./helpers {
-  color_at, come_back, cover_sheet, drag_through, example_note, is_inked, is_taped, kept, ledger,
-  next_frame, notices, open_blank_sheet, open_page, open_wet_sheet, play_to_end, press_and_read,
-  press_times, save_picture, slide_to, tape_at, touch_at, walk_to, zigzag,
+  color_at, come_back, cover_sheet, dab_by_keys, drag_through, example_note, is_inked, is_taped,
+  kept, keyed_dab, ledger, notices, open_blank_sheet, open_page, open_wet_sheet, play_to_end,
+  press_and_read, press_times, save_picture, slide_to, tape_at, touch_at, walk_to, zigzag,
 }
 import ./rules/press { Ledger, Press }
 import ./rules/sheet { Place }
 
 with test_tabs
-
-const midnight_dab = 1_029_304
-
-// The keys put the brush exactly on its cell.
-fn dab(tab: BrowserTab, x: Int, y: Int) {
-  tab.click("Brush")
-  walk_to(tab, x, y)
-  press_times(tab, "space", 2)
-  next_frame()
-}
 
 fn drag(tab: BrowserTab, tool: Str, from: (F64, F64), to: (F64, F64)) {
   tab.click(tool)
@@ -39,7 +29,7 @@ fn cells_around(on: Press, middle: Int) -> List<Int> {
 
 fn run_over_tape(tab: BrowserTab) {
   drag(tab, "Tape", (200.0, 250.0), (300.0, 350.0))
-  dab(tab, 100, 300)
+  dab_by_keys(tab, "Midnight", 100, 300)
   make_the_run(tab)
 }
 
@@ -47,16 +37,16 @@ test "a copy lands on tape, and the copies beyond are just as they'd have been" 
   set_time_limit(120s)
   tab = open_wet_sheet()
   run_over_tape(tab)
-  figures = Ledger { wet: 653_242, on_rollers: 283_358, on_tape: 92_704, supplied: midnight_dab }
+  figures = Ledger { wet: 653_242, on_rollers: 283_358, on_tape: 92_704, supplied: keyed_dab }
   expect ledger(tab) == figures
   expect press_and_read(tab, "Peel it all")
-    == Ledger { wet: 653_242, on_rollers: 283_358, on_rag: 92_704, supplied: midnight_dab }
+    == Ledger { wet: 653_242, on_rollers: 283_358, on_rag: 92_704, supplied: keyed_dab }
   taped = kept(tab)
   expect cells_around(taped, 250).sum() == 0 and not is_inked(tab, 250.0, 300.0)
   expect press_and_read(tab, "Undo") == figures
 
   tab.click("New sheet")
-  dab(tab, 100, 300)
+  dab_by_keys(tab, "Midnight", 100, 300)
   make_the_run(tab)
   untaped = kept(tab)
   for x in [400, 550] {
@@ -73,12 +63,12 @@ test "a brush tops up the tape and the paper beside it, and peeling part moves j
   expect mask.layer.total == 100 * 100
   expect mask.covers(Place { x: 100, y: 250 }) and mask.covers(Place { x: 199, y: 349 })
   for _ in 0..2 {
-    dab(tab, 100, 300)
-    expect ledger(tab) == Ledger { wet: 458_402, on_tape: 570_902, supplied: midnight_dab }
+    dab_by_keys(tab, "Midnight", 100, 300)
+    expect ledger(tab) == Ledger { wet: 458_402, on_tape: 570_902, supplied: keyed_dab }
   }
 
   drag(tab, "Peel", (100.0, 300.0), (200.0, 350.0))
-  dab(tab, 100, 300)
+  dab_by_keys(tab, "Midnight", 100, 300)
   expect ledger(tab)
     == Ledger { wet: 774_478, on_tape: 254_826, on_rag: 316_076, supplied: 1_345_380 }
 }
@@ -86,12 +76,10 @@ test "a brush tops up the tape and the paper beside it, and peeling part moves j
 test "a run passes behind a wet mark that has been masked" {
   set_time_limit(120s)
   tab = open_wet_sheet()
-  tab.click("Raspberry")
-  dab(tab, 250, 300)
+  dab_by_keys(tab, "Raspberry", 250, 300)
   expect press_and_read(tab, "Mask the paint") == Ledger { wet: 1_029_264, supplied: 1_029_264 }
   before = kept(tab)
-  tab.click("Midnight")
-  dab(tab, 100, 300)
+  dab_by_keys(tab, "Midnight", 100, 300)
   make_the_run(tab)
   expect ledger(tab)
     == Ledger { wet: 1_682_506, on_rollers: 283_382, on_tape: 92_680, supplied: 2_058_568 }
@@ -116,26 +104,26 @@ test "a run passes behind a wet mark that has been masked" {
 test "a roller lifts nothing from under tape, until it's peeled" {
   set_time_limit(120s)
   tab = open_wet_sheet()
-  dab(tab, 100, 300)
+  dab_by_keys(tab, "Midnight", 100, 300)
   drag(tab, "Tape", (50.0, 250.0), (150.0, 350.0))
   make_the_run(tab)
-  expect ledger(tab) == Ledger { wet: midnight_dab, supplied: midnight_dab }
+  expect ledger(tab) == Ledger { wet: keyed_dab, supplied: keyed_dab }
   tab.click("Peel it all")
   make_the_run(tab)
-  expect ledger(tab) == Ledger { wet: 745_946, on_rollers: 283_358, supplied: midnight_dab }
+  expect ledger(tab) == Ledger { wet: 745_946, on_rollers: 283_358, supplied: keyed_dab }
 }
 
 test "painting on tape doesn't restart the drying of the paint under it" {
   set_time_limit(120s)
   tab = open_blank_sheet()
   tab.click("10 s")
-  dab(tab, 100, 300)
+  dab_by_keys(tab, "Midnight", 100, 300)
   drag(tab, "Tape", (50.0, 250.0), (150.0, 350.0))
   wait(5700ms)
-  dab(tab, 100, 300)
-  expect ledger(tab) == Ledger { wet: midnight_dab, on_tape: midnight_dab, supplied: 2_058_608 }
+  dab_by_keys(tab, "Midnight", 100, 300)
+  expect ledger(tab) == Ledger { wet: keyed_dab, on_tape: keyed_dab, supplied: 2_058_608 }
   wait(5s)
-  expect ledger(tab) == Ledger { dry: midnight_dab, on_tape: midnight_dab, supplied: 2_058_608 }
+  expect ledger(tab) == Ledger { dry: keyed_dab, on_tape: keyed_dab, supplied: 2_058_608 }
 }
 
 // The saved file is the sheet's canvas, so the pixels that are read from that are the file's too.
@@ -156,9 +144,8 @@ test "the saved picture is the paper as it looks peeled, and the tape comes back
   expect [199.0, 200.0, 299.0, 300.0].map(x => is_taped(tab, x, 300.0))
     == [false, true, true, false]
   expect tape_at(tab, 250.0, 300.0) == tape_at(tab, 210.0, 300.0)
-  dab(tab, 250, 300)
-  expect ledger(tab)
-    == Ledger { dry: 653_242, on_tape: midnight_dab, supplied: 653_242 + midnight_dab }
+  dab_by_keys(tab, "Midnight", 250, 300)
+  expect ledger(tab) == Ledger { dry: 653_242, on_tape: keyed_dab, supplied: 653_242 + keyed_dab }
 }
 
 test "a sheet with only tape on it is one step, waits behind an example, and can be replaced" {
@@ -176,12 +163,11 @@ test "a sheet with only tape on it is one step, waits behind an example, and can
   expect notices(tab) == [example_note] and ledger(tab).wet == 76_374_095
   expect not is_taped(tab, 20.0, 400.0) and tab.is_disabled("Peel it all")
   tab.click("Back to my sheet")
-  tab.click("Midnight")
-  dab(tab, 20, 400)
-  expect ledger(tab) == Ledger { on_tape: midnight_dab, supplied: midnight_dab }
+  dab_by_keys(tab, "Midnight", 20, 400)
+  expect ledger(tab) == Ledger { on_tape: keyed_dab, supplied: keyed_dab }
   tab.click("New sheet")
-  dab(tab, 20, 400)
-  expect ledger(tab) == Ledger { wet: midnight_dab, supplied: midnight_dab }
+  dab_by_keys(tab, "Midnight", 20, 400)
+  expect ledger(tab) == Ledger { wet: keyed_dab, supplied: keyed_dab }
 }
 
 test "a sheet with only tape on it is reopened with no example, and another tab leaves it alone" {
@@ -189,7 +175,7 @@ test "a sheet with only tape on it is reopened with no example, and another tab 
   (first, second) = (open_wet_sheet(), open_wet_sheet())
   first.click("Tape the margin")
   wait(500ms)
-  dab(second, 100, 400)
+  dab_by_keys(second, "Midnight", 100, 400)
   expect kept(first).ledger().supplied == 0 and notices(second).size == 1
   third = open_page()
   wait(2s)

@@ -1,8 +1,5 @@
 import test_tabs { css, wait }
-import ../helpers {
-  come_back, dab, example_note, is_inked, ledger, next_frame, notices, open_blank_sheet, open_page,
-  play_to_end, press_and_read,
-}
+import ../helpers { come_back, dab, example_note, is_inked, ledger, next_frame, notices, open_blank_sheet, open_page, play_to_end, press_and_read }
 import ../rules/press { Ledger }
 
 with test_tabs

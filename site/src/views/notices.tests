@@ -1,8 +1,5 @@
 import test_tabs { css, wait }
-import ../helpers {
-  come_back, dab, example_note, is_inked, ledger, next_frame, notices, one_dab, open_blank_sheet,
-  play_to_end,
-}
+import ../helpers { come_back, dab, example_note, is_inked, ledger, next_frame, notices, one_dab, open_blank_sheet, play_to_end }
 import ../rules/press { Ledger }
 
 with test_tabs

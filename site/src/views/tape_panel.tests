@@ -1,8 +1,5 @@
 import test_tabs { BrowserTab, css }
-import ../helpers {
-  dab, is_inked, is_taped, ledger, next_frame, one_dab, open_blank_sheet, overlay_at, point_at,
-  press_and_read, slide_to, tape_at, touch_at,
-}
+import ../helpers { dab, is_inked, is_taped, ledger, next_frame, one_dab, open_blank_sheet, overlay_at, point_at, press_and_read, slide_to, tape_at, touch_at }
 import ../rules/press { Ledger }
 
 with test_tabs

@@ -1,8 +1,5 @@
 import test_tabs { BrowserTab, wait }
-import ../helpers {
-  color_at, cover_sheet, dab, drag_through, is_inked, ledger, next_frame, open_blank_sheet,
-  play_to_end, press_and_read, save_picture, zigzag,
-}
+import ../helpers { color_at, cover_sheet, dab, drag_through, is_inked, ledger, next_frame, open_blank_sheet, play_to_end, press_and_read, save_picture, zigzag }
 import ../rules/press { Ledger }
 
 with test_tabs
