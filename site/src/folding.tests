@@ -5,14 +5,14 @@ import ./helpers {
   open_with_fine_brush, press_and_read, tape_at,
 }
 import ./rules/color { Pigment }
-import ./rules/press { Ledger }
+import ./rules/press { Ledger, Press }
 import ./rules/sheet { Place }
 
 with test_tabs
 
-// The units of a pigment that the kept sheet has in some cells of one row.
-fn kept_in(tab: BrowserTab, columns: [Int], row: Int = 300, pigment: Pigment = :rose) -> List<Int> {
-  paper = kept(tab).separations[Int(pigment)].sheet
+// The units of a pigment in some cells of one row.
+fn units_in(on: Press, columns: [Int], row: Int = 300, pigment: Pigment = :rose) -> List<Int> {
+  paper = on.separations[Int(pigment)].sheet
   columns.map(x => paper.cell(Place { x, y: row }).units())
 }
 
@@ -22,11 +22,11 @@ test "a fold mirrors a mark at half its thickness, is one step however often it'
   dab_by_keys(tab, "Raspberry", 100, 300)
   for _ in 0..2 {
     expect press_and_read(tab, "Fold left to right") == Ledger { wet: fine_dab, supplied: fine_dab }
-    expect kept_in(tab, [100, 1099, 102, 1097]) == [5000, 5000, 625, 625]
+    expect units_in(kept(tab), [100, 1099, 102, 1097]) == [5000, 5000, 625, 625]
   }
 
   tab.click("Undo")
-  expect kept_in(tab, [100, 1099]) == [10_000, 0] and not is_inked(tab, 1099.0, 300.0)
+  expect units_in(kept(tab), [100, 1099]) == [10_000, 0] and not is_inked(tab, 1099.0, 300.0)
   tab.click("Redo")
   come_back(tab)
   expect is_inked(tab, 100.0, 300.0) and is_inked(tab, 1099.0, 300.0)
@@ -38,7 +38,9 @@ test "a fold from top to bottom mirrors a mark down the sheet, and not across it
   tab = open_with_fine_brush()
   dab_by_keys(tab, "Raspberry", 100, 300)
   tab.click("Fold top to bottom")
-  for row in [300, 499] { expect kept_in(tab, [100, 1099], row: row) == [5000, 0] }
+  for row in [300, 499] {
+    expect units_in(kept(tab), [100, 1099], row: row) == [5000, 0]
+  }
 }
 
 test "marks that meet mix their colors" {
@@ -48,7 +50,7 @@ test "marks that meet mix their colors" {
   dab_by_keys(tab, "Soot", 1099, 300)
   tab.click("Fold left to right")
   for pigment in [Pigment.rose, :black] {
-    expect kept_in(tab, [100, 1099], pigment: pigment) == [5000, 5000]
+    expect units_in(kept(tab), [100, 1099], pigment: pigment) == [5000, 5000]
   }
 }
 
@@ -57,7 +59,7 @@ test "a mark on the crease meets itself" {
   tab = open_with_fine_brush()
   dab_by_keys(tab, "Raspberry", 600, 300)
   tab.click("Fold left to right")
-  expect kept_in(tab, List.filled_by(8, at => 596 + at))
+  expect units_in(kept(tab), List.filled_by(8, at => 596 + at))
     == [0, 625, 5625, 10_000, 10_000, 5625, 625, 0]
 }
 
@@ -70,8 +72,8 @@ test "dry paint can't be folded, and stays put when wet paint is folded onto it"
   dab_by_keys(tab, "Soot", 1099, 300)
   expect press_and_read(tab, "Fold left to right")
     == Ledger { wet: fine_dab, dry: fine_dab, supplied: 2 * fine_dab }
-  expect kept_in(tab, [100, 1099]) == [10_000, 0]
-  expect kept_in(tab, [100, 1099], pigment: :black) == [5000, 5000]
+  expect units_in(kept(tab), [100, 1099]) == [10_000, 0]
+  expect units_in(kept(tab), [100, 1099], pigment: :black) == [5000, 5000]
 }
 
 test "a mark keeps its drying time, and its mirror image starts afresh" {
@@ -97,7 +99,7 @@ test "a roller picks up a mirror image" {
   tab.click("Fold left to right")
   tab.click("Straight")
   drag_through(tab, [(1150.0, 300.0), (500.0, 300.0)])
-  expect kept_in(tab, [1099, 949, 799, 649]) == [2500, 450, 369, 303]
+  expect units_in(kept(tab), [1099, 949, 799, 649]) == [2500, 450, 369, 303]
   expect ledger(tab) == Ledger { wet: 83_194, on_rollers: 13_278, supplied: fine_dab }
 }
 
@@ -111,6 +113,6 @@ test "a mirror image lands on tape, and a mark under tape has none" {
   expect press_and_read(tab, "Fold left to right")
     == Ledger { wet: fine_dab + 48_236, on_tape: 48_236, supplied: 2 * fine_dab }
   expect tape_at(tab, 100.0, 300.0).a > clean.a
-  expect kept_in(tab, [100, 1099]) == [10_000, 0]
-  expect kept_in(tab, [100, 1099], pigment: :black) == [0, 5000]
+  expect units_in(kept(tab), [100, 1099]) == [10_000, 0]
+  expect units_in(kept(tab), [100, 1099], pigment: :black) == [0, 5000]
 }

@@ -43,10 +43,15 @@ pub fn come_back(tab: BrowserTab) {
   wait(1s)
 }
 
+// What the browser holds at this moment. It's none if that's nothing, or isn't a sheet.
+pub fn stored_sheet(tab: BrowserTab) -> Press? {
+  keepsake.unpack((try tab.stored_file("sheet")).body)
+}
+
+// The same, once the page has had time to save.
 pub fn kept(tab: BrowserTab) -> Press {
   wait(500ms)
-  file = tab.stored_file("sheet") else panic("nothing was kept")
-  keepsake.unpack(file.body) else panic("it couldn't be read")
+  stored_sheet(tab) else panic("no sheet was kept")
 }
 
 // With reduced motion, an example is printed at once.

@@ -1,18 +1,18 @@
 import random
 import test_tabs { BrowserTab, css, wait }
-import ./helpers { come_back, dab, drag_through, example_note, is_inked, ledger, next_frame, notices, one_dab, open_blank_sheet, open_page, play_to_end, point_at, touch_at, undo_opening_example }
+import ./helpers {
+  come_back, dab, drag_through, example_note, is_inked, ledger, next_frame, notices, one_dab,
+  open_blank_sheet, open_page, play_to_end, point_at, stored_sheet, touch_at, undo_opening_example,
+}
+import ./rules/color { Pigment }
 import ./rules/keepsake
 import ./rules/press { Ledger, Press }
 import ./rules/sheet { Place }
 
 with test_tabs
 
-fn units_kept(tab: BrowserTab) -> Int? {
-  (try keepsake.unpack((try tab.stored_file("sheet")).body)).ledger().supplied
-}
-
 // Which of three dabs a new tab shows.
-fn dabs_kept() -> List<Int> {
+fn dabs_in_new_tab() -> List<Int> {
   tab = open_page()
   wait(500ms)
   found = [100, 200, 300].filter(x => is_inked(tab, F64(x), 300.0))
@@ -133,7 +133,7 @@ test "all that's on the sheet is kept at each pause, whichever tool is down and 
     }
 
     wait(1s)
-    expect ledger(tab).wet != before and units_kept(tab) == ledger(tab).wet
+    expect ledger(tab).wet != before and stored_sheet(tab)?.ledger().supplied == ledger(tab).wet
   }
 }
 
@@ -200,7 +200,7 @@ test "the person is told if the sheet can't be kept, until it can, and again if 
   tab.set_storage_full(false)
   dab(tab, 200.0, 300.0)
   wait(500ms)
-  expect not tab.is_visible(warning) and dabs_kept() == [100, 200]
+  expect not tab.is_visible(warning) and dabs_in_new_tab() == [100, 200]
 
   tab.set_storage_full(true)
   dab(tab, 300.0, 300.0)
@@ -222,15 +222,15 @@ test "a tab doesn't save over another tab's picture until the person says so" {
   expect notices(first) == [] and notices(second) == []
 
   dab(first, 300.0, 300.0)
-  expect dabs_kept() == [100, 200]
+  expect dabs_in_new_tab() == [100, 200]
   expect notices(first) == [clash] and notices(second) == []
 
   first.click("Replace it")
-  expect dabs_kept() == [100, 300]
+  expect dabs_in_new_tab() == [100, 300]
   expect notices(first) == [] and notices(second) == []
 
   dab(second, 400.0, 300.0)
-  expect dabs_kept() == [100, 300] and notices(second) == [clash]
+  expect dabs_in_new_tab() == [100, 300] and notices(second) == [clash]
   come_back(second)
   expect is_inked(second, 300.0, 300.0) and not is_inked(second, 200.0, 300.0)
   expect notices(second) == []
@@ -239,8 +239,8 @@ test "a tab doesn't save over another tab's picture until the person says so" {
 // A picture here is its row of dabs, each known by its `x`.
 const spots = List.filled_by(50, index => 20 + 20 * index)
 
-fn kept_dabs(tab: BrowserTab) -> List<Int>? {
-  blue = (try keepsake.unpack((try tab.stored_file("sheet")).body)).separations[0].sheet
+fn dabs_on(picture: Press) -> List<Int> {
+  blue = picture.separations[Int(Pigment.blue)].sheet
   spots.filter(x => blue.cell(Place { x, y: 300 }).dry > 0)
 }
 
@@ -273,7 +273,7 @@ test "in any session, the page says that work isn't kept for just as long as it 
     if rng.below(2) == 0 { linger(tab) }
     if rng.below(4) == 0 and tab.is_visible("Replace it") { tab.click("Replace it") }
     wait(500ms)
-    expect says_work_is_not_kept(tab) == (kept_dabs(tab) != shown)
+    expect says_work_is_not_kept(tab) == (stored_sheet(tab).map(dabs_on) != shown)
   }
 }
 
@@ -309,7 +309,7 @@ test "in any session with several tabs, only Replace it gives up another tab's w
     }
 
     wait(500ms)
-    expect kept_dabs(first) == kept
+    expect stored_sheet(first).map(dabs_on) == kept
     for other in visits { expect says_work_is_not_kept(other.tab) == other.is_told }
   }
 }
@@ -324,11 +324,11 @@ test "if two tabs save at the same moment, one is kept whole, and the other is t
 
   for tab in tabs { tab.pointer_up() }
   wait(500ms)
-  kept = dabs_kept()
+  kept = dabs_in_new_tab()
   expect kept == [100] or kept == [200]
   (winner, loser) = if kept == [100] { (tabs[0], tabs[1]) } else { (tabs[1], tabs[0]) }
   dab(loser, 300.0, 300.0)
-  expect dabs_kept() == kept and notices(loser) == [clash] and notices(winner) == []
+  expect dabs_in_new_tab() == kept and notices(loser) == [clash] and notices(winner) == []
 }
 
 test "saves that follow hard on one another aren't taken for another tab's" {
@@ -349,7 +349,7 @@ test "saves that follow hard on one another aren't taken for another tab's" {
     },
   )
 
-  expect kept_dabs(tab) == spots[..8]
+  expect stored_sheet(tab).map(dabs_on) == spots[..8]
 }
 
 test "a sheet that an earlier version of the page kept is opened, and guarded in the same way" {
@@ -363,7 +363,8 @@ test "a sheet that an earlier version of the page kept is opened, and guarded in
   dab(tab, 300.0, 300.0)
   wait(500ms)
   expected: List<Int> = if is_changed_meanwhile { [200] } else { [100, 300] }
-  expect kept_dabs(tab) == expected and says_work_is_not_kept(tab) == is_changed_meanwhile
+  expect stored_sheet(tab).map(dabs_on) == expected
+    and says_work_is_not_kept(tab) == is_changed_meanwhile
 }
 
 fn one_speck(x: Int) -> List<u8> {
@@ -379,7 +380,7 @@ test "a sheet is kept again after the browser has cleared its storage" {
   tab.store_file("sheet", none)
   dab(tab, 200.0, 300.0)
   wait(500ms)
-  expect kept_dabs(tab) == [100, 200] and notices(tab) == []
+  expect stored_sheet(tab).map(dabs_on) == [100, 200] and notices(tab) == []
 }
 
 test "Replace it keeps the person's own picture, and not an example that's on show" {
@@ -390,7 +391,7 @@ test "Replace it keeps the person's own picture, and not an example that's on sh
   play_to_end(tab, "A wreath")
   expect notices(tab) == [example_note, clash]
   tab.click("Replace it")
-  expect dabs_kept() == [100] and notices(tab) == [example_note]
+  expect dabs_in_new_tab() == [100] and notices(tab) == [example_note]
 }
 
 test "an idle click in an older tab doesn't overwrite the newer tab's sheet" {
