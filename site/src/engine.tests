@@ -1,17 +1,17 @@
-import ./rules/brush { Brush }
 import ./rules/color { Color }
 import ./rules/sheet { Place }
-
-fn dab(x: F64, radius: F64) -> Command {
-  :begin(:brush(Brush { color: :soot, radius }), Point { x, y: 100.0 })
-}
+import ./rules/shorthand { at, brush_down }
 
 fn reopen(kept: [u8]) -> Engine { resume(kept) else panic("it couldn't be read") }
 
 // This keeps the sheet as the page does, after any frame in which the draft has moved on.
 test "the person's sheet is the one that's kept, however the commands fall into frames" {
-  mine: List<Command> = [dab(100.0, 2.0), :finish, dab(200.0, 2.0)]
-  example: List<Command> = [:start_example, dab(300.0, 9.0), :finish, :end_example]
+  mine: List<Command> = [
+    brush_down(at(100.0, 100.0), 2.0), :finish, brush_down(at(200.0, 100.0), 2.0),
+  ]
+  example: List<Command> = [
+    :start_example, brush_down(at(300.0, 100.0), 9.0), :finish, :end_example,
+  ]
   lift: List<Command> = if each(true, false) { [:finish] } else { [] }
   commands = mine + lift + example + example
   var running = start(), draft = 0, kept = List<u8>()
@@ -34,7 +34,7 @@ test "someone with no paint on their own paper makes an example theirs by adding
   expect lifted.on_rollers == lifted.supplied
 
   watched = perform(edit running, Deed.watch.commands(300.0))
-  added = perform(edit running, [dab(400.0, 2.0), :finish])
+  added = perform(edit running, [brush_down(at(400.0, 100.0), 2.0), :finish])
   var next_visit = reopen(pack(running))
   expect added.draft != watched.draft
   expect perform(edit next_visit, []).ledger.dry == added.ledger.wet
@@ -43,7 +43,7 @@ test "someone with no paint on their own paper makes an example theirs by adding
 test "paint that lands only on an example's tape makes the example one's own too" {
   var running = start()
   watched = perform(edit running, [:start_example, :retape(:tape, :margin), :end_example])
-  added = perform(edit running, [dab(20.0, 2.0), :finish])
+  added = perform(edit running, [brush_down(at(20.0, 100.0), 2.0), :finish])
   expect added.draft != watched.draft and reopen(pack(running)).studio.press.has_picture()
 }
 
@@ -66,23 +66,15 @@ type Deed =
 // Each deed paints at an `x` of its own, so no two examples make the same picture.
 fn Deed.commands(self, x: F64) -> List<Command> {
   thimble = Setup { roller: :thimble, guide: :straight, pressure: :firm }
-  run: List<Command> = [
-    :begin(:roller(thimble), Point { x: 0.0, y: 100.0 }),
-    :drag(Point { x: 100.0, y: 100.0 }),
-    :finish,
-  ]
+  run: List<Command> = [:begin(:roller(thimble), at(0.0, 100.0)), :drag(at(100.0, 100.0)), :finish]
 
   match self {
-    :paint => [dab(x, 1.0), :finish]
+    :paint => [brush_down(at(x, 100.0), 1.0), :finish]
     :roll => run
-    :tape => [
-      :begin(:tape(:tape), Point { x, y: 90.0 }),
-      :drag(Point { x: x + 20.0, y: 110.0 }),
-      :finish,
-    ]
+    :tape => [:begin(:tape(:tape), at(x, 90.0)), :drag(at(x + 20.0, 110.0)), :finish]
     :peel => [:retape(:peel, :everywhere)]
     :fold => [:fold(:left_to_right)]
-    :watch => [Command.start_example, dab(x, 2.0)] + run + [Command.end_example]
+    :watch => [Command.start_example, brush_down(at(x, 100.0), 2.0)] + run + [Command.end_example]
     :wipe => [:wipe(:thimble)]
     :dry => [:dry_all]
     :wait => [:air(130)]
@@ -154,7 +146,7 @@ test "in any session, the person's own picture is saved each time that it change
 
 // On a new sheet, the Thimble picks up a dot that's `off` cells from the middle of its drum.
 fn pick_up(color: Color, off: Int) -> List<Command> {
-  dot = Command.begin(:brush(Brush { color, radius: 2.0 }), Point { x: 20.0, y: 100.0 + F64(off) })
+  dot = brush_down(at(20.0, 100.0 + F64(off)), 2.0, color: color)
   [Command.new_sheet, dot] + Deed.roll.commands(0.0)
 }
 

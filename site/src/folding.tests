@@ -1,5 +1,5 @@
 // Whole sessions with folds.
-import test_tabs { BrowserTab, wait }
+import test_tabs { wait }
 import ./helpers {
   color_at, come_back, dab_by_keys, drag_through, fine_dab, is_inked, kept, ledger, next_frame,
   open_with_fine_brush, press_and_read, tape_at,

@@ -1,5 +1,5 @@
 // Whole sessions with masking tape.
-import test_tabs { BrowserTab, css, wait }
+import test_tabs { BrowserTab, wait }
 import ./helpers { color_at, come_back, cover_sheet, dab_by_keys, drag_through, example_note, is_inked, is_taped, kept, keyed_dab, ledger, notices, open_blank_sheet, open_page, open_wet_sheet, play_to_end, press_and_read, press_times, save_picture, slide_to, tape_at, touch_at, walk_to, zigzag }
 import ./rules/press { Ledger, Press }
 import ./rules/sheet { Place }

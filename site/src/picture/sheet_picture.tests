@@ -1,15 +1,10 @@
-import ../rules/brush { Brush }
 import ../rules/color { Color }
-import ../rules/point { Point }
 import ../rules/run { Setup }
 import ../rules/share { percent }
 import ../rules/sheet { open_ticks }
+import ../rules/shorthand { at, brush_down }
 import ../rules/studio { Command, Studio }
 import ./shading { swatch }
-
-fn dab(x: F64, y: F64) -> Command {
-  :begin(:brush(Brush { color: :marigold, radius: 3.0 }), Point { x, y })
-}
 
 test "drawing only the tiles that changed gives the same picture as drawing them afresh" {
   set_time_limit(120s)
@@ -17,11 +12,15 @@ test "drawing only the tiles that changed gives the same picture as drawing them
 
   // The dabs are where four tiles meet. The third frame changes a tile as often as the undone one.
   frames: List<List<Command>> = [
-    [dab(43.0, 36.0), dab(36.0, 43.0), dab(43.0, 43.0)],
-    [dab(36.0, 36.0)],
-    [:undo, dab(20.0, 20.0)],
-    [:air(100), :begin(:roller(thimble), Point { x: 10.0, y: 30.0 })],
-    [:drag(Point { x: 150.0, y: 60.0 })],
+    [
+      brush_down(at(43.0, 36.0), 3.0, color: :marigold),
+      brush_down(at(36.0, 43.0), 3.0, color: :marigold),
+      brush_down(at(43.0, 43.0), 3.0, color: :marigold),
+    ],
+    [brush_down(at(36.0, 36.0), 3.0, color: :marigold)],
+    [:undo, brush_down(at(20.0, 20.0), 3.0, color: :marigold)],
+    [:air(100), :begin(:roller(thimble), at(10.0, 30.0))],
+    [:drag(at(150.0, 60.0))],
     [:air(140)],
     [:dry_all],
     [:new_sheet],
@@ -64,8 +63,8 @@ fn levels(picture: SheetPicture, press: Press) -> List<u8> {
 }
 
 fn is_nowhere_lighter(now: [u8], before: [u8]) -> Bool {
-  for at, level in now {
-    if level > before[at] { return false }
+  for index, level in now {
+    if level > before[index] { return false }
   }
 
   true
@@ -74,8 +73,8 @@ fn is_nowhere_lighter(now: [u8], before: [u8]) -> Bool {
 // Each level has gone most of the way from the paper's to the color's.
 fn is_covered(now: [u8], color: Color) -> Bool {
   (bare, solid) = (paper.bytes(), swatch(color).bytes())
-  for at, level in now {
-    if F64(level) > 0.7 * F64(solid[at % 3]) + 0.3 * F64(bare[at % 3]) + 4.0 { return false }
+  for index, level in now {
+    if F64(level) > 0.7 * F64(solid[index % 3]) + 0.3 * F64(bare[index % 3]) + 4.0 { return false }
   }
 
   true

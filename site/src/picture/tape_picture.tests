@@ -1,11 +1,6 @@
-import ../rules/brush { Brush }
-import ../rules/point { Point }
+import ../rules/shorthand { at, brush_down }
 import ../rules/studio { Command, Studio }
 import ../rules/tape { Rectangle }
-
-fn dab(x: F64, y: F64) -> Command {
-  :begin(:brush(Brush { color: :marigold, radius: 3.0 }), Point { x, y })
-}
 
 test "drawing only the tape that changed gives the same picture as drawing it afresh" {
   set_time_limit(120s)
@@ -14,9 +9,9 @@ test "drawing only the tape that changed gives the same picture as drawing it af
   // The third frame changes a tile as often as the undone one.
   frames: List<List<Command>> = [
     [:retape(:tape, :within(corner))],
-    [dab(20.0, 20.0)],
-    [:undo, dab(30.0, 20.0)],
-    [:retape(:tape, :margin), dab(40.0, 40.0)],
+    [brush_down(at(20.0, 20.0), 3.0, color: :marigold)],
+    [:undo, brush_down(at(30.0, 20.0), 3.0, color: :marigold)],
+    [:retape(:tape, :margin), brush_down(at(40.0, 40.0), 3.0, color: :marigold)],
     [:retape(:peel, :within(corner))],
     [:new_sheet],
     [:undo],

@@ -1,9 +1,6 @@
 import ./color { Pigment }
 import ./press { Ledger }
-
-fn wet_at(on: Press, x: Int, y: Int, pigment: Pigment = :black) -> Int {
-  on.separations[Int(pigment)].sheet.cell(Place { x, y }).wet
-}
+import ./shorthand { wet_at }
 
 test "a stroke covers what's within its radius, and no more" {
   var on = Press()

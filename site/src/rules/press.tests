@@ -1,6 +1,7 @@
 import ./carriage { Way, cell }
 import ./share { whole }
 import ./sheet
+import ./shorthand { wet_at }
 import ./tape { Rectangle }
 
 // A square of full paint that's 5 cells across.
@@ -25,10 +26,6 @@ fn roll_on(
 ) {
   move = Move { heading: press.carriage(roller).heading, way }
   for _ in 0..steps { press.roll(roller, move, pressure) }
-}
-
-fn wet_at(press: Press, x: Int, y: Int, pigment: Pigment = :black) -> Int {
-  press.separations[Int(pigment)].sheet.cell(Place { x, y }).wet
 }
 
 // The center of the black paint within 12 cells of a point.

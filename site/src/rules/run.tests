@@ -1,4 +1,4 @@
-fn at(x: F64, y: F64) -> Point { Point { x, y } }
+import ./shorthand { at }
 
 // Where the roller ends up.
 fn follow(setup: Setup, path: [Point]) -> Carriage {

@@ -1,3 +1,5 @@
+import ./shorthand { at }
+
 fn stand(guide: Guide, roller: Roller, start: Point, target: Point) -> Carriage {
   stance = guide.stance(roller, start, target)
   Carriage { middle: spot_at(stance.middle), heading: Heading.at_angle(stance.angle), turn: 0 }
@@ -17,8 +19,6 @@ fn pull(edit carriage: Carriage, guide: Guide, roller: Roller, target: Point) {
 
   panic("the roller never stopped")
 }
-
-fn at(x: F64, y: F64) -> Point { Point { x, y } }
 
 test "a roller stops a handle's length behind the pointer" {
   var carriage = stand(:freehand, :spool, at(100.0, 100.0), at(300.0, 100.0))

@@ -3,10 +3,8 @@ import ./brush { Stencil }
 import ./color { Color }
 import ./keepsake
 import ./press { Ledger }
-import ./sheet { Place }
+import ./shorthand { at, brush_down, wet_at }
 import ./steering { Guide }
-
-fn at(x: F64, y: F64) -> Point { Point { x, y } }
 
 fn trace_path(edit studio: Studio, tool: Tool, points: [Point]) {
   studio.perform(:begin(tool, points[0]))
@@ -14,15 +12,17 @@ fn trace_path(edit studio: Studio, tool: Tool, points: [Point]) {
   studio.perform(:finish)
 }
 
-fn dab(edit studio: Studio, point: Point, radius: F64 = 4.0) {
-  trace_path(edit studio, :brush(Brush { color: :soot, radius }), [point])
+fn paint_spot(edit studio: Studio, point: Point, radius: F64 = 4.0) {
+  studio.perform(brush_down(point, radius))
+  studio.perform(:finish)
 }
 
 fn bottle(guide: Guide) -> Tool { :roller(Setup { roller: :bottle, guide, pressure: :firm }) }
 
-fn wet_at(studio: Studio, point: Point) -> Int {
-  place = Place { x: point.x.round().to_int_clamped(), y: point.y.round().to_int_clamped() }
-  studio.press.separations.sum(pigment => Int(pigment.sheet.cell(place).wet))
+// All the wet paint in the cell that's nearest to a point.
+fn wet_under(studio: Studio, point: Point) -> Int {
+  (x, y) = (point.x.round().to_int_clamped(), point.y.round().to_int_clamped())
+  Pigment.all.sum(pigment => wet_at(studio.press, x, y, pigment: pigment))
 }
 
 // A press is too large for a failed `expect` to print.
@@ -34,13 +34,13 @@ test "a steered straight run prints a circumference apart, however the pointer's
   guide = each(Guide.freehand, Guide.straight)
   stride = each(7, 700)
   var studio = Studio()
-  dab(edit studio, at(100.0, 300.0))
+  paint_spot(edit studio, at(100.0, 300.0))
   trace_path(
     edit studio,
     bottle(guide),
     List.filled_by(700 / stride + 1, i => at(50.0 + F64(i * stride), 320.0)),
   )
-  expect [100.0, 250.0, 325.0, 400.0, 550.0].map(x => wet_at(studio, at(x, 300.0)))
+  expect [100.0, 250.0, 325.0, 400.0, 550.0].map(x => wet_under(studio, at(x, 300.0)))
     == [5000, 900, 0, 738, 606]
 }
 
@@ -48,7 +48,7 @@ test "on a slant, the ruler makes the same print from many small moves as from o
   direction = Point.at_angle(each(15.0, 60.0, 135.0, -150.0).to_radians())
   start = at(600.0, 400.0)
   var at_once = Studio()
-  dab(edit at_once, start + direction * 20.0)
+  paint_spot(edit at_once, start + direction * 20.0)
   var bit_by_bit = copy at_once
   trace_path(edit at_once, bottle(:straight), [start, start + direction * 297.5])
   trace_path(
@@ -58,7 +58,7 @@ test "on a slant, the ruler makes the same print from many small moves as from o
   )
   expect bit_by_bit.press.carriages == at_once.press.carriages
   expect have_same_paint(bit_by_bit.press, at_once.press)
-  expect wet_at(bit_by_bit, start + direction * 170.0) > 500
+  expect wet_under(bit_by_bit, start + direction * 170.0) > 500
 }
 
 // How many cells long the first copy is, along a circle about the middle of the sheet.
@@ -67,15 +67,15 @@ fn length_of_copy(studio: Studio, radius: F64) -> Int {
   List.filled_by(steps, i => i).count(i => {
     bearing = -pi / 2.0 + 0.3 + F64(i) / radius
     bearing < -pi / 2.0 + 0.9
-      and wet_at(studio, steering.ring_center + Point.at_angle(bearing) * radius) > 400
+      and wet_under(studio, steering.ring_center + Point.at_angle(bearing) * radius) > 400
   })
 }
 
 test "copies stretch on the outside of a curve, and shrink on the inside" {
   // Two dots that are 20 cells wide are picked up on a straight run, 50 cells either side.
   var studio = Studio()
-  dab(edit studio, at(100.0, 50.0), radius: 10.0)
-  dab(edit studio, at(100.0, 150.0), radius: 10.0)
+  paint_spot(edit studio, at(100.0, 50.0), radius: 10.0)
+  paint_spot(edit studio, at(100.0, 150.0), radius: 10.0)
   trace_path(edit studio, bottle(:straight), [at(25.0, 100.0), at(252.0, 100.0)])
 
   // This ring is six turns round, so its radius is 143 cells.
@@ -86,14 +86,14 @@ test "copies stretch on the outside of a curve, and shrink on the inside" {
 
 test "a roller that's put down and lifted without a pull moves no paint" {
   var studio = Studio()
-  dab(edit studio, at(100.0, 300.0))
+  paint_spot(edit studio, at(100.0, 300.0))
   trace_path(edit studio, bottle(:freehand), [at(100.0, 300.0), at(120.0, 310.0)])
   expect studio.press.ledger().on_rollers == 0
 }
 
 test "moving the pointer does nothing once a gesture is over" {
   var studio = Studio()
-  dab(edit studio, at(100.0, 300.0))
+  paint_spot(edit studio, at(100.0, 300.0))
   before = studio.press.ledger()
   studio.perform(:drag(at(300.0, 300.0)))
   expect studio.press.ledger() == before and before != Ledger {}
@@ -101,7 +101,7 @@ test "moving the pointer does nothing once a gesture is over" {
 
 test "undo takes back one whole gesture, with the roller's paint and the wetness" {
   var studio = Studio()
-  dab(edit studio, at(100.0, 300.0))
+  paint_spot(edit studio, at(100.0, 300.0))
   painted = studio.press.ledger()
   trace_path(edit studio, bottle(:straight), [at(50.0, 300.0), at(300.0, 300.0), at(500.0, 300.0)])
   studio.perform(:air(240))
@@ -114,9 +114,9 @@ test "undo takes back one whole gesture, with the roller's paint and the wetness
 
 test "something that changes nothing isn't a step to undo, and doesn't lose the redo" {
   var studio = Studio()
-  dab(edit studio, at(100.0, 300.0))
+  paint_spot(edit studio, at(100.0, 300.0))
   studio.perform(:undo)
-  dab(edit studio, at(-30.0, 300.0))
+  paint_spot(edit studio, at(-30.0, 300.0))
   trace_path(edit studio, bottle(:freehand), [at(100.0, 300.0)])
   for command in [Command.wipe(:bottle), :dry_all, :new_sheet] { studio.perform(command) }
   expect not studio.history.can_undo() and studio.history.can_redo()
@@ -124,7 +124,7 @@ test "something that changes nothing isn't a step to undo, and doesn't lose the 
 
 test "a clean roller that's pulled over bare paper doesn't lose the redo" {
   var studio = Studio()
-  dab(edit studio, at(100.0, 300.0))
+  paint_spot(edit studio, at(100.0, 300.0))
   studio.perform(:undo)
   trace_path(edit studio, bottle(:freehand), [at(50.0, 300.0), at(400.0, 300.0)])
   expect not studio.history.can_undo() and studio.history.can_redo()
@@ -133,7 +133,7 @@ test "a clean roller that's pulled over bare paper doesn't lose the redo" {
 test "taping or peeling that changes nothing isn't a step, and isn't saved" {
   var studio = Studio()
   studio.perform(:retape(:tape, :margin))
-  dab(edit studio, at(100.0, 300.0))
+  paint_spot(edit studio, at(100.0, 300.0))
   studio.perform(:undo)
   draft = studio.draft
   for area in [Area.margin, :paint] { studio.perform(:retape(:tape, area)) }
@@ -145,14 +145,14 @@ test "taping or peeling that changes nothing isn't a step, and isn't saved" {
 
 test "a fold that changes nothing isn't a step, isn't saved, and doesn't lose the redo" {
   var studio = Studio()
-  dab(edit studio, at(100.0, 300.0))
+  paint_spot(edit studio, at(100.0, 300.0))
   match each("dry", "folded", "masked") {
     "dry" => studio.perform(:dry_all)
     "folded" => studio.perform(:fold(:left_to_right))
     else => trace_path(edit studio, :tape(:tape), [at(50.0, 250.0), at(150.0, 350.0)])
   }
 
-  dab(edit studio, at(200.0, 300.0))
+  paint_spot(edit studio, at(200.0, 300.0))
   studio.perform(:undo)
   draft = studio.draft
   studio.perform(:fold(:left_to_right))
@@ -161,9 +161,9 @@ test "a fold that changes nothing isn't a step, isn't saved, and doesn't lose th
 
 test "a fold in the middle of a stroke ends it, and is a step of its own" {
   var studio = Studio()
-  studio.perform(:begin(:brush(Brush { color: :soot, radius: 4.0 }), at(100.0, 100.0)))
+  studio.perform(brush_down(at(100.0, 100.0), 4.0))
   for command in [Command.fold(:top_to_bottom), :drag(at(200.0, 100.0))] { studio.perform(command) }
-  expect [at(100.0, 100.0), at(100.0, 699.0), at(200.0, 100.0)].map(it => wet_at(studio, it))
+  expect [at(100.0, 100.0), at(100.0, 699.0), at(200.0, 100.0)].map(it => wet_under(studio, it))
     == [5000, 5000, 0]
   expect undo_all(edit studio) == 2
 }
@@ -190,7 +190,7 @@ test "a rectangle waits to be lifted, and anything else that ends its drag drops
 test "a gesture is a step once it has painted tape, and is saved once it has reached the paper" {
   tool = each(Tool.brush(Brush { color: :soot, radius: 4.0 }), bottle(:straight))
   var studio = Studio()
-  dab(edit studio, at(100.0, 300.0))
+  paint_spot(edit studio, at(100.0, 300.0))
   trace_path(edit studio, bottle(:straight), [at(50.0, 300.0), at(200.0, 300.0)])
   trace_path(edit studio, :tape(:tape), [at(0.0, 500.0), at(400.0, 700.0)])
   draft = studio.draft
@@ -206,7 +206,7 @@ test "a gesture is a step once it has painted tape, and is saved once it has rea
 
 test "undo in the middle of a stroke ends it" {
   var studio = Studio()
-  studio.perform(:begin(:brush(Brush { color: :soot, radius: 4.0 }), at(100.0, 100.0)))
+  studio.perform(brush_down(at(100.0, 100.0), 4.0))
   studio.perform(:undo)
   studio.perform(:drag(at(200.0, 100.0)))
   expect studio.press.ledger() == Ledger {}
@@ -216,7 +216,7 @@ test "undo goes back 20 steps and no further, and redo brings them all back" {
   var studio = Studio()
   var ledgers: List<Ledger> = [Ledger {}]
   for count in 0..23 {
-    dab(edit studio, at(20.0 + 20.0 * F64(count), 100.0))
+    paint_spot(edit studio, at(20.0 + 20.0 * F64(count), 100.0))
     ledgers.push(studio.press.ledger())
   }
 
@@ -259,9 +259,9 @@ test "light work keeps all 20 steps, even on a covered sheet or with one waiting
   var studio = Studio(press: covered())
   studio.perform(:dry_all)
   for count in 0..5 {
-    dab(edit studio, at(20.0 + 20.0 * F64(count), 100.0))
+    paint_spot(edit studio, at(20.0 + 20.0 * F64(count), 100.0))
     for command in [Command.start_example, :end_example] { studio.perform(command) }
-    dab(edit studio, at(20.0, 100.0))
+    paint_spot(edit studio, at(20.0, 100.0))
     studio.perform(:back_to_own)
   }
 
@@ -284,7 +284,7 @@ const speck = Tool.stamp(Stamp { size: 1, stencils: [Stencil { color: :teal, cov
 test "each kind of change is one step to undo, which brings back every cell and drum" {
   (start, end) = (at(60.0, 300.0), at(400.0, 340.0))
   changes: List<List<Command>> = [
-    [:begin(:brush(Brush { color: :plum, radius: 3.0 }), start), :drag(end), :finish],
+    [brush_down(start, 3.0, color: :plum), :drag(end), :finish],
     [:begin(speck, start), :finish],
     [:begin(bottle(:freehand), start), :drag(end), :air(200), :drag(start), :finish],
     [:wipe(:bottle)],
@@ -301,7 +301,7 @@ test "each kind of change is one step to undo, which brings back every cell and 
     [:start_example, :begin(speck, start), :dry_all, :begin(speck, end), :end_example],
   ]
   var studio = Studio()
-  dab(edit studio, at(100.0, 300.0))
+  paint_spot(edit studio, at(100.0, 300.0))
   trace_path(edit studio, :tape(:tape), [at(250.0, 250.0), at(300.0, 350.0)])
   trace_path(edit studio, bottle(:straight), [start, end])
   studio.perform(:air(100))
@@ -318,10 +318,10 @@ test "each kind of change is one step to undo, which brings back every cell and 
 test "once an example is over, a change is a step of its own again" {
   var studio = Studio()
   studio.perform(:start_example)
-  dab(edit studio, at(100.0, 300.0))
+  paint_spot(edit studio, at(100.0, 300.0))
   studio.perform(:end_example)
   printed = studio.press.ledger()
-  dab(edit studio, at(200.0, 300.0))
+  paint_spot(edit studio, at(200.0, 300.0))
   studio.perform(:undo)
   expect studio.press.ledger() == printed
 }
@@ -329,11 +329,11 @@ test "once an example is over, a change is a step of its own again" {
 test "going back and keeping are each one step to undo, and a second press does nothing" {
   choice = each(Command.back_to_own, Command.keep_shown)
   var studio = Studio()
-  dab(edit studio, at(100.0, 300.0))
+  paint_spot(edit studio, at(100.0, 300.0))
   trace_path(edit studio, bottle(:straight), [at(50.0, 300.0), at(300.0, 300.0)])
   mine = copy studio.press
   for command in [Command.start_example, :end_example] { studio.perform(command) }
-  for count in 0..25 { dab(edit studio, at(20.0 + 20.0 * F64(count), 100.0)) }
+  for count in 0..25 { paint_spot(edit studio, at(20.0 + 20.0 * F64(count), 100.0)) }
   studio.perform(:air(240))
   shown = copy studio.press
 
@@ -346,7 +346,7 @@ test "going back and keeping are each one step to undo, and a second press does 
 
 test "a new sheet comes with clean rollers and a clean rag" {
   var studio = Studio()
-  dab(edit studio, at(100.0, 300.0))
+  paint_spot(edit studio, at(100.0, 300.0))
   path = [at(50.0, 300.0), at(300.0, 300.0)]
   trace_path(edit studio, bottle(:straight), path)
   studio.perform(:wipe(:bottle))
@@ -370,7 +370,7 @@ fn near_corner(x: u8, y: u8) -> Point { at(F64(x) - 20.0, F64(y) - 20.0) }
 
 fn Deed.command(self) -> Command {
   match self {
-    :paint(color, x, y) => :begin(:brush(Brush { color, radius: 8.0 }), near_corner(x, y))
+    :paint(color, x, y) => brush_down(near_corner(x, y), 8.0, color: color)
     :set_down(setup, x, y) => :begin(:roller(setup), near_corner(x, y))
     :pull(x, y) => :drag(near_corner(x, y))
     :air(ticks) => :air(ticks)
@@ -385,7 +385,7 @@ type Deeds = List<Deed> where it.size <= 12
 test "in any session, only painting adds paint, and rolling leaves dry paint alone" (deeds: Deeds) {
   set_time_limit(120s)
   var studio = Studio()
-  dab(edit studio, at(40.0, 40.0), radius: 20.0)
+  paint_spot(edit studio, at(40.0, 40.0), radius: 20.0)
   for deed in deeds {
     before = studio.press.ledger()
     is_rolling = studio.run() is not none
@@ -414,7 +414,7 @@ test "any gesture is a step to undo just when it changes the picture" (
   set_time_limit(120s)
   tool = each(Tool.roller(setup), Tool.brush(Brush { color: :soot, radius: 2.0 }))
   var painted = Studio()
-  dab(edit painted, at(40.0, 40.0), radius: 30.0)
+  paint_spot(edit painted, at(40.0, 40.0), radius: 30.0)
   painted.perform(:air(100))
   var studio = Studio(press: painted.press)
   (start, end) = (near_corner(from.0, from.1), near_corner(to.0, to.1))
