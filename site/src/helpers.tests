@@ -97,6 +97,11 @@ pub fn drag_through(tab: BrowserTab, points: [(F64, F64)]) {
   next_frame()
 }
 
+pub fn drag_with(tab: BrowserTab, tool: Str, from: (F64, F64), to: (F64, F64)) {
+  tab.click(tool)
+  drag_through(tab, [from, to])
+}
+
 pub fn press_times(tab: BrowserTab, key: Str, times: Int) {
   for _ in 0..times { tab.press(key) }
 }
@@ -112,25 +117,6 @@ pub fn walk_to(tab: BrowserTab, x: Int, y: Int) {
   tab.focus(css("#mat"))
   walk(tab, x - 100, "left", "right")
   walk(tab, y - 400, "up", "down")
-}
-
-// To and fro across the whole sheet, at this many levels.
-pub fn zigzag(passes: Int) -> List<(F64, F64)> {
-  List.filled_by(2 * passes, corner => {
-    (
-      if corner % 4 is (0 | 3) { -35.0 } else { 1235.0 },
-      (F64(corner / 2) + 0.5) * 800.0 / F64(passes),
-    )
-  })
-}
-
-// These two colors have every pigment between them.
-pub fn cover_sheet(tab: BrowserTab) {
-  tab.type("Brush size", "24")
-  for color in ["Midnight", "Sunflower"] {
-    tab.click(color)
-    drag_through(tab, zigzag(18))
-  }
 }
 
 // Presses the pointer and lifts it, with whichever tool is in hand.

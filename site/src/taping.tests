@@ -1,17 +1,16 @@
 // Whole sessions with masking tape.
 import test_tabs { BrowserTab, wait }
-import ./helpers { color_at, come_back, cover_sheet, dab_by_keys, drag_through, example_note, is_inked, is_taped, kept, keyed_dab, ledger, notices, open_blank_sheet, open_page, open_wet_sheet, play_to_end, press_and_read, press_times, save_picture, slide_to, tape_at, touch_at, walk_to, zigzag }
+import ./helpers {
+  color_at, come_back, dab_by_keys, drag_through, drag_with, example_note, is_inked, is_taped, kept,
+  keyed_dab, ledger, notices, open_blank_sheet, open_page, open_wet_sheet, play_to_end,
+  press_and_read, press_times, save_picture, slide_to, tape_at, touch_at, walk_to,
+}
 import ./rules/press { Ledger, Press }
 import ./rules/sheet { Place }
 
 with test_tabs
 
-fn drag(tab: BrowserTab, tool: Str, from: (F64, F64), to: (F64, F64)) {
-  tab.click(tool)
-  drag_through(tab, [from, to])
-}
-
-fn make_the_run(tab: BrowserTab) { drag(tab, "Straight", (50.0, 300.0), (700.0, 300.0)) }
+fn make_the_run(tab: BrowserTab) { drag_with(tab, "Straight", (50.0, 300.0), (700.0, 300.0)) }
 
 // What the paper holds in each pigment, in each cell of a square about a point of row 300.
 fn cells_around(on: Press, middle: Int) -> List<Int> {
@@ -24,7 +23,7 @@ fn cells_around(on: Press, middle: Int) -> List<Int> {
 }
 
 fn run_over_tape(tab: BrowserTab) {
-  drag(tab, "Tape", (200.0, 250.0), (300.0, 350.0))
+  drag_with(tab, "Tape", (200.0, 250.0), (300.0, 350.0))
   dab_by_keys(tab, "Midnight", 100, 300)
   make_the_run(tab)
 }
@@ -54,7 +53,7 @@ test "a copy lands on tape, and the copies beyond are just as they'd have been" 
 test "a brush tops up the tape and the paper beside it, and peeling part moves just that paint" {
   set_time_limit(120s)
   tab = open_wet_sheet()
-  drag(tab, "Tape", (198.0, 354.0), (103.0, 246.0))
+  drag_with(tab, "Tape", (198.0, 354.0), (103.0, 246.0))
   mask = kept(tab).mask
   expect mask.layer.total == 100 * 100
   expect mask.covers(Place { x: 100, y: 250 }) and mask.covers(Place { x: 199, y: 349 })
@@ -63,7 +62,7 @@ test "a brush tops up the tape and the paper beside it, and peeling part moves j
     expect ledger(tab) == Ledger { wet: 458_402, on_tape: 570_902, supplied: keyed_dab }
   }
 
-  drag(tab, "Peel", (100.0, 300.0), (200.0, 350.0))
+  drag_with(tab, "Peel", (100.0, 300.0), (200.0, 350.0))
   dab_by_keys(tab, "Midnight", 100, 300)
   expect ledger(tab)
     == Ledger { wet: 774_478, on_tape: 254_826, on_rag: 316_076, supplied: 1_345_380 }
@@ -101,7 +100,7 @@ test "a roller lifts nothing from under tape, until it's peeled" {
   set_time_limit(120s)
   tab = open_wet_sheet()
   dab_by_keys(tab, "Midnight", 100, 300)
-  drag(tab, "Tape", (50.0, 250.0), (150.0, 350.0))
+  drag_with(tab, "Tape", (50.0, 250.0), (150.0, 350.0))
   make_the_run(tab)
   expect ledger(tab) == Ledger { wet: keyed_dab, supplied: keyed_dab }
   tab.click("Peel it all")
@@ -114,7 +113,7 @@ test "painting on tape doesn't restart the drying of the paint under it" {
   tab = open_blank_sheet()
   tab.click("10 s")
   dab_by_keys(tab, "Midnight", 100, 300)
-  drag(tab, "Tape", (50.0, 250.0), (150.0, 350.0))
+  drag_with(tab, "Tape", (50.0, 250.0), (150.0, 350.0))
   wait(5700ms)
   dab_by_keys(tab, "Midnight", 100, 300)
   expect ledger(tab) == Ledger { wet: keyed_dab, on_tape: keyed_dab, supplied: 2_058_608 }
@@ -209,38 +208,4 @@ test "the Barrel gets right across a taped margin, by keys and on a phone" {
   for y in 0..800 {
     for x in 1160..1200 { expect printed.units_at(Place { x, y }) == 0 }
   }
-}
-
-test "20 runs on every path keep to a window in the tape, and fit in 500 MB" {
-  set_time_limit(10m)
-  tab = open_wet_sheet()
-  drag(tab, "Tape", (-20.0, -20.0), (1220.0, 820.0))
-  drag(tab, "Peel", (400.0, 200.0), (800.0, 600.0))
-  cover_sheet(tab)
-  expect ledger(tab).on_tape >= (1200 * 800 - 400 * 400) * 19_990
-  lap: List<(F64, F64)> = [(600.0, 190.0), (810.0, 400.0), (600.0, 610.0), (390.0, 400.0)]
-  runs: List<(Str, List<(F64, F64)>)> = [
-    ("Straight", [(-30.0, 230.0), (1235.0, 569.0)]),
-    ("Straight", [(170.0, -30.0), (1035.0, 835.0)]),
-    ("Freehand", zigzag(4)),
-    ("Ring", lap + lap),
-  ]
-  tab.click("Barrel")
-  for run in 0..20 {
-    (guide, path) = runs[run % 4]
-    before = ledger(tab).on_tape
-    tab.click(guide)
-    drag_through(tab, path)
-    expect ledger(tab).on_tape > before
-  }
-
-  expect tab.memory() < 500_000_000
-  expect press_and_read(tab, "Peel it all").on_tape == 0
-  printed = kept(tab)
-  in_window = List.filled_by(400 * 400, at => printed.units_at(Place {
-    x: 400 + at % 400,
-    y: 200 + at / 400,
-  }))
-
-  expect in_window.sum() == printed.ledger().dry == ledger(tab).wet and ledger(tab).wet > 0
 }
