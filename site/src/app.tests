@@ -1,5 +1,8 @@
 import test_tabs { css }
-import ./helpers { color_at, dab, drag_through, is_inked, next_frame, open_blank_sheet, overlay_at, point_at, slide_to, touch_at }
+import ./helpers {
+  color_at, dab, drag_through, is_inked, next_frame, open_blank_sheet, overlay_at, point_at,
+  slide_to, touch_at,
+}
 
 with test_tabs
 
@@ -87,17 +90,6 @@ test "a second finger doesn't disturb a stroke" {
   next_frame()
   expect is_inked(tab, 200.0, 100.0)
   expect not is_inked(tab, 200.0, 500.0) and not is_inked(tab, 100.0, 300.0)
-}
-
-test "the page fits a phone, a tablet and a laptop" {
-  set_time_limit(120s)
-  (width, height) = each((360, 740), (820, 1100), (1280, 720))
-  tab = open_blank_sheet()
-  tab.resize(width, height)
-  mat = tab.bounding_box(css("#mat"))
-  expect not tab.overflows_horizontally(css("html")) and mat.y + mat.height <= F64(height)
-  dab(tab, 1100.0, 700.0)
-  expect is_inked(tab, 1100.0, 700.0)
 }
 
 test "the page survives a muddle of clicks, keys and reloads" {

@@ -1,5 +1,8 @@
 import test_tabs { BrowserTab, css, open_blank_tab, wait }
-import ./helpers { color_at, dab, is_inked, is_taped, ledger, next_frame, open_blank_sheet, open_page, play_to_end, touch_at }
+import ./helpers {
+  color_at, dab, is_inked, is_taped, ledger, next_frame, open_blank_sheet, open_page, play_to_end,
+  touch_at,
+}
 import ./rules/press { Ledger }
 
 with test_tabs

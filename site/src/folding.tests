@@ -1,6 +1,9 @@
 // Whole sessions with folds.
 import test_tabs { wait }
-import ./helpers { color_at, come_back, dab_by_keys, drag_through, fine_dab, is_inked, kept, ledger, next_frame, open_with_fine_brush, press_and_read, tape_at }
+import ./helpers {
+  color_at, come_back, dab_by_keys, drag_through, fine_dab, is_inked, kept, ledger, next_frame,
+  open_with_fine_brush, press_and_read, tape_at,
+}
 import ./rules/color { Pigment }
 import ./rules/press { Ledger, Press }
 import ./rules/sheet { Place }

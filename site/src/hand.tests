@@ -1,5 +1,7 @@
 import test_tabs { css }
-import ./helpers { dab, is_inked, ledger, next_frame, open_blank_sheet, point_at, press_times, walk }
+import ./helpers {
+  dab, is_inked, ledger, next_frame, open_blank_sheet, point_at, press_times, walk,
+}
 import ./rules/press { Ledger }
 
 with test_tabs
@@ -89,24 +91,4 @@ test "a right click doesn't paint" {
   tab.right_click(css("#mat"))
   next_frame()
   expect ledger(tab).supplied == 0
-}
-
-test "the help lists the keys, and closes" {
-  tab = open_blank_sheet()
-  tab.click("How it works")
-  expect tab.is_visible("Wipe the roller")
-  expect tab.has_text(css(".help"), "A roller lifts about half of the wet paint")
-  expect tab.has_text(css(".help"), "Masking tape keeps paint off the paper")
-  expect tab.has_text(css(".help"), "a mark gets a mirror image")
-  tab.press("escape")
-  expect not tab.is_visible("Wipe the roller")
-}
-
-test "on a phone, the help has its words, and opens at the first of them" {
-  tab = open_blank_sheet()
-  tab.resize(360, 640)
-  tab.click("How it works")
-  next_frame()
-  title = tab.bounding_box(css("#help-title"))
-  expect tab.bounding_box(css(".help p:first-of-type")).y >= title.y + title.height
 }

@@ -1,7 +1,10 @@
 // What becomes of the person's work when another tab comes to the front, and they never go back.
 // Here each step is followed by a frame, so test/hiding.py tries it without them.
 import test_tabs { BrowserTab, css, wait }
-import ./helpers { dab, is_inked, kept, ledger, one_dab, open_blank_sheet, open_page, open_wet_sheet, point_at, press_times, slide_to, touch_at }
+import ./helpers {
+  dab, is_inked, kept, ledger, one_dab, open_blank_sheet, open_page, open_wet_sheet, point_at,
+  press_times, slide_to, touch_at,
+}
 import ./rules/color { Pigment }
 import ./rules/sheet { Place }
 

@@ -1,6 +1,9 @@
 import random
 import test_tabs { BrowserTab, css, wait }
-import ./helpers { come_back, dab, drag_through, example_note, is_inked, ledger, next_frame, notices, one_dab, open_blank_sheet, open_page, play_to_end, point_at, stored_sheet, touch_at, undo_opening_example }
+import ./helpers {
+  come_back, dab, drag_through, example_note, is_inked, ledger, next_frame, notices, one_dab,
+  open_blank_sheet, open_page, play_to_end, point_at, stored_sheet, touch_at, undo_opening_example,
+}
 import ./rules/color { Pigment }
 import ./rules/keepsake
 import ./rules/press { Ledger, Press }

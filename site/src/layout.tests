@@ -1,9 +1,65 @@
-// Every control can be seen and reached, in any window that's at least 320 wide and 288 high.
+// The page fits any window that's at least 320 wide and 288 high, and every control can be seen and
+// reached there.
 import random
 import test_tabs { BoundingBox, BrowserTab, css, open_blank_tab, role, wait }
-import ./helpers { color_at, dab, ledger, next_frame, notices, one_dab, open_page, open_wet_sheet, play_to_end, touch_at, undo_opening_example }
+import ./helpers {
+  color_at, dab, is_inked, ledger, next_frame, notices, one_dab, open_blank_sheet, open_page,
+  open_wet_sheet, play_to_end, touch_at, undo_opening_example,
+}
 
 with test_tabs
+
+test "the page fits a phone, a tablet and a laptop" {
+  set_time_limit(120s)
+  (width, height) = each((360, 740), (820, 1100), (1280, 720))
+  tab = open_blank_sheet()
+  tab.resize(width, height)
+  mat = tab.bounding_box(css("#mat"))
+  expect not tab.overflows_horizontally(css("html")) and mat.y + mat.height <= F64(height)
+  dab(tab, 1100.0, 700.0)
+  expect is_inked(tab, 1100.0, 700.0)
+}
+
+test "the fold buttons fit a phone, and are in view on a laptop" {
+  set_time_limit(120s)
+  (width, height) = each((320, 740), (390, 740), (1280, 720))
+  tab = open_blank_sheet()
+  tab.resize(width, height)
+  expect not tab.overflows_horizontally(css(".folding"))
+  for label in ["Fold left to right", "Fold top to bottom"] {
+    box = tab.bounding_box(label)
+    expect not tab.overflows_horizontally(label) and box.height >= 24.0
+    expect box.x + box.width <= F64(width) and (width < 1280 or box.y + box.height <= F64(height))
+  }
+}
+
+test "the tape's controls and the six figures fit a phone" {
+  tab = open_blank_sheet()
+  tab.resize(each(320, 390), 740)
+  for label in ["Tape", "Peel", "Tape the margin", "Mask the paint", "Peel it all"] {
+    expect not tab.overflows_horizontally(label) and tab.bounding_box(label).height >= 24.0
+  }
+
+  for part in [".masking", ".ledger"] { expect not tab.overflows_horizontally(css(part)) }
+}
+
+test "the note about an example is in view, and neither covers the paper nor moves it" {
+  set_time_limit(120s)
+  (width, height) = each((360, 740), (740, 360), (820, 1100), (1280, 720))
+  tab = open_blank_sheet()
+  tab.resize(width, height)
+  dab(tab, 30.0, 30.0)
+
+  // The dab may have scrolled the page, and this scrolls it back.
+  tab.hover("Show me")
+  paper = tab.bounding_box(css("#sheet"))
+  play_to_end(tab, "A wreath")
+  note = tab.bounding_box(css(".notices .alert"))
+  expect tab.bounding_box(css("#sheet")) == paper
+  expect note.y >= paper.y + paper.height or note.x >= paper.x + paper.width
+  expect note.y + note.height <= F64(height) and note.x + note.width <= F64(width)
+  expect not tab.overflows_horizontally(css(".notices .alert"))
+}
 
 // A tab, and the size of its window.
 data Screen { tab: BrowserTab, width: F64, height: F64 }

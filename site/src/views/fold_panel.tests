@@ -1,10 +1,11 @@
 import test_tabs { css, wait }
-import ../helpers { come_back, dab, example_note, is_inked, ledger, next_frame, notices, open_blank_sheet, open_page, play_to_end, press_and_read }
+import ../helpers {
+  come_back, dab, example_note, is_inked, ledger, next_frame, notices, open_blank_sheet, open_page,
+  play_to_end, press_and_read,
+}
 import ../rules/press { Ledger }
 
 with test_tabs
-
-const buttons: List<Text> = ["Fold left to right", "Fold top to bottom"]
 
 test "each fold works by its button, by Enter on that and by its shortcut" {
   set_time_limit(120s)
@@ -46,7 +47,7 @@ test "a fold stops an example, and makes it the work of someone who has none" {
   tab = open_page()
   wait(1s)
   expect tab.has_text(css(".hint"), "Watch the roller")
-  folded = press_and_read(tab, buttons[each(0, 1)])
+  folded = press_and_read(tab, each("Fold left to right", "Fold top to bottom"))
   wait(3s)
   expect ledger(tab) == folded and not tab.has_text(css(".hint"), "Watch the roller")
   come_back(tab)
@@ -63,17 +64,4 @@ test "folding an example leaves a sheet that's waiting as it was, and still the 
   expect notices(tab) == [example_note]
   come_back(tab)
   expect ledger(tab) == Ledger { dry: units, supplied: units } and not is_inked(tab, 1099.0, 300.0)
-}
-
-test "the buttons fit a phone, and are in view on a laptop" {
-  set_time_limit(120s)
-  (width, height) = each((320, 740), (390, 740), (1280, 720))
-  tab = open_blank_sheet()
-  tab.resize(width, height)
-  expect not tab.overflows_horizontally(css(".folding"))
-  for label in buttons {
-    box = tab.bounding_box(label)
-    expect not tab.overflows_horizontally(label) and box.height >= 24.0
-    expect box.x + box.width <= F64(width) and (width < 1280 or box.y + box.height <= F64(height))
-  }
 }

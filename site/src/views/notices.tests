@@ -1,5 +1,8 @@
-import test_tabs { css, wait }
-import ../helpers { come_back, dab, example_note, is_inked, ledger, next_frame, notices, one_dab, open_blank_sheet, play_to_end }
+import test_tabs { wait }
+import ../helpers {
+  come_back, dab, example_note, is_inked, ledger, next_frame, notices, one_dab, open_blank_sheet,
+  play_to_end,
+}
 import ../rules/press { Ledger }
 
 with test_tabs
@@ -60,22 +63,4 @@ test "either button stops an example that's playing" {
   expect ledger(tab) == stopped_at and notices(tab) == []
   come_back(tab)
   expect ledger(tab).dry == stopped_at.wet
-}
-
-test "the note is in view, and neither covers the paper nor moves it" {
-  set_time_limit(120s)
-  (width, height) = each((360, 740), (740, 360), (820, 1100), (1280, 720))
-  tab = open_blank_sheet()
-  tab.resize(width, height)
-  dab(tab, 30.0, 30.0)
-
-  // The dab may have scrolled the page, and this scrolls it back.
-  tab.hover("Show me")
-  paper = tab.bounding_box(css("#sheet"))
-  play_to_end(tab, "A wreath")
-  note = tab.bounding_box(css(".notices .alert"))
-  expect tab.bounding_box(css("#sheet")) == paper
-  expect note.y >= paper.y + paper.height or note.x >= paper.x + paper.width
-  expect note.y + note.height <= F64(height) and note.x + note.width <= F64(width)
-  expect not tab.overflows_horizontally(css(".notices .alert"))
 }

@@ -1,5 +1,7 @@
 import test_tabs { BrowserTab, TestColor, css }
-import ../helpers { dab, drag_through, is_inked, ledger, next_frame, open_blank_sheet, overlay_at, point_at }
+import ../helpers {
+  dab, drag_through, is_inked, ledger, next_frame, open_blank_sheet, overlay_at, point_at,
+}
 import ../rules/press { Ledger }
 
 with test_tabs

@@ -1,5 +1,8 @@
 import test_tabs { BrowserTab, css }
-import ../helpers { dab, is_inked, is_taped, ledger, next_frame, one_dab, open_blank_sheet, overlay_at, point_at, press_and_read, slide_to, tape_at, touch_at }
+import ../helpers {
+  dab, is_inked, is_taped, ledger, next_frame, one_dab, open_blank_sheet, overlay_at, point_at,
+  press_and_read, slide_to, tape_at, touch_at,
+}
 import ../rules/press { Ledger }
 
 with test_tabs
@@ -90,15 +93,4 @@ test "a rectangle is dropped if the touch is canceled, or a key changes the tool
   }
 
   expect not shows_outline(tab) and not is_taped(tab, 110.0, 420.0) and tab.is_disabled("Undo")
-}
-
-test "the tape's controls and the six figures fit a phone" {
-  tab = open_blank_sheet()
-  tab.resize(each(320, 390), 740)
-  for label in ["Tape", "Peel", "Tape the margin", "Mask the paint", "Peel it all"] {
-    expect not tab.overflows_horizontally(label) and tab.bounding_box(label).height >= 24.0
-  }
-
-  // app.tests checks the page as a whole.
-  for part in [".masking", ".ledger"] { expect not tab.overflows_horizontally(css(part)) }
 }
