@@ -121,7 +121,7 @@ test "painting on tape doesn't restart the drying of the paint under it" {
   expect ledger(tab) == Ledger { dry: keyed_dab, on_tape: keyed_dab, supplied: 2_058_608 }
 }
 
-// The saved file is the sheet's canvas, so the pixels that are read from that are the file's too.
+// A page test can't decode the file, so test/graphics.py compares its pixels with the sheet's.
 test "the saved picture is the paper as it looks peeled, and the tape comes back clean" {
   set_time_limit(120s)
   tab = open_wet_sheet()
