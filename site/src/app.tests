@@ -1,8 +1,10 @@
 import test_tabs { css }
 import ./helpers {
-  color_at, dab, drag_through, is_inked, next_frame, open_blank_sheet, overlay_at, point_at,
-  slide_to, touch_at,
+  color_at, dab, dab_by_keys, drag_through, fine_dab, is_inked, kept, ledger, next_frame,
+  open_blank_sheet, open_with_fine_brush, overlay_at, point_at, run_by_keys, slide_to, touch_at,
 }
+import ./rules/press { Ledger }
+import ./rules/shorthand { Pigments, pigments_at }
 
 with test_tabs
 
@@ -44,6 +46,20 @@ test "a heavy hand prints a darker first copy, and runs out sooner" {
   drag_through(tab, [(60.0, 500.0), (1190.0, 500.0)])
   expect color_at(tab, 160.0, 500.0).g < color_at(tab, 200.0, 200.0).g
   expect is_inked(tab, 1100.0, 200.0) and not is_inked(tab, 700.0, 500.0)
+}
+
+test "a roller that's loaded on a run straight down prints upside down on a run straight up" {
+  set_time_limit(120s)
+  tab = open_with_fine_brush()
+  dab_by_keys(tab, "Soot", 280, 100)
+  dab_by_keys(tab, "Raspberry", 300, 130)
+  run_by_keys(tab, "Bottle", (300, 50), (300, 270))
+  run_by_keys(tab, "Bottle", (600, 700), (600, 500))
+  printed = kept(tab)
+  expect pigments_at(printed, 620, 643) == Pigments { black: 900 }
+  expect pigments_at(printed, 600, 613) == Pigments { rose: 900 }
+  expect pigments_at(printed, 580, 643) == Pigments {}
+  expect ledger(tab) == Ledger { wet: 113_848, on_rollers: 79_096, supplied: 2 * fine_dab }
 }
 
 test "a ring carries a mark round the middle of the sheet" {

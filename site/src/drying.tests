@@ -1,5 +1,8 @@
 import test_tabs { wait }
-import ./helpers { color_at, dab, drag_through, is_inked, ledger, next_frame, open_blank_sheet }
+import ./helpers {
+  color_at, dab, dab_by_keys, drag_through, fine_dab, is_inked, ledger, next_frame,
+  open_blank_sheet,
+}
 import ./rules/press { Ledger }
 
 with test_tabs
@@ -15,6 +18,19 @@ test "paint stays wet for as long as the button says" {
   expect ledger(tab) == Ledger { wet: total, supplied: total }
   wait(2s)
   expect ledger(tab) == Ledger { dry: total, supplied: total }
+}
+
+test "paint keeps the share of its time that's left when the drying time is changed" {
+  set_time_limit(120s)
+  tab = open_blank_sheet()
+  tab.type("Brush size", "2")
+  dab_by_keys(tab, "Soot", 100, 400)
+  wait(30s)
+  tab.click("10 s")
+  wait(4s)
+  expect ledger(tab) == Ledger { wet: fine_dab, supplied: fine_dab }
+  wait(2s)
+  expect ledger(tab) == Ledger { dry: fine_dab, supplied: fine_dab }
 }
 
 test "paint can be kept wet, and doesn't dry in a hidden tab" {

@@ -43,6 +43,19 @@ test "a fold from top to bottom mirrors a mark down the sheet, and not across it
   }
 }
 
+test "both folds make four marks, which come back dry and with nothing to undo" {
+  set_time_limit(120s)
+  tab = open_with_fine_brush()
+  dab_by_keys(tab, "Raspberry", 100, 300)
+  tab.click("Fold left to right")
+  tab.click("Fold top to bottom")
+  come_back(tab)
+  expect units_in(kept(tab), [100, 1099, 102, 1097]) == [2500, 2500, 313, 313]
+  expect units_in(kept(tab), [100, 1099, 102, 1097], row: 499) == [2500, 2500, 312, 312]
+  expect ledger(tab) == Ledger { dry: fine_dab, supplied: fine_dab }
+  expect tab.is_disabled("Undo") and tab.is_disabled("Redo")
+}
+
 test "marks that meet mix their colors" {
   set_time_limit(120s)
   tab = open_with_fine_brush()

@@ -1,8 +1,10 @@
 import test_tabs { css }
 import ./helpers {
-  dab, is_inked, ledger, next_frame, open_blank_sheet, point_at, press_times, walk,
+  dab, is_inked, kept, ledger, next_frame, open_blank_sheet, open_with_fine_brush, point_at,
+  press_times, walk,
 }
 import ./rules/press { Ledger }
+import ./rules/shorthand { pigments_at }
 
 with test_tabs
 
@@ -54,6 +56,21 @@ test "the keys can put a mark on any cell, in every direction" {
   for (off, is_covered) in [(-3.0, false), (-2.0, true), (2.0, true), (3.0, false)] {
     expect is_inked(tab, x + off, y) == is_covered and is_inked(tab, x, y + off) == is_covered
   }
+}
+
+test "the keys stop at the mat's edge" {
+  set_time_limit(120s)
+  tab = open_with_fine_brush()
+  tab.click("Soot")
+  tab.focus(css("#mat"))
+  for (key, times) in [("left", 20), ("right", 4), ("up", 50), ("down", 4), ("space", 2)] {
+    press_times(tab, key, times)
+  }
+
+  corner = kept(tab)
+  expect ledger(tab) == Ledger { wet: 42_868, supplied: 42_868 }
+  expect [(1, 1), (2, 0), (2, 1), (3, 0)].map(((x, y)) => pigments_at(corner, x, y).black)
+    == [10_000, 1250, 184, 0]
 }
 
 test "leaving the sheet by the keyboard lifts the brush" {

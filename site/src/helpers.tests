@@ -131,6 +131,17 @@ pub fn dab_by_keys(tab: BrowserTab, color: Str, x: Int, y: Int) {
   next_frame()
 }
 
+pub fn run_by_keys(tab: BrowserTab, roller: Str, from: (Int, Int), to: (Int, Int)) {
+  tab.click(roller)
+  tab.click("Straight")
+  walk_to(tab, from.0, from.1)
+  tab.press("space")
+  walk(tab, to.0 - from.0, "left", "right")
+  walk(tab, to.1 - from.1, "up", "down")
+  tab.press("space")
+  next_frame()
+}
+
 // The units in a dab of the page's first brush and color, on bare paper. The pointer's place comes
 // from screen pixels, so it lands a hair off the cell's middle, and the dab's rim rounds one lower.
 pub const one_dab = 1_029_303

@@ -1,4 +1,4 @@
-// What the tests that have no page share. The page tests' helpers are in ../helpers.tests.
+// Helpers that need no page, for any test. Those that drive the page are in ../helpers.tests.
 import ./brush { Brush }
 import ./color { Color, Pigment }
 import ./point { Point }
@@ -10,6 +10,15 @@ pub fn at(x: F64, y: F64) -> Point { Point { x, y } }
 
 pub fn wet_at(on: Press, x: Int, y: Int, pigment: Pigment = :black) -> Int {
   on.separations[Int(pigment)].sheet.cell(Place { x, y }).wet
+}
+
+pub data Pigments { blue: Int = 0, rose: Int = 0, yellow: Int = 0, black: Int = 0 }
+
+// All that the paper holds in one cell, wet or dry.
+pub fn pigments_at(on: Press, x: Int, y: Int) -> Pigments {
+  [blue, rose, yellow, black] = on.separations.map(it => it.sheet.cell(Place { x, y }).units())
+    else panic("there are four pigments")
+  Pigments { blue, rose, yellow, black }
 }
 
 // The command that puts a brush down, which leaves a round spot.

@@ -1,5 +1,8 @@
 import test_tabs { css }
-import ../helpers { color_at, dab, drag_through, is_inked, ledger, open_blank_sheet }
+import ../helpers {
+  color_at, dab, drag_through, is_inked, kept, ledger, open_blank_sheet, open_wet_sheet, walk_to,
+}
+import ../rules/shorthand { Pigments, pigments_at }
 
 with test_tabs
 
@@ -13,6 +16,26 @@ test "a goose has a body in the chosen color, an orange beak and a bare wing" {
   expect body.r < 40 and body.b > 150
   expect beak.r > 230 and 100 < beak.g < 170
   expect not is_inked(tab, 287.0, 346.0) and not is_inked(tab, 240.0, 240.0)
+}
+
+test "a stamp's trimmings depend on its color" {
+  set_time_limit(120s)
+  tab = open_wet_sheet()
+  for (shape, color, x) in [
+    ("Flower", "Raspberry", 300), ("Flower", "Leaf", 600), ("Goose", "Marigold", 900),
+  ] {
+    tab.click(shape)
+    tab.type("Stamp size", "100")
+    tab.click(color)
+    walk_to(tab, x, 300)
+    tab.press("space")
+  }
+
+  // These are Leaf, Midnight and Teal.
+  printed = kept(tab)
+  expect pigments_at(printed, 340, 352) == Pigments { blue: 3200, yellow: 6800 }
+  expect pigments_at(printed, 640, 352) == Pigments { blue: 6200, rose: 1000, black: 2800 }
+  expect pigments_at(printed, 980, 225) == Pigments { blue: 6800, yellow: 3200 }
 }
 
 test "every stamp prints once, where it's pressed, even if the pointer then slides" {

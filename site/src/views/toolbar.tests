@@ -1,6 +1,7 @@
 import test_tabs
 import ../helpers {
-  color_at, dab, drag_through, is_inked, ledger, next_frame, open_blank_sheet, press_and_read,
+  color_at, come_back, dab, dab_by_keys, drag_through, example_note, fine_dab, is_inked, ledger,
+  next_frame, notices, open_blank_sheet, open_with_fine_brush, play_to_end, press_and_read,
   save_picture,
 }
 import ../rules/press { Ledger }
@@ -62,4 +63,21 @@ test "the saved picture is the whole sheet, in its true colors" {
   expect file.body[1..4] == "PNG".bytes
   expect file.body.be32(16) == 1200 and file.body.be32(20) == 800
   expect color_at(tab, 100.0, 300.0).r < 100 and not tab.is_checked("Show what's wet")
+}
+
+test "Save picture gives the example that's on show, and doesn't keep it" {
+  set_time_limit(120s)
+  tab = open_with_fine_brush()
+  dab_by_keys(tab, "Soot", 30, 30)
+  play_to_end(tab, "A wreath")
+  while_waiting = save_picture(tab).body
+  expect notices(tab) == [example_note]
+  come_back(tab)
+  expect ledger(tab) == Ledger { dry: fine_dab, supplied: fine_dab } and is_inked(tab, 30.0, 30.0)
+
+  tab.click("Always")
+  play_to_end(tab, "A wreath")
+  tab.click("Keep this one")
+  is_the_same = save_picture(tab).body == while_waiting
+  expect is_the_same
 }
