@@ -1,7 +1,7 @@
 // Gives the person their picture as a file.
 import browser
 import widgets/toasts
-import ./picture/sheet_picture { Patch }
+import ./picture/tiles { Patch }
 import ./rules/sheet
 import ./session
 

@@ -1,8 +1,9 @@
 // The page's way in to the studio. These functions run as Wasm, where the paint stays, so only
 // commands go in and only pictures and figures come out.
 import ./picture/drum_picture
-import ./picture/sheet_picture { Look, Patch, SheetPicture }
+import ./picture/sheet_picture { SheetPicture }
 import ./picture/tape_picture { TapePicture }
+import ./picture/tiles { Look, Patch }
 import ./rules/keepsake
 import ./rules/point { Point }
 import ./rules/press { Ledger, Press }
@@ -12,7 +13,11 @@ import ./rules/steering { Stance, position_of }
 import ./rules/studio { Command, Studio }
 import ./rules/tape { Outline }
 
-pub unique type Engine { studio: Studio, picture: SheetPicture, tape: TapePicture = TapePicture() }
+pub unique type Engine {
+  studio: Studio,
+  sheet: SheetPicture = SheetPicture(),
+  tape: TapePicture = TapePicture(),
+}
 
 // A roller that's on the paper.
 pub data Rolling { setup: Setup, stance: Stance, hand: Point, steps: Int }
@@ -37,11 +42,11 @@ pub data Report {
 
 pub fn Report.drum(self, roller: Roller) -> Drum { @drums[Int(roller)] }
 
-export fn start() -> Engine { Engine { studio: Studio(), picture: SheetPicture() } }
+export fn start() -> Engine { Engine { studio: Studio() } }
 
 // Gives none if the bytes aren't a sheet.
 export fn resume(kept: [u8]) -> Engine? {
-  Engine { studio: Studio(press: try keepsake.unpack(kept)), picture: SheetPicture() }
+  Engine { studio: Studio(press: try keepsake.unpack(kept)) }
 }
 
 export fn pack(engine: Engine) -> List<u8> { keepsake.pack(engine.studio.own_work()) }
@@ -66,21 +71,17 @@ export fn perform(edit engine: Engine, commands: [Command]) -> Report {
   }
 }
 
-export fn sheet_changes(edit engine: Engine, fades_dry_paint: Bool, resets: Int) -> List<Patch> {
-  look = Look { edition: engine.studio.edition, fades_dry_paint, resets }
-  engine.picture.changes(engine.studio.press, look)
+// What has to be drawn on each of the two canvases, to bring it up to date.
+pub data Changes { sheet: List<Patch>, tape: List<Patch> }
+
+export fn changes(edit engine: Engine, look: Look) -> Changes {
+  Changes {
+    sheet: engine.sheet.changes(engine.studio.press, engine.studio.edition, look),
+    tape: engine.tape.changes(engine.studio.press, engine.studio.edition, look),
+  }
 }
 
-export fn tape_changes(edit engine: Engine, fades_dry_paint: Bool, resets: Int) -> List<Patch> {
-  look = Look { edition: engine.studio.edition, fades_dry_paint, resets }
-  engine.tape.changes(engine.studio.press, look)
-}
-
-// Every tile of the paper, in its true colors.
-export fn whole_sheet(engine: Engine) -> List<Patch> {
-  var fresh = SheetPicture()
-  fresh.changes(engine.studio.press, Look {})
-}
+export fn whole_sheet(engine: Engine) -> List<Patch> { engine.sheet.whole(engine.studio.press) }
 
 export fn unwrapped(engine: Engine, roller: Roller) -> Patch {
   pixels = drum_picture.pixels(engine.studio.press, roller)

@@ -29,7 +29,7 @@ test "someone with no paint on their own paper makes an example theirs by adding
   // The roller lifts the whole of this mark, since it has just one unit to a cell.
   var press = Press()
   press.lay(Place { x: 20, y: 100 }, :rose, each(0, 1))
-  var running = Engine { studio: Studio(press: press), picture: SheetPicture() }
+  var running = Engine { studio: Studio(press: press) }
   lifted = perform(edit running, Deed.roll.commands(0.0)).ledger
   expect lifted.on_rollers == lifted.supplied
 

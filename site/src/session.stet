@@ -2,7 +2,7 @@
 import browser
 import ./engine { Engine, Report }
 import ./keeping
-import ./picture/sheet_picture { Patch }
+import ./picture/tiles { Look, Patch }
 import ./rules/roller { Roller }
 import ./rules/studio { Command }
 
@@ -61,8 +61,10 @@ pub fn run(sheet: HTMLCanvasElement, tape: HTMLCanvasElement) {
     latest = engine.perform(edit running, replace(edit @commands, []))
     is_reset = replace(edit @has_blank_canvas, false)
     if is_reset { @resets += 1 }
-    patch_up(sheet, engine.sheet_changes(edit running, @fades_dry_paint, @resets))
-    patch_up(tape, engine.tape_changes(edit running, @fades_dry_paint, @resets))
+    changes =
+      engine.changes(edit running, Look { fades_dry_paint: @fades_dry_paint, resets: @resets })
+    patch_up(sheet, changes.sheet)
+    patch_up(tape, changes.tape)
     for roller in Roller.all {
       if not @is_ready or is_reset or latest.drum(roller) != @report.drum(roller) {
         unwrap(running, roller)

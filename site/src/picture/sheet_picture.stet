@@ -1,37 +1,25 @@
-// Draws the sheet a tile at a time, and only the tiles that have changed.
+// Draws the paper and the paint on it.
 import ../rules/press { Press, full_coat }
 import ../rules/sheet { Place, tile_count, tiles_across }
 import ../rules/tile
 import ./grain { Grain }
 import ./shading { Mix, Rgb, density, paper, tint, units_of }
-
-// A rectangle of pixels, and where its top left corner goes.
-pub data Patch { x: Int, y: Int, width: Int, pixels: List<u8> }
+import ./tiles { DrawnTiles, Look, Patch }
 
 const white = Rgb { r: 1.0, g: 1.0, b: 1.0 }
 
-// If any of these changes, every tile is drawn again.
-pub data Look { edition: Int = 0, fades_dry_paint: Bool = false, resets: Int = 0 }
+pub type SheetPicture { grain: Grain, drawn: DrawnTiles }
 
-// `drawn` has the revision at which each tile was last drawn.
-pub type SheetPicture { grain: Grain, drawn: List<Int?>, look: Look }
+pub fn SheetPicture.new() -> SheetPicture { SheetPicture { grain: Grain(), drawn: DrawnTiles() } }
 
-pub fn SheetPicture.new() -> SheetPicture {
-  SheetPicture { grain: Grain(), drawn: List.filled(tile_count, none), look: Look {} }
+pub fn SheetPicture.changes(edit self, press: Press, edition: Int, look: Look) -> List<Patch> {
+  stale = @drawn.take_stale(edition, look, index => revision(press, index))
+  stale.map(index => @patch(press, index, look))
 }
 
-pub fn SheetPicture.changes(edit self, press: Press, look: Look) -> List<Patch> {
-  if look != @look { @drawn.fill(none) }
-  @look = look
-  var patches = List<Patch>()
-  for index in 0..tile_count {
-    now = revision(press, index)
-    if @drawn[index] == now { continue }
-    @drawn[index] = now
-    patches.push(@patch(press, index))
-  }
-
-  patches
+// Every tile, in its true colors.
+pub fn SheetPicture.whole(self, press: Press) -> List<Patch> {
+  List.filled_by(tile_count, index => @patch(press, index, Look {}))
 }
 
 // A glint depends on the paint above it and to its left, so those tiles count too.
@@ -41,18 +29,18 @@ fn revision(press: Press, index: Int) -> Int {
   })
 }
 
-fn SheetPicture.patch(self, press: Press, index: Int) -> Patch {
+fn SheetPicture.patch(self, press: Press, index: Int, look: Look) -> Patch {
   (left, top) = (index % tiles_across * tile.side, index / tiles_across * tile.side)
   var pixels = List<u8>()
   for y in top..top + tile.side {
-    for x in left..left + tile.side { pixels.extend(@shade(press, Place { x, y }).bytes()) }
+    for x in left..left + tile.side { pixels.extend(@shade(press, Place { x, y }, look).bytes()) }
   }
 
   Patch { x: left, y: top, width: tile.side, pixels }
 }
 
 // Wet paint is deep and glossy, and dry is chalky.
-fn SheetPicture.shade(self, press: Press, place: Place) -> Rgb {
+fn SheetPicture.shade(self, press: Press, place: Place, look: Look) -> Rgb {
   height = @grain.at(place.x, place.y)
   bare = paper + 0.014 * height
   var mix: Mix = [0.0; 4], wet_mix: Mix = [0.0; 4]
@@ -64,7 +52,7 @@ fn SheetPicture.shade(self, press: Press, place: Place) -> Rgb {
 
   (units, wet) = (units_of(mix), units_of(wet_mix))
   if units == 0.0 { return bare }
-  if @look.fades_dry_paint {
+  if look.fades_dry_paint {
     return tint(bare - 0.12 * density(units - wet), wet_mix, density(wet))
   }
 

@@ -29,20 +29,20 @@ test "drawing only the tiles that changed gives the same picture as drawing them
   var bench = Studio(), picture = SheetPicture(), canvas = Map<(Int, Int), Patch>()
   for frame, commands in frames {
     for command in commands { bench.perform(command) }
-    for patch in picture.changes(bench.press, Look { edition: bench.edition }) {
+    for patch in picture.changes(bench.press, bench.edition, Look {}) {
       canvas[(patch.x, patch.y)] = patch
     }
 
     for row in 0..3 {
       for column in 0..4 {
-        fresh = picture.patch(bench.press, row * tiles_across + column)
+        fresh = picture.patch(bench.press, row * tiles_across + column, Look {})
         if canvas.get((fresh.x, fresh.y)) != fresh {
           panic("tile {column}, {row} is stale in frame {frame}")
         }
       }
     }
 
-    expect picture.changes(bench.press, Look { edition: bench.edition }).is_empty()
+    expect picture.changes(bench.press, bench.edition, Look {}).is_empty()
   }
 }
 
@@ -55,7 +55,7 @@ fn levels(picture: SheetPicture, press: Press) -> List<u8> {
   var found = List<u8>()
   for y in glint_reach..glint_reach + grain_side {
     for x in glint_reach..glint_reach + grain_side {
-      found.extend(picture.shade(press, Place { x, y }).bytes()[..3])
+      found.extend(picture.shade(press, Place { x, y }, Look {}).bytes()[..3])
     }
   }
 
@@ -106,8 +106,8 @@ test "the grain shows through thin paint, and one full coat covers its lowest ce
   var press = Press(), picture = SheetPicture()
   (pit, ridge) = (Place { x: 192, y: 86 }, Place { x: 194, y: 86 })
   for place in [pit, ridge] { press.paint(place, :soot, percent(10)) }
-  expect picture.shade(press, pit).r > 0.8 and picture.shade(press, ridge).r < 0.3
+  expect picture.shade(press, pit, Look {}).r > 0.8 and picture.shade(press, ridge, Look {}).r < 0.3
   press.paint(pit, :soot, percent(100))
   press.air(open_ticks)
-  expect picture.shade(press, pit).r < 0.3
+  expect picture.shade(press, pit, Look {}).r < 0.3
 }

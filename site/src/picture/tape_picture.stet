@@ -1,10 +1,10 @@
 // Draws the tape and the paint on it. This is a clear picture that's laid over the sheet's, so the
 // sheet's own is always the paper as it would look peeled.
 import ../rules/press { Press }
-import ../rules/sheet { Place, place_in_tile, tile_count }
+import ../rules/sheet { Place, place_in_tile }
 import ../rules/tile
 import ./shading { Mix, Rgb, density, tint, units_of }
-import ./sheet_picture { Look, Patch }
+import ./tiles { DrawnTiles, Look, Patch }
 
 // Tape has dark and pale stripes, so that it shows on paper and on paint of any color.
 const dark_stripe = Rgb { r: 0.16, g: 0.58, b: 0.72 }
@@ -15,21 +15,13 @@ const stripe_width = 10
 const clean_opacity = 0.4
 const coated_opacity = 0.8
 
-// `drawn` has the look and the revision at which each tile was last drawn, or none if it's clear.
-pub type TapePicture { drawn: List<(Look, Int)?> }
+pub type TapePicture { drawn: DrawnTiles }
 
-pub fn TapePicture.new() -> TapePicture { TapePicture { drawn: List.filled(tile_count, none) } }
+pub fn TapePicture.new() -> TapePicture { TapePicture { drawn: DrawnTiles() } }
 
-pub fn TapePicture.changes(edit self, press: Press, look: Look) -> List<Patch> {
-  var patches = List<Patch>()
-  for index in 0..tile_count {
-    now = revision(press, index).map(number => (look, number))
-    if @drawn[index] == now { continue }
-    @drawn[index] = now
-    patches.push(patch(press, index, look))
-  }
-
-  patches
+pub fn TapePicture.changes(edit self, press: Press, edition: Int, look: Look) -> List<Patch> {
+  stale = @drawn.take_stale(edition, look, index => revision(press, index))
+  stale.map(index => patch(press, index, look))
 }
 
 // Gives none for a tile that has no tape.

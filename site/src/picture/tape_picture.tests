@@ -20,22 +20,21 @@ test "drawing only the tape that changed gives the same picture as drawing it af
   var bench = Studio(), picture = TapePicture(), canvas = Map<(Int, Int), List<u8>>()
   for frame, commands in frames {
     for command in commands { bench.perform(command) }
-    look = Look { edition: bench.edition }
-    for changed in picture.changes(bench.press, look) {
+    for changed in picture.changes(bench.press, bench.edition, Look {}) {
       canvas[(changed.x, changed.y)] = changed.pixels
     }
 
     for index in [0, 1, 2, sheet.tiles_across, sheet.tiles_across + 1] {
-      fresh = patch(bench.press, index, look)
+      fresh = patch(bench.press, index, Look {})
       shown = canvas.get_or_insert((fresh.x, fresh.y), List.filled(4 * tile.area, u8(0)))
       if shown != fresh.pixels { panic("tile {index} is stale in frame {frame}") }
     }
 
-    expect picture.changes(bench.press, look).is_empty()
+    expect picture.changes(bench.press, bench.edition, Look {}).is_empty()
   }
 }
 
 test "a sheet with no tape has none to draw, even after an undo" {
   var picture = TapePicture()
-  for edition in 0..2 { expect picture.changes(Press(), Look { edition }).is_empty() }
+  for edition in 0..2 { expect picture.changes(Press(), edition, Look {}).is_empty() }
 }
