@@ -4,6 +4,7 @@ import math { pi }
 import ../rules/point { Point }
 import ../rules/roller { Roller }
 import ../rules/steering { Stance }
+import ../screen
 import ../session
 
 // The frame stands this far clear of the drum.
@@ -48,7 +49,7 @@ fn draw_drum(pen: CanvasRenderingContext2D, roller: Roller, radius: F64, reach: 
 
 // The top of the drum is half a turn from the nip, and is foreshortened toward each side.
 fn wrap_paint(pen: CanvasRenderingContext2D, roller: Roller, radius: F64, reach: F64) {
-  surface = session.surface_of(roller)
+  surface = screen.surface_of(roller)
   around: Int = roller.circumference
   front = session.report.drum(roller).nip_column + around / 4
   for step in 0..around / 2 {

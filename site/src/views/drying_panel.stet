@@ -2,6 +2,7 @@
 import icons { Icon }
 import ../demonstration
 import ../drying { Pace }
+import ../screen
 import ../session
 
 pub view DryingPanel() {
@@ -25,8 +26,8 @@ pub view DryingPanel() {
       <input
         type="checkbox"
         role="switch"
-        checked={session.fades_dry_paint}
-        on.change={session.fade_dry_paint(checked)}
+        checked={screen.look.fades_dry_paint}
+        on.change={screen.fade_dry_paint(checked)}
       />
       "Show what's wet"
     </label>

@@ -4,6 +4,7 @@ import ../choices
 import ../drawing/overlay { Scene }
 import ../hand
 import ../rules/sheet
+import ../screen
 import ../session
 
 live scene: Scene = match (session.report.rolling, session.report.outline, hand.position) {
@@ -15,7 +16,7 @@ live scene: Scene = match (session.report.rolling, session.report.outline, hand.
 
 pub view Mat() {
   task draw_overlay {
-    restart on @scene, session.report.drums, session.resets
+    restart on @scene, screen.surface_revisions
 
     await next_draw()
     canvas = document.element("canvas#overlay")
@@ -41,7 +42,7 @@ pub view Mat() {
       height={sheet.height}
       role="img"
       aria-label="The sheet"
-      on.mount={await session.run(element, document.element("canvas#tape"))}
+      on.mount={await session.run()}
     ></canvas>
     <canvas id="tape" width={sheet.width} height={sheet.height} aria-hidden="true"></canvas>
     <canvas

@@ -5,6 +5,7 @@ import ../choices
 import ../demonstration
 import ../rules/roller { Pressure, Roller }
 import ../rules/steering { Guide }
+import ../screen
 import ../session
 
 pub view Rack() {
@@ -100,8 +101,8 @@ fn mirror(canvas: HTMLCanvasElement, roller: Roller) {
   pen = canvas.get_context("2d") else return
   await until session.is_ready
   loop {
-    shown = (session.report.drum(roller), session.resets)
-    pen.draw_image(session.surface_of(roller), 0, 0)
-    await until (session.report.drum(roller), session.resets) != shown
+    shown = screen.surface_revisions[Int(roller)]
+    pen.draw_image(screen.surface_of(roller), 0, 0)
+    await until screen.surface_revisions[Int(roller)] != shown
   }
 }
