@@ -11,6 +11,7 @@ import ./run { Run, Setup }
 import ./separation { is_airing, is_fold, is_wipe }
 import ./sheet { Place, open_ticks }
 import ./tape { Area, Outline, Rectangle, TapeTool }
+import ./work { Progress, Work }
 
 pub type Tool = brush(Brush) | stamp(Stamp) | roller(Setup) | tape(TapeTool)
 
@@ -36,8 +37,8 @@ pub type Command =
 
 type Gesture =
   | idle
-  | brushing(Brush, last: Point)
-  | rolling(Run)
+  | brushing(Brush, last: Point, work: Work)
+  | rolling(Run, work: Work)
   | outlining(TapeTool, first: Point, last: Point)
 
 // What Undo and Redo bring back.
@@ -53,11 +54,6 @@ pub type Studio {
   pub readonly draft: Int = 0,
   has_news: Bool = false,
   gesture: Gesture = :idle,
-  // The press as this gesture found it, until the gesture has changed the picture.
-  untouched: Press? = none,
-  // This gesture is already a step to undo. One that has only put paint on tape is, though the
-  // picture is the same.
-  is_remembered: Bool = false,
   // A whole example is one step to undo, so that it can't crowd out the picture that it replaced.
   is_in_example: Bool = false,
   // The press that an example replaced. One with bare paper goes when the person changes the
@@ -65,14 +61,14 @@ pub type Studio {
   set_aside: Press? = none,
 }
   // Nothing but its run moves a roller that's on the paper.
-  claim if @gesture is :rolling(current) { current.is_on(@press) }
+  claim if @gesture is :rolling(current, _) { current.is_on(@press) }
 
 pub fn Studio.new(take press: Press = Press()) -> Studio {
   Studio { meter: Meter(press), press, history: History() }
 }
 
 pub fn Studio.run(self) -> Run? {
-  if @gesture is :rolling(current) { current } else { none }
+  if @gesture is :rolling(current, _) { current } else { none }
 }
 
 pub fn Studio.outline(self) -> Outline? {
@@ -199,7 +195,7 @@ pub fn Studio.perform(edit self, command: Command) {
 
   // Only time can pass during a gesture. Anything else lifts the tool first.
   outlined = @outline()
-  if command is not (:drag(_) | :pause | :air(_)) { @lift() }
+  if command is not (:drag(_) | :pause | :air(_)) { @gesture = :idle }
   match command {
     :begin(tool, point) => @begin(tool, point)
     :drag(point) => @drag(point)
@@ -227,11 +223,10 @@ pub fn Studio.perform(edit self, command: Command) {
 }
 
 fn Studio.begin(edit self, tool: Tool, point: Point) {
-  @untouched = copy @press
   match tool {
-    :brush(brush) => @gesture = :brushing(brush, point)
-    :stamp(stamp) => stamp.print(edit @press, point)
-    :roller(setup) => @gesture = :rolling(Run(setup, point))
+    :brush(brush) => @gesture = :brushing(brush, point, @start_work())
+    :stamp(stamp) => return @stamp(stamp, point)
+    :roller(setup) => @gesture = :rolling(Run(setup, point), @start_work())
     :tape(chosen) => @gesture = :outlining(chosen, point, point)
   }
 
@@ -241,72 +236,69 @@ fn Studio.begin(edit self, tool: Tool, point: Point) {
 fn Studio.drag(edit self, point: Point) {
   match edit @gesture {
     :idle => {}
-    :brushing(brush, last) => {
+    :brushing(brush, last, work) => {
       brush.stroke(edit @press, last, point)
       last = point
+      @note(work.advance(@press))
     }
-    :rolling(current) => current.pull(edit @press, point)
-    :outlining(_, _, last) => {
-      last = point
-      return
+    :rolling(current, work) => {
+      current.pull(edit @press, point)
+      @note(work.advance(@press))
     }
+    :outlining(_, _, last) => last = point
   }
+}
 
-  @note_work()
+fn Studio.stamp(edit self, stamp: Stamp, point: Point) {
+  proved require @gesture is :idle
+
+  var work = @start_work()
+  stamp.print(edit @press, point)
+  @note(work.advance(@press))
 }
 
 fn Studio.retape(edit self, tool: TapeTool, area: Area) {
   proved require @gesture is :idle
 
-  @untouched = copy @press
+  var work = @start_work()
   @press.retape(tool, area)
-  @note_work()
-  @lift()
+  @note(work.advance(@press))
 }
 
 fn Studio.fold(edit self, way: Fold) {
   proved require @gesture is :idle
 
-  // A fold can copy every tile. Noting it early makes Undo forget its oldest steps in time to
-  // leave room for that.
-  @untouched = copy @press
+  var work = @start_work()
   for done, pigment in Pigment.all {
     invariant every index, before in old @press.separations {
       after = @press.separations[index]
       if index < done { is_fold(before, after, @press.mask, way) } else { identical(after, before) }
     }
 
+    // A fold can copy every tile. Noting it after each pigment makes Undo forget its oldest steps
+    // in time to leave room for that.
     @press.fold(pigment, way)
-    @note_work()
-  }
-
-  @lift()
-}
-
-// Makes a gesture a step to undo once it has changed anything, and news once it has changed the
-// picture.
-fn Studio.note_work(edit self) {
-  if @is_in_example { return }
-  before = @untouched else return
-  is_new_picture = not @press.has_same_picture(before)
-  if not @is_remembered and (is_new_picture or @press.ledger().on_tape != before.ledger().on_tape) {
-    @remember(before)
-    @is_remembered = true
-
-    // Someone who has no picture waiting makes this one their own by working on it.
-    if not @is_own_waiting() and @set_aside.take() is not none { @has_news = true }
-  }
-
-  if is_new_picture {
-    @untouched = none
-    if not @is_own_waiting() { @has_news = true }
+    @note(work.advance(@press))
   }
 }
 
-fn Studio.lift(edit self) {
-  @gesture = :idle
-  @untouched = none
-  @is_remembered = false
+fn Studio.start_work(self) -> Work {
+  if @is_in_example { :in_example } else { :unchanged(@press) }
+}
+
+fn Studio.note(edit self, take progress: Progress?) {
+  Progress { step, has_changed_picture } = take progress else return
+  if take step is some(before) { @remember(before) }
+
+  // Nothing that's done to the sheet on show touches one that's waiting.
+  if @is_own_waiting() { return }
+  @adopt_example()
+  if has_changed_picture { @has_news = true }
+}
+
+// Someone whose own paper was bare makes an example theirs by working on it.
+fn Studio.adopt_example(edit self) {
+  if @set_aside.take() is not none { @has_news = true }
 }
 
 fn Studio.dry_all(edit self) {
