@@ -1,4 +1,5 @@
-// Turns what a person does into work for the press, and remembers it so that it can be undone.
+// Turns what a person does into work for the press. studio/steps.stet has what can be undone, and
+// studio/own_sheet.stet has which picture is saved, and when.
 import ./brush { Brush, Stamp }
 import ./color { Pigment }
 import ./fold { Fold }
@@ -12,6 +13,8 @@ import ./separation { is_airing, is_fold, is_wipe }
 import ./sheet { Place, open_ticks }
 import ./tape { Area, Outline, Rectangle, TapeTool }
 import ./work { Progress, Work }
+
+part studio/steps, studio/own_sheet
 
 pub type Tool = brush(Brush) | stamp(Stamp) | roller(Setup) | tape(TapeTool)
 
@@ -41,24 +44,20 @@ type Gesture =
   | rolling(Run, work: Work)
   | outlining(TapeTool, first: Point, last: Point)
 
-// What Undo and Redo bring back.
-data Version { press: Press, set_aside: Press? }
-
 pub type Studio {
   pub readonly press: Press,
-  pub readonly history: History<Version>,
-  meter: Meter,
   // This goes up whenever the press is swapped for another, and has to be drawn afresh.
   pub readonly edition: Int = 0,
-  // This goes up whenever the person's own picture has changed, and is ready to be kept.
-  pub readonly draft: Int = 0,
-  has_news: Bool = false,
   gesture: Gesture = :idle,
-  // A whole example is one step to undo, so that it can't crowd out the picture that it replaced.
   is_in_example: Bool = false,
-  // The press that an example replaced. One with bare paper goes when the person changes the
-  // example's picture.
+  pub readonly history: History<Version>,
+  // This measures the step that the press on show will make.
+  meter: Meter,
+  // The person's own press, if an example has replaced it.
   set_aside: Press? = none,
+  has_unsaved_work: Bool = false,
+  // The page saves the person's own picture whenever this goes up.
+  pub readonly draft: Int = 0,
 }
   // Nothing but its run moves a roller that's on the paper.
   claim if @gesture is :rolling(current, _) { current.is_on(@press) }
@@ -75,14 +74,6 @@ pub fn Studio.outline(self) -> Outline? {
   :outlining(tool, first, last) = @gesture else return none
   Outline { tool, rectangle: Rectangle.between(first, last) }
 }
-
-// An example isn't the person's work, so their own sheet stays the one that's kept.
-pub fn Studio.own_work(self) -> read Press {
-  if @set_aside is some(own) { own } else { @press }
-}
-
-// The person has a picture of their own, and it isn't the one on show.
-pub fn Studio.is_own_waiting(self) -> Bool { @set_aside is some(own) and own.has_picture() }
 
 pub fn Studio.perform(edit self, command: Command) {
   // A roller's drag is one run, from when it's put down until something else is done. It keeps each
@@ -215,11 +206,7 @@ pub fn Studio.perform(edit self, command: Command) {
     :keep_shown => @keep_shown()
   }
 
-  // A gesture that has paused is kept as far as it has got, and again when it ends.
-  if @has_news and (@gesture is :idle or command is :pause) {
-    @draft += 1
-    @has_news = @gesture is not :idle
-  }
+  @offer_draft(has_paused: command is :pause)
 }
 
 fn Studio.begin(edit self, tool: Tool, point: Point) {
@@ -288,28 +275,19 @@ fn Studio.start_work(self) -> Work {
 
 fn Studio.note(edit self, take progress: Progress?) {
   Progress { step, has_changed_picture } = take progress else return
-  if take step is some(before) { @remember(before) }
-
-  // Nothing that's done to the sheet on show touches one that's waiting.
-  if @is_own_waiting() { return }
-  @adopt_example()
-  if has_changed_picture { @has_news = true }
-}
-
-// Someone whose own paper was bare makes an example theirs by working on it.
-fn Studio.adopt_example(edit self) {
-  if @set_aside.take() is not none { @has_news = true }
+  if take step is some(before) { @add_step(before) }
+  @count_as_own(has_changed_picture)
 }
 
 fn Studio.dry_all(edit self) {
   if @press.ledger().wet == 0 { return }
-  @remember(copy @press)
+  @add_step(copy @press)
   @press.air(open_ticks)
 }
 
 fn Studio.wipe(edit self, roller: Roller) {
   if @press.load_of(roller) == 0 { return }
-  @remember(copy @press)
+  @add_step(copy @press)
   @press.wipe(roller)
 }
 
@@ -320,65 +298,22 @@ fn Studio.new_sheet(edit self) {
   @change_sheet(Press(), set_aside: if @is_own_waiting() { copy @set_aside } else { none })
 }
 
-fn Studio.undo(edit self) {
-  proved require @gesture is :idle
-
-  if @history.undo(@step_for(@press)) is some(step) { @switch_to(step) }
-}
-
-fn Studio.redo(edit self) {
-  proved require @gesture is :idle
-
-  if @history.redo(@step_for(@press)) is some(step) { @switch_to(step) }
-}
-
-fn Studio.start_example(edit self) {
-  proved require @gesture is :idle
-
-  @change_sheet(Press(), set_aside: copy @own_work())
-  @is_in_example = true
-}
-
-fn Studio.back_to_own(edit self) {
-  proved require @gesture is :idle
-
-  if @is_own_waiting() { @change_sheet(copy @own_work(), set_aside: none) }
-}
-
-fn Studio.keep_shown(edit self) {
-  if not @is_own_waiting() { return }
-  @remember(copy @press)
-  @set_aside = none
-  @has_news = true
-}
-
+// Puts another press on show, as one step.
 fn Studio.change_sheet(edit self, take press: Press, take set_aside: Press?) {
   proved require @gesture is :idle
 
-  @remember(copy @press)
-  @switch_to(Step { version: Version { press, set_aside }, bytes: 0 })
+  @add_step(copy @press)
+  @meter = Meter(press)
+  @switch_to(Version { press, set_aside })
 }
 
-fn Studio.switch_to(edit self, take step: Step<Version>) {
+fn Studio.switch_to(edit self, take version: Version) {
   proved require @gesture is :idle
 
   own = copy @own_work()
-  @meter = Meter(step.version.press, counted: step.bytes)
-  Version { press, set_aside } = take step.version
+  Version { press, set_aside } = take version
   @press = press
   @set_aside = set_aside
   @edition += 1
-  if not @own_work().has_same_picture(own) { @has_news = true }
-}
-
-fn Studio.remember(edit self, take before: Press) {
-  if @is_in_example { return }
-  step = @step_for(before)
-  @meter = Meter(step.version.press)
-  @history.record(step)
-}
-
-// What's set aside was counted when it was on show.
-fn Studio.step_for(self, take press: Press) -> Step<Version> {
-  Step { bytes: @meter.bytes(press), version: Version { press, set_aside: @set_aside } }
+  if not @own_work().has_same_picture(own) { @has_unsaved_work = true }
 }
