@@ -210,6 +210,8 @@ pub fn Studio.perform(edit self, command: Command) {
 }
 
 fn Studio.begin(edit self, tool: Tool, point: Point) {
+  proved require @gesture is :idle
+
   match tool {
     :brush(brush) => @gesture = :brushing(brush, point, @start_work())
     :stamp(stamp) => return @stamp(stamp, point)
