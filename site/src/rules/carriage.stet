@@ -70,72 +70,3 @@ pub spec fn is_along_grid(carriage: Carriage) -> Bool {
     and (heading.dx == 0 and heading.dy.abs() == cell
       or heading.dy == 0 and heading.dx.abs() == cell)
 }
-
-spec fn is_straight_run(run: [Carriage], way: Way) -> Bool {
-  every step in 1..run.size { is_straight_step(run[step - 1], run[step], way) }
-}
-
-// On a straight run, a point of the drum meets the paper again after a whole number of
-// circumferences, and at no other step. It's then exactly that many steps further along.
-pub proof fn copies_fall_one_circumference_apart(
-  run: [Carriage],
-  way: Way,
-  circumference: Int,
-  offset: i16,
-) {
-  require run.size > 0 and circumference > 0 and is_straight_run(run, way)
-
-  spec steps = run.size - 1
-  spec first = run[0]
-  spec last = run[steps]
-  claim (last.row(circumference) == first.row(circumference)) == (steps % circumference == 0)
-  claim last.spot(offset).x - first.spot(offset).x == way.sign * steps * first.heading.dx
-  claim last.spot(offset).y - first.spot(offset).y == way.sign * steps * first.heading.dy
-
-  goes_evenly(run, way)
-  rows_repeat(first.turn, way.sign * steps, circumference)
-  rows_repeat(last.turn, -way.sign * steps, circumference)
-}
-
-proof fn goes_evenly(run: [Carriage], way: Way) {
-  require run.size > 0 and is_straight_run(run, way)
-
-  spec steps = run.size - 1
-  claim run[steps].heading == run[0].heading
-  claim run[steps].turn == run[0].turn + way.sign * steps
-  claim run[steps].middle.x == run[0].middle.x + way.sign * steps * run[0].heading.dx
-  claim run[steps].middle.y == run[0].middle.y + way.sign * steps * run[0].heading.dy
-
-  if steps > 0 { goes_evenly(run[..steps], way) }
-}
-
-// Every step is straight, though it may go either way.
-pub spec fn is_ruled(track: [Carriage]) -> Bool {
-  every step in 1..track.size {
-    is_straight_step(track[step - 1], track[step], :forward)
-      or is_straight_step(track[step - 1], track[step], :backward)
-  }
-}
-
-// The roller has kept to its line, and gone one step along it for each row that its drum has
-// turned.
-pub spec fn is_in_gear(from: Carriage, to: Carriage) -> Bool {
-  to.heading == from.heading
-    and to.middle.x == from.middle.x + (to.turn - from.turn) * from.heading.dx
-    and to.middle.y == from.middle.y + (to.turn - from.turn) * from.heading.dy
-}
-
-pub proof fn stays_in_gear(track: [Carriage], earlier: Int, later: Int) {
-  require is_ruled(track) and 0 <= earlier <= later < track.size
-  claim is_in_gear(track[earlier], track[later])
-
-  if earlier < later { stays_in_gear(track, earlier, later - 1) }
-}
-
-pub proof fn rows_repeat(turn: Int, steps: Int, circumference: Int) {
-  require circumference > 0
-  claim if steps >= 0 {
-    ((turn + steps).floor_mod(circumference) == turn.floor_mod(circumference))
-      == (steps % circumference == 0)
-  }
-}

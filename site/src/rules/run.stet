@@ -1,11 +1,12 @@
 // One run of a roller, from when it's put down until it's lifted.
-import ./carriage { Carriage, Heading, is_in_gear, is_ruled, is_straight_step, stays_in_gear }
+import ./carriage { Carriage, Heading }
 import ./nip { is_under_drum }
 import ./point { Point }
 import ./press { Press, heeds_tape, is_unchanged_at }
 import ./roller { Pressure, Roller }
 import ./separation { only_trades_wet_paint }
 import ./sheet { Place }
+import ./spacing { is_ruled }
 import ./steering { Guide, position_of, spot_at }
 
 // A roller, and how it's to be used. A person's hand is confined to the mat, so their roller has to
@@ -22,7 +23,8 @@ pub type Run {
   pub readonly track: ProofOnly<List<Carriage>> = proof_only([]),
 }
   claim @steps == 0 or @steps > 0 and @track.size == @steps + 1
-  // Along the ruler, the drum never slips, however the pointer's moves arrive.
+  // Along the ruler, every step is straight, however the pointer's moves arrive. spacing.stet
+  // proves from this that its copies fall one circumference apart.
   claim if @setup.guide == :straight { is_ruled(@track) }
 
 pub fn Run.new(setup: Setup, start: Point) -> Run { Run { setup, hand: start, steps: 0, start } }
@@ -96,20 +98,4 @@ pub fn Run.pull(edit self, edit on: Press, hand: Point) {
     @steps += 1
     @track = proof_only(@track + [on.carriage(roller)])
   }
-}
-
-// Take any two moments of a run along the ruler, even one that goes back and forth. The same row is
-// against the paper just when the roller has got a whole number of circumferences further along.
-pub proof fn ruled_copies_fall_one_circumference_apart(run: Run, earlier: Int, later: Int) {
-  require run.setup.guide == :straight and 0 <= earlier <= later < run.track.size
-
-  spec first = run.track[earlier]
-  spec last = run.track[later]
-  spec around = run.setup.roller.circumference
-  claim is_in_gear(first, last)
-  claim (last.row(around) == first.row(around)) == ((last.turn - first.turn) % around == 0)
-
-  stays_in_gear(run.track, earlier, later)
-  carriage.rows_repeat(first.turn, last.turn - first.turn, around)
-  carriage.rows_repeat(last.turn, first.turn - last.turn, around)
 }
