@@ -170,8 +170,8 @@ main > header p { margin: 0.3rem 0 0; color: var(--faded) }
 .roller { grid-template-rows: 1fr auto auto; gap: 0; line-height: 1.25 }
 
 .unwrapped { display: grid; gap: 0.4rem; margin: 0 }
-.peel { position: relative; overflow: hidden; border-radius: 0.3rem }
-.peel canvas { display: block; width: 100%; aspect-ratio: 6 / 5; height: auto }
+.drum { position: relative; overflow: hidden; border-radius: 0.3rem }
+.drum canvas { display: block; width: 100%; aspect-ratio: 6 / 5; height: auto }
 
 /* This marks the line of the drum that's against the paper. */
 .nip { position: absolute; inset-block: 0; border-left: 2px dashed #b5482b }

@@ -7,9 +7,9 @@ import ./rules/studio { Command }
 import ./session
 
 // The mat shows this many cells all round the sheet, so that a run can begin off the paper.
-pub const margin = 40
-pub const mat_width = sheet.width + 2 * margin
-pub const mat_height = sheet.height + 2 * margin
+pub const mat_border = 40
+pub const mat_width = sheet.width + 2 * mat_border
+pub const mat_height = sheet.height + 2 * mat_border
 
 // An arrow key moves the tool by this many cells, or by one with Shift.
 const key_stride = 10.0
@@ -65,7 +65,7 @@ pub fn lose_focus() {
 }
 
 fn nudge(from: Point, across: F64, down: F64) {
-  edge = F64(margin)
+  edge = F64(mat_border)
   move_to(Point {
     x: (from.x + across).clamp(-edge, F64(sheet.width) + edge),
     y: (from.y + down).clamp(-edge, F64(sheet.height) + edge),
@@ -118,5 +118,5 @@ task lift_on_leaving {
 }
 
 fn point_of(event: PointerEvent) -> Point {
-  Point { x: event.x, y: event.y } * (F64(mat_width) / event.width) - F64(margin) - 0.5
+  Point { x: event.x, y: event.y } * (F64(mat_width) / event.width) - F64(mat_border) - 0.5
 }

@@ -32,18 +32,18 @@ fn channel_of(pixels: [u8], channel: Int) -> List<u8> {
 }
 
 fn render(block: Block, body_color: Str, trimming_color: Str) -> OffscreenCanvas {
-  outline = block.shape.outline()
+  carving = block.shape.carving()
   canvas = OffscreenCanvas(block.size, block.size)
   pen = pen_of(canvas)
   pen.scale(F64(block.size) / side, F64(block.size) / side)
   pen.fill_style = trimming_color
-  pen.fill(Path2D(outline.trimmings), :nonzero)
+  pen.fill(Path2D(carving.trimmings), :nonzero)
   pen.fill_style = body_color
-  pen.fill(Path2D(outline.body), :nonzero)
+  pen.fill(Path2D(carving.body), :nonzero)
   pen.global_composite_operation = :destination_out
   pen.line_width = gouge_width
   pen.line_cap = :round
-  pen.stroke(Path2D(outline.gouges))
+  pen.stroke(Path2D(carving.gouges))
   canvas
 }
 

@@ -3,7 +3,7 @@ import browser
 import math { tau }
 import ../choices { Held }
 import ../engine { Rolling }
-import ../hand { margin, mat_height, mat_width }
+import ../hand { mat_border, mat_height, mat_width }
 import ../rules/point { Point }
 import ../rules/run { Setup }
 import ../rules/steering { Stance, ring_center }
@@ -22,7 +22,7 @@ const guide_color = "rgb(120 110 95 / 0.75)"
 pub fn draw(pen: CanvasRenderingContext2D, scene: Scene) {
   pen.clear_rect(0, 0, mat_width, mat_height)
   pen.save()
-  pen.translate(F64(margin) + 0.5, F64(margin) + 0.5)
+  pen.translate(F64(mat_border) + 0.5, F64(mat_border) + 0.5)
   match scene {
     :nothing => {}
     :hovering(:brush(brush), point) => dashed_circle(pen, point, brush.radius + 2.0)

@@ -45,7 +45,7 @@ live fit = match smallest_for(2 * choices.stamp_millimeters) {
 fn is_held(shape: Shape?) -> Bool { choices.job == :painting and choices.shape == shape }
 
 view StampButton(shape: Shape) {
-  live outline = shape.outline()
+  live carving = shape.carving()
 
   <button
     class="plain mark"
@@ -55,9 +55,9 @@ view StampButton(shape: Shape) {
     on.click={choices.pick_shape(shape)}
   >
     <svg viewBox="0 0 {shapes.side} {shapes.side}" aria-hidden="true">
-      <path class="trimmings" d={@outline.trimmings}/>
-      <path class="body" d={@outline.body}/>
-      <path class="gouges" stroke-width={shapes.gouge_width} d={@outline.gouges}/>
+      <path class="trimmings" d={@carving.trimmings}/>
+      <path class="body" d={@carving.body}/>
+      <path class="gouges" stroke-width={shapes.gouge_width} d={@carving.gouges}/>
     </svg>
   </button>
 }

@@ -60,7 +60,7 @@ view Unwrapped(roller: Roller) {
   live drum = session.report.drum(roller)
 
   <figure class="unwrapped">
-    <div class="peel">
+    <div class="drum">
       <Surface id="unwrapped" roller={roller} key={roller}/>
       <span
         class="nip"

@@ -40,8 +40,8 @@ test "the unwrapped views show a mark on the roller that took it, and on no othe
   }
 
   // The roller stopped 50 cells past the dot, which is a third of the way round.
-  (nip, peel) = (tab.bounding_box(css(".nip")), tab.bounding_box(css("#unwrapped")))
-  expect ((nip.x - peel.x) / peel.width).is_near(0.5 + 1.0 / 3.0, 0.02)
+  (nip, drum) = (tab.bounding_box(css(".nip")), tab.bounding_box(css("#unwrapped")))
+  expect ((nip.x - drum.x) / drum.width).is_near(0.5 + 1.0 / 3.0, 0.02)
 
   tab.click("Spool")
   next_frame()
