@@ -18,8 +18,11 @@ body { background: var(--bench) }
 /* The frame: paints on the left, the sheet in the middle and the rollers on the right. */
 
 main {
+  /* app.stet sets --mat-columns, --mat-rows and --mat-border, which count cells. */
+  --mat-ratio: var(--mat-columns) / var(--mat-rows);
+
   /* The sheet is as large as it can be with all of it in the window. */
-  --mat-width: max(34rem, (100dvh - 12.5rem) * 1280 / 880);
+  --mat-width: max(34rem, (100dvh - 12.5rem) * var(--mat-ratio));
   display: grid;
   grid-template:
     "header header header" auto
@@ -49,28 +52,28 @@ main > header p { margin: 0.3rem 0 0; color: var(--faded) }
 
 .toolbar { display: flex; flex-wrap: wrap; gap: 0.4rem; margin-inline-start: auto }
 .controls { display: contents }
-.controls :is(button, input) { scroll-margin-block: 8px }
+.controls :is(button, input) { scroll-margin-block: var(--clearance) }
 .paints { grid-area: paints }
 .drying { grid-area: drying }
 .masking { grid-area: tape }
 .printing { grid-area: rack; display: grid; grid-template-columns: minmax(0, 1fr); gap: 0.75rem }
 .table { grid-area: table }
 
-/* The mat's padding is the 40 cells of margin in hand.stet, out of 1,280 by 880. */
+/* The mat is ruled every 20 cells. The overlay covers it all, and the sheet lies inside its border. */
 
 #mat {
   /* It fits in the window, with room for a finger to scroll either above and below it or beside it. */
-  --room-above: (100svh - 6rem) * 1280 / 880;
-  --room-beside: min(100vw - 7rem, (100svh - 0.5rem) * 1280 / 880);
+  --room-above: (100svh - 6rem) * var(--mat-ratio);
+  --room-beside: min(100vw - 7rem, (100svh - 0.5rem) * var(--mat-ratio));
   width: 100%;
   max-width: max(var(--room-above), var(--room-beside));
   margin-inline: auto;
   position: relative;
-  aspect-ratio: 1280 / 880;
+  aspect-ratio: var(--mat-ratio);
   border-radius: 0.6rem;
   background:
-    linear-gradient(rgb(255 255 255 / 0.13) 1px, transparent 1px) 0 0 / 100% calc(100% / 44),
-    linear-gradient(90deg, rgb(255 255 255 / 0.13) 1px, transparent 1px) 0 0 / calc(100% / 64) 100%,
+    linear-gradient(rgb(255 255 255 / 0.13) 1px, transparent 1px) 0 0 / 100% calc(100% / (var(--mat-rows) / 20)),
+    linear-gradient(90deg, rgb(255 255 255 / 0.13) 1px, transparent 1px) 0 0 / calc(100% / (var(--mat-columns) / 20)) 100%,
     #27584a;
   cursor: crosshair;
   touch-action: none;
@@ -81,10 +84,10 @@ main > header p { margin: 0.3rem 0 0; color: var(--faded) }
 #overlay { inset: 0; width: 100%; height: 100% }
 
 #sheet, #tape {
-  left: calc(100% * 40 / 1280);
-  top: calc(100% * 40 / 880);
-  width: calc(100% * 1200 / 1280);
-  height: calc(100% * 800 / 880);
+  left: calc(100% * var(--mat-border) / var(--mat-columns));
+  top: calc(100% * var(--mat-border) / var(--mat-rows));
+  width: calc(100% * (var(--mat-columns) - 2 * var(--mat-border)) / var(--mat-columns));
+  height: calc(100% * (var(--mat-rows) - 2 * var(--mat-border)) / var(--mat-rows));
 }
 
 #sheet { background: #faf6ec; box-shadow: 0 2px 8px rgb(0 0 0 / 0.45) }
@@ -231,7 +234,7 @@ main > header p { margin: 0.3rem 0 0; color: var(--faded) }
       / 1fr 1fr;
   }
 
-  .table { justify-self: center; width: min(100%, max(30rem, 62dvh * 1280 / 880)) }
+  .table { justify-self: center; width: min(100%, max(30rem, 62dvh * var(--mat-ratio))) }
   .swatches { grid-template-columns: repeat(10, 1fr); gap: 0.35rem }
   .marks { grid-template-columns: repeat(6, 1fr) }
   .mark { padding-inline: 0 }
@@ -267,5 +270,5 @@ main > header p { margin: 0.3rem 0 0; color: var(--faded) }
 
   /* The sheet stays in view while the panels scroll under it, if views/table.stet finds room. */
   .pinned { position: sticky; top: 0; z-index: 1; background: var(--bench) }
-  .pinned + .controls :is(button, input) { scroll-margin-top: calc(var(--table-height) + 8px) }
+  .pinned + .controls :is(button, input) { scroll-margin-top: calc(var(--table-height) + var(--clearance)) }
 }

@@ -37,7 +37,13 @@ task welcome {
 }
 
 view Page() {
-  <main class="dark" on.keydown={keys.press(event)}>
+  <main
+    class="dark"
+    style.--mat-columns={hand.mat_width}
+    style.--mat-rows={hand.mat_height}
+    style.--mat-border={hand.mat_border}
+    on.keydown={keys.press(event)}
+  >
     <header>
       <h1>"Wet Paint Roller"</h1>
       <p>"Roll through a wet mark, and it prints again with every turn."</p>
@@ -47,6 +53,7 @@ view Page() {
     <div
       class="controls"
       role="presentation"
+      style.--clearance="{table.clearance}px"
       style.--table-height="{table.height}px"
       on.click={demonstration.stop()}
       on.input={demonstration.stop()}

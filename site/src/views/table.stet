@@ -9,8 +9,8 @@ import ./notices { Notices }
 // a tool doesn't unpin the sheet.
 const tall_hint = 80.0
 
-// The pixels that are left above and below a control, for its focus ring.
-const clearance = 8.0
+// The pixels that are left above and below a control, for its focus ring. The styles use this too.
+pub const clearance = 8.0
 
 var is_pinned = false
 
