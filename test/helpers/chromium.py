@@ -16,6 +16,8 @@ import time
 
 PATIENCE = 60  # Seconds to wait for anything that should happen.
 
+# Chromium won't start its sandbox as root, which is how tests often run in a container. Without it,
+# a page that exploits Chromium gets your permissions, so these scripts open only the built site.
 FLAGS = ["--headless", "--no-sandbox", "--no-first-run", "--disable-background-networking"]
 
 # The figures under the sheet, in the order that the page shows them.
