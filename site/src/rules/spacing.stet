@@ -54,7 +54,6 @@ pub proof fn copies_fall_one_circumference_apart(
 
   stays_in_gear(track, earlier, later)
   rows_repeat(first.turn, rows, circumference)
-  rows_repeat(last.turn, -rows, circumference)
 }
 
 proof fn stays_in_gear(track: [Carriage], earlier: Int, later: Int) {
